@@ -1,0 +1,34 @@
+type Amount = Int where 0 <= it <= 1_000_000_000_000
+
+fn mix_of(amounts: [Int]) -> Mix {
+  var mix = Mix.empty()
+  for fluid, amount in amounts { mix.add(fluid, amount) }
+  mix
+}
+
+test "a pour takes each fluid in proportion" {
+  var source = mix_of([600, 0, 300, 100]), target = Mix.pure(1, 5)
+  source.pour(edit target, 100)
+  expect source == mix_of([540, 0, 270, 90])
+  expect target == mix_of([60, 5, 30, 10])
+}
+
+test "shares that don't divide evenly still add up" {
+  var source = mix_of([1, 1, 1]), target = Mix.empty()
+  source.pour(edit target, 2)
+  expect (source.volume, target.volume) == (1, 2)
+}
+
+test "a share is within rounding of its exact value" (amounts: [Amount; 3], asked: Amount) {
+  before = mix_of([amounts[0], amounts[1], amounts[2]])
+  if before.volume == 0 { return }
+  volume = min(asked, before.volume)
+  var source = copy before, target = Mix.empty()
+  source.pour(edit target, volume)
+
+  for fluid in 0..3 {
+    exact = F64(volume) * F64(amounts[fluid]) / F64(before.volume)
+    expect (F64(target.amount(fluid)) - exact).abs() <= 2.0
+    expect source.amount(fluid) + target.amount(fluid) == amounts[fluid]
+  }
+}
