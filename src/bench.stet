@@ -1,0 +1,96 @@
+// A test bench, as the verification group describes it in a JSON file.
+//
+// The ranges are far wider than any real bench. They keep whole picoliters and milliseconds within
+// an Int, and keep the solver's divisors away from zero.
+import json { Json }
+
+pub type Seconds = Decimal(3)      // Its units are milliseconds.
+pub type Microliters = Decimal(6)  // Its units are picoliters.
+pub type Milliliters = Decimal(9)  // So are these.
+pub type MillilitersPerHour = Decimal(3)
+
+pub type Time = Seconds where 0 <= it <= 10_000_000
+pub type Period = Seconds where 0.001 <= it <= 10_000_000
+pub type Rate = MillilitersPerHour where 0 <= it <= 10_000
+pub type Slack = Microliters where 0 <= it <= 1_000_000
+pub type SmallVolume = Microliters where 0.000001 <= it <= 1_000_000
+pub type LineVolume = Microliters where 1 <= it <= 1_000_000
+pub type SyringeVolume = Milliliters where 0.001 <= it <= 1000
+pub type Pressure = F64 where 0.0 <= it <= 100_000.0, "must be 0 to 100000"
+pub type Compliance = F64 where 0.0001 <= it <= 1000.0, "must be 0.0001 to 1000"
+pub type Resistance = F64 where 0.0001 <= it <= 100_000.0, "must be 0.0001 to 100000"
+
+pub const priming_name = "priming"
+pub const shared_name = "shared"
+
+pub data Line {
+  volume_ul: LineVolume,
+  compliance_ul_per_mmhg: Compliance,
+  resistance_mmhg_per_ml_h: Resistance,
+  valve_mmhg: Pressure?,  // A one-way valve at the downstream end opens at this pressure.
+}
+
+// The motor, and all that lies between it and the plunger.
+pub data Drive {
+  step_ul: SmallVolume,
+  slack_ul: Slack = 0,  // The first steps take up this much play, and push nothing.
+  compliance_ul_per_mmhg: Compliance,
+}
+
+// Friction is given as the pressure that would push on the plunger with the same force.
+pub data Syringe {
+  volume_ml: SyringeVolume,
+  compliance_ul_per_mmhg: Compliance,
+  static_friction_mmhg: Pressure,
+  sliding_friction_mmhg: Pressure,
+} where sliding_friction_mmhg <= static_friction_mmhg, "sliding friction is above static friction"
+
+pub data Pump {
+  rate_ml_h: Rate,
+  start_s: Time = 0,
+  stop_s: Time?,
+  alarm_mmhg: Pressure,
+  drive: Drive,
+  syringe: Syringe,
+  line: Line,
+} where (stop_s else start_s) >= start_s, "stop_s is before start_s"
+
+pub data Bench {
+  duration_s: Period,
+  tick_s: Period = 0.1,
+  pumps: Map<Text, Pump>,  // A pump's name is also that of its fluid.
+  shared_line: Line,
+}
+
+pub Bench is Json
+
+// The file isn't a bench. The message says where and why.
+pub data Invalid { message: Text }
+
+pub fn Invalid.of(error: json.Error) -> Invalid {
+  Invalid {
+    message: if error.path.is_empty() { "{error}" } else { "{error.path}: {error.reason}" },
+  }
+}
+
+pub fn is_name(name: Str) -> Bool {
+  not name.is_blank() and not name.char_list().any(char => char.is_unsafe_to_print())
+}
+
+fn Bench.check(self) {
+  if @pumps.is_empty() {
+    fail Invalid { message: "pumps: there has to be at least one" }
+  }
+
+  for name, _ in @pumps {
+    if not is_name(name) or name == priming_name or name == shared_name {
+      fail Invalid { message: "pumps: {json.quote(name)} can't be a pump's name" }
+    }
+  }
+}
+
+pub fn read(source: [u8]) -> Bench {
+  bench = json.decode_strict<Bench>(source) catch e { fail Invalid.of(e) }
+  bench.check()
+  bench
+}
