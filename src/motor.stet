@@ -1,0 +1,68 @@
+// A pump's stepper motor, and the alarm that stops it. Times are milliseconds from the run's start.
+import ./bench { Pump }
+
+pub type Milliseconds = Int where 0 <= it <= 10_000_000_000
+
+// The picoliters that the pump was set to deliver by `now`, whether or not an alarm stopped it.
+pub fn set_volume(pump: Pump, now: Milliseconds) -> Int {
+  spec picoliters_an_hour = pump.rate_ml_h.units * 1_000_000
+  claim 0 <= result * 3_600_000 <= picoliters_an_hour * max(now - pump.start_s.units, 0)
+
+  until = if pump.stop_s is some(stop) { min(now, stop.units) } else { now }
+  running = max(until - pump.start_s.units, 0)
+  pump.rate_ml_h.units * running * 5 / 18  // A microliter an hour is 5/18 picoliter a millisecond.
+}
+
+// The steps that take up the slack and then empty the syringe.
+fn last_step(pump: Pump) -> Int {
+  (pump.drive.slack_ul.units + pump.syringe.volume_ml.units) / pump.drive.step_ul.units
+}
+
+pub data Alarm { at: Milliseconds, steps: Int }
+
+pub type Motor { pub readonly steps: Int where it >= 0, pub readonly alarm: Alarm? }
+  // No step follows an alarm, and an alarm is never forgotten.
+  claim if @alarm is some(alarm) { @steps == alarm.steps }
+  claim every method {
+    if old @alarm is not none { self == old self }
+  }
+
+pub fn Motor.new() -> Motor { Motor { steps: 0, alarm: none } }
+
+// Whether the motor is driven at some time between `from` and `to`. Only then can it raise an
+// alarm.
+pub fn Motor.is_running(self, pump: Pump, from: Milliseconds, to: Milliseconds) -> Bool {
+  has_stopped = pump.stop_s is some(stop) and stop.units <= max(from, pump.start_s.units)
+  is_scheduled = pump.rate_ml_h > 0 and pump.start_s.units < to and not has_stopped
+  is_scheduled and @alarm is none and not @is_empty(pump)
+}
+
+pub fn Motor.is_empty(self, pump: Pump) -> Bool { @steps >= last_step(pump) }
+
+// Takes each whole step that has come due by `now`.
+pub fn Motor.advance(edit self, pump: Pump, now: Milliseconds) {
+  spec step = pump.drive.step_ul.units
+  claim @alarm == old @alarm
+
+  // It's never ahead of the set rate. It's less than a step behind, unless something stopped it.
+  claim if @alarm is none { @steps * step <= set_volume(pump, now) }
+  claim if @alarm is none and not @is_empty(pump) { set_volume(pump, now) < (@steps + 1) * step }
+  claim if @alarm is none { @travel(pump) <= pump.syringe.volume_ml.units }
+
+  if @alarm is none {
+    @steps = min(set_volume(pump, now) / pump.drive.step_ul.units, last_step(pump))
+  }
+}
+
+// How far the motor has pushed, in picoliters of the syringe.
+pub fn Motor.travel(self, pump: Pump) -> Int {
+  max(@steps * pump.drive.step_ul.units - pump.drive.slack_ul.units, 0)
+}
+
+// Raises the alarm if the force on the plunger, in mmHg, has reached the pump's limit.
+pub fn Motor.sense(edit self, pump: Pump, force: F64, now: Milliseconds) {
+  claim @steps == old @steps
+  claim (@alarm is not none) == (old @alarm is not none or force >= pump.alarm_mmhg)
+
+  if @alarm is none and force >= pump.alarm_mmhg { @alarm = Alarm { at: now, steps: @steps } }
+}

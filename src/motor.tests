@@ -1,0 +1,56 @@
+import ./samples
+
+fn steps_by(pump: Pump, now: Milliseconds) -> Int {
+  var motor = Motor.new()
+  motor.advance(pump, now)
+  motor.steps
+}
+
+test "a step is taken when its whole volume is due" {
+  pump = samples.pump(3.6)
+  expect [9, 10, 19, 20, 3_600_000].map(now => steps_by(pump, now)) == [0, 1, 1, 2, 360_000]
+}
+
+test "a rate that doesn't divide into steps doesn't drift" {
+  var pump = samples.pump(0.1)
+  pump.drive.step_ul = 0.7
+  expect steps_by(pump, 70 * 3_600_000 - 1) == 9999
+  expect steps_by(pump, 70 * 3_600_000) == 10_000
+}
+
+test "it runs only from its start to its stop" {
+  pump = Pump { ..samples.pump(3.6), start_s: 10, stop_s: 12 }
+  expect [10_000, 11_000, 12_000, 99_000].map(now => steps_by(pump, now)) == [0, 100, 200, 200]
+
+  motor = Motor.new()
+  expect [9000, 10_000, 11_000, 12_000].map(from => motor.is_running(pump, from, from + 1000))
+    == [false, true, true, false]
+  expect not motor.is_running(Pump { ..pump, stop_s: 10 }, 9000, 11_000)
+  expect not motor.is_running(Pump { ..pump, rate_ml_h: 0 }, 10_000, 11_000)
+}
+
+test "it takes up the slack, and stops when the syringe is empty" {
+  var pump = samples.pump(3.6), motor = Motor.new()
+  pump.drive.slack_ul = 2
+  pump.syringe.volume_ml = 0.005
+
+  motor.advance(pump, 1500)
+  expect motor.travel(pump) == 0
+  motor.advance(pump, 60_000)
+  expect (motor.steps, motor.travel(pump)) == (700, 5_000_000)
+  expect not motor.is_running(pump, 60_000, 61_000)
+}
+
+test "an alarm stops it, even after the force has fallen" {
+  pump = samples.pump(3.6)
+  var motor = Motor.new()
+  motor.advance(pump, 1000)
+  motor.sense(pump, 299.9, 1000)
+  motor.advance(pump, 2000)
+  motor.sense(pump, 300.0, 2000)
+  motor.sense(pump, 0.0, 3000)
+  motor.advance(pump, 4000)
+
+  expect motor.steps == 200
+  expect motor.alarm == Alarm { at: 2000, steps: 200 }
+}
