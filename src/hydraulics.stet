@@ -197,3 +197,10 @@ pub fn solve(chambers: [Chamber], shared: SharedLine, tick_ms: Int) -> Solution 
   outflow = shared.outflow(moves.sum(move => move.flow), tick_ms)
   Solution { moves, outflow }
 }
+
+// The part of a chamber's stretch that's in its syringe. The line has the rest, and with it any
+// picoliter that rounding left the chamber short of, since an empty syringe has none to spare.
+pub fn syringe_stretch(pump: Pump, stretch: Int) -> Int {
+  compliance = pump.syringe.compliance_ul_per_mmhg * picoliters_per_microliter
+  whole(F64(max(stretch, 0)) * compliance / chamber_compliance(pump))
+}

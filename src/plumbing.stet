@@ -17,7 +17,7 @@ pub data Account { loaded: Int, in_pumps: Int, in_shared_line: Int, delivered: I
 // A pump's syringe, and its line as far as the junction.
 pub type Branch { pub readonly syringe: Mix, pub readonly line: Tube }
 
-pub fn Branch.volume(self) -> Int { @syringe.volume + @line.volume }
+pub spec fn Branch.volume(self) -> Int { @syringe.volume + @line.volume }
 
 pub spec fn Branch.amount(self, fluid: Fluid) -> Int {
   @syringe.amount(fluid) + @line.amount(fluid)
@@ -31,6 +31,7 @@ pub fn Branch.measure(self, fluid: Fluid) -> Int {
 
 // Makes the moves that go toward the junction.
 fn Branch.send(edit self, flow: Flow, edit junction: Mix) {
+  claim @volume() == (old self).volume() - max(flow.to_junction, 0)
   claim every fluid: Fluid {
     @amount(fluid) + junction.amount(fluid)
       == (old self).amount(fluid) + (old junction).amount(fluid)
@@ -42,6 +43,7 @@ fn Branch.send(edit self, flow: Flow, edit junction: Mix) {
 
 // Makes the moves that go toward the syringe.
 fn Branch.receive(edit self, flow: Flow, edit junction: Mix) {
+  claim @volume() == (old self).volume() - min(flow.to_junction, 0)
   claim every fluid: Fluid {
     @amount(fluid) + junction.amount(fluid)
       == (old self).amount(fluid) + (old junction).amount(fluid)
@@ -93,12 +95,20 @@ pub fn Plumbing.new(loads: [Load], priming: Picoliters) -> Plumbing {
 pub fn Plumbing.carry(edit self, flows: [Flow], outflow: Picoliters) {
   require flows.size == @branches.size
 
-  claim @outlet.volume == old @outlet.volume + outflow
+  claim @outlet.volume == old @outlet.volume + outflow and @branches.size == old @branches.size
+  claim every at in 0..flows.size {
+    @branches[at].volume() == (old @branches)[at].volume() - flows[at].to_junction
+  }
 
   var junction = Mix.empty()
   for pump, flow in flows {
     invariant every fluid: Fluid {
       in_branches(@branches, fluid) + junction.amount(fluid) == in_branches(old @branches, fluid)
+    }
+
+    invariant every at in 0..flows.size {
+      @branches[at].volume()
+        == (old @branches)[at].volume() - if at < pump { max(flows[at].to_junction, 0) } else { 0 }
     }
 
     @branches[pump].send(flow, edit junction)
@@ -114,6 +124,12 @@ pub fn Plumbing.carry(edit self, flows: [Flow], outflow: Picoliters) {
     invariant every fluid: Fluid {
       in_branches(@branches, fluid) + junction.amount(fluid) + @shared.amount(fluid)
         == in_branches(old @branches, fluid) + (old @shared).amount(fluid)
+    }
+
+    invariant every at in 0..flows.size {
+      @branches[at].volume()
+        == (old @branches)[at].volume()
+          - if at < pump { flows[at].to_junction } else { max(flows[at].to_junction, 0) }
     }
 
     @branches[pump].receive(flow, edit junction)

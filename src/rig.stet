@@ -1,0 +1,107 @@
+// The bench in motion: its motors, plungers and fluids, stepped one tick at a time.
+import ./bench { Bench, Line, Pump }
+import ./hydraulics { Chamber, Move, SharedLine }
+import ./motor { Milliseconds, Motor }
+import ./plumbing { Flow, Load, Plumbing }
+
+// A place that can be blocked: the downstream end of the shared line, or of one pump's line.
+pub type Site = shared | pump(Size)
+
+// Each list has an item for each pump.
+pub type Rig {
+  pub readonly pumps: List<Pump>,
+  pub readonly shared_line: Line,
+  pub readonly now: Milliseconds,
+  pub readonly motors: List<Motor>,
+  plungers: List<Int>,  // How far each has moved, in picoliters.
+  pub readonly plumbing: Plumbing,
+}
+  // Once a pump's alarm has sounded, its motor never changes again.
+  claim every method {
+    @motors.size == old @motors.size and every at in 0..@motors.size {
+      if (old @motors)[at].alarm is not none { @motors[at] == (old @motors)[at] }
+    }
+  }
+  claim every method { @plumbing.loaded == old @plumbing.loaded }
+
+// Everything starts primed, at rest and at the air's pressure.
+pub fn Rig.new(bench: Bench) -> Rig {
+  pumps = bench.pumps.values()
+  loads = pumps.map(pump => Load {
+    syringe: pump.syringe.volume_ml.units,
+    line: pump.line.volume_ul.units,
+  })
+
+  Rig {
+    pumps,
+    shared_line: bench.shared_line,
+    now: 0,
+    motors: List.filled(pumps.size, Motor.new()),
+    plungers: List.filled(pumps.size, 0),
+    plumbing: Plumbing.new(loads, bench.shared_line.volume_ul.units),
+  }
+}
+
+// The net volume that has left a pump's line for the junction.
+pub fn Rig.pumped(self, at: Size) -> Int {
+  branch = @plumbing.branches[at]
+  @plumbing.loaded[at] - branch.syringe.volume - branch.line.volume
+}
+
+// Pressures aren't stored. They follow from the fluid that each place holds.
+pub fn Rig.chamber(self, at: Size, is_blocked: Bool = false) -> Chamber {
+  Chamber {
+    pump: @pumps[at],
+    compression: @motors[at].travel(@pumps[at]) - @plungers[at],
+    stretch: @plungers[at] - @pumped(at),
+    is_blocked,
+  }
+}
+
+pub fn Rig.shared(self, is_blocked: Bool = false) -> SharedLine {
+  stretch = @plumbing.shared.volume - @shared_line.volume_ul.units
+  SharedLine { line: @shared_line, stretch, is_blocked }
+}
+
+// What has to leave a syringe for it to be left with its share of the chamber's stretch.
+fn Rig.flow(self, at: Size, move: Move) -> Flow {
+  claim result.to_junction == move.flow
+
+  chamber = @chamber(at)
+  stretch = hydraulics.syringe_stretch(chamber.pump, chamber.stretch + move.slip - move.flow)
+  stays = chamber.pump.syringe.volume_ml.units - @plungers[at] - move.slip + stretch
+  Flow { from_syringe: @plumbing.branches[at].syringe.volume - stays, to_junction: move.flow }
+}
+
+// Moves the plungers and the fluids, in answer to the steps that the motors have just taken.
+fn Rig.respond(edit self, blocked: [Site], tick_ms: Int) {
+  chambers = List.filled_by(@pumps.size, at => @chamber(at, blocked.has(:pump(at))))
+  solution = hydraulics.solve(chambers, @shared(blocked.has(:shared)), tick_ms)
+  flows = List.filled_by(@pumps.size, at => @flow(at, solution.moves[at]))
+  @plumbing.carry(flows, solution.outflow)
+  for at, move in solution.moves { @plungers[at] += move.slip }
+}
+
+// Runs one tick, which ends at `until`. A pump reads its force at the end, after that tick's steps.
+pub fn Rig.tick(edit self, until: Milliseconds, blocked: [Site]) {
+  require until > @now
+
+  claim @now == until
+
+  // Nothing passes a blockage, and nothing comes back through a valve.
+  claim if blocked.has(:shared) { @plumbing.outlet.volume == old @plumbing.outlet.volume }
+  claim every at in 0..@pumps.size {
+    spec gain = @plumbing.branches[at].volume() - (old @plumbing).branches[at].volume()
+    (if blocked.has(:pump(at)) { gain == 0 })
+      and (if @pumps[at].line.valve_mmhg is not none { gain <= 0 })
+  }
+
+  was_running = List.filled_by(@pumps.size, at => @motors[at].is_running(@pumps[at], @now, until))
+  for at, pump in @pumps { @motors[at].advance(pump, until) }
+  @respond(blocked, until - @now)
+  for at, pump in @pumps {
+    if was_running[at] { @motors[at].sense(pump, @chamber(at).force(), until) }
+  }
+
+  @now = until
+}
