@@ -1,0 +1,150 @@
+// Checks the rig against a plain model of the same physics, and against its rules on extreme
+// benches.
+import ./bench { Bench, Drive, Line, Pump, Syringe }
+import ./rig { Rig, Site }
+
+// The plain model works in microliters and seconds. It takes explicit steps of a millisecond, and
+// solves nothing.
+type ModelPump { motor: F64 = 0.0, plunger: F64 = 0.0, pumped: F64 = 0.0, alarm_s: F64? = none }
+type Model { pumps: List<ModelPump>, delivered: F64 = 0.0 }
+
+fn model_flow(line: Line, drop: F64) -> F64 {
+  driving = if line.valve_mmhg is some(opening) { max(drop - opening, 0.0) } else { drop }
+  driving / line.resistance_mmhg_per_ml_h * 1000.0 / 3600.0
+}
+
+fn Model.step(edit self, bench: Bench, pumps: [Pump], seconds: F64, blocked: [Site]) {
+  stored = @pumps.sum(pump => pump.pumped) - @delivered
+  junction = stored / bench.shared_line.compliance_ul_per_mmhg
+  if not blocked.has(:shared) {
+    @delivered += model_flow(bench.shared_line, junction) * 0.001
+  }
+
+  for at, pump in pumps {
+    edit state = @pumps[at]
+    step = F64(pump.drive.step_ul)
+    if state.alarm_s is none {
+      state.motor = (F64(pump.rate_ml_h) / 3.6 * seconds / step).floor() * step
+    }
+
+    drive = pump.drive.compliance_ul_per_mmhg
+    chamber = pump.syringe.compliance_ul_per_mmhg + pump.line.compliance_ul_per_mmhg
+    push = (state.motor - state.plunger) / drive - (state.plunger - state.pumped) / chamber
+    if push.abs() > pump.syringe.static_friction_mmhg {
+      state.plunger += (push - push.sign() * pump.syringe.sliding_friction_mmhg) * drive * chamber
+        / (drive + chamber)
+    }
+
+    pressure = (state.plunger - state.pumped) / chamber
+    if not blocked.has(:pump(at)) {
+      state.pumped += model_flow(pump.line, pressure - junction) * 0.001
+    }
+
+    force = (state.motor - state.plunger) / drive
+    if pump.rate_ml_h > 0 and state.alarm_s is none and force >= pump.alarm_mmhg {
+      state.alarm_s = seconds
+    }
+  }
+}
+
+type Level = Int where 0 <= it <= 3
+type LineChoice { compliance: Level, resistance: Level, valve: Level? }
+type PumpChoice { rate: Level, friction: Level, stiffness: Level, line: LineChoice }
+
+fn LineChoice.line(self) -> Line {
+  Line {
+    volume_ul: 20,
+    compliance_ul_per_mmhg: [0.02, 0.05, 0.1, 0.3][@compliance],
+    resistance_mmhg_per_ml_h: [0.3, 0.5, 1.0, 4.0][@resistance],
+    valve_mmhg: @valve.map(level => 10.0 * F64(level)),
+  }
+}
+
+// Its two frictions are equal. Otherwise one late slip would shift all of those after it.
+fn PumpChoice.pump(self) -> Pump {
+  friction = 15.0 * F64(@friction)
+  Pump {
+    rate_ml_h: bench.MillilitersPerHour([0, 2, 7, 18][@rate]),
+    stop_s: none,
+    alarm_mmhg: 250.0,
+    drive: Drive { step_ul: 0.05, compliance_ul_per_mmhg: [0.02, 0.05, 0.1, 0.2][@stiffness] },
+    syringe: Syringe {
+      volume_ml: 10,
+      compliance_ul_per_mmhg: 0.1,
+      static_friction_mmhg: friction,
+      sliding_friction_mmhg: friction,
+    },
+    line: @line.line(),
+  }
+}
+
+fn named(pumps: [Pump]) -> Map<Text, Pump> {
+  var by_name = Map<Text, Pump>()
+  for at, pump in pumps { by_name["pump {at}"] = pump }
+  by_name
+}
+
+// Each of the three phases lasts 15 s, and may have the shared line or one pump's line blocked.
+test "the rig matches a plain model" (
+  choices: [PumpChoice; 3],
+  shared: LineChoice,
+  phases: [Level?; 3],
+) {
+  set_time_limit(120s)
+  pumps = choices.map(choice => choice.pump())
+  setup = Bench { duration_s: 45, pumps: named(pumps), shared_line: shared.line() }
+  var rig = Rig.new(setup), model = Model { pumps: List.filled(3, ModelPump {}) }
+  for phase in phases {
+    blocked: List<Site> = match phase {
+      none => []
+      some(0) => [:shared]
+      some(level) => [:pump(level - 1)]
+    }
+
+    for _ in 0..3000 {
+      for ms in 1..=5 {
+        model.step(setup, pumps, F64(rig.now + ms) / 1000.0, blocked)
+      }
+
+      rig.tick(rig.now + 5, blocked)
+    }
+
+    expect (F64(rig.plumbing.outlet.volume) / 1e6 - model.delivered).abs() < 0.25
+    for at, expected in model.pumps {
+      expect (F64(rig.pumped(at)) / 1e6 - expected.pumped).abs() < 0.25
+      alarm_s = F64(rig.motors[at].alarm?.at else rig.now) / 1000.0
+      expect (alarm_s - (expected.alarm_s else F64(rig.now) / 1000.0)).abs() < 0.25
+    }
+  }
+}
+
+type Tick { length: Int where 1 <= it <= 100_000_000, blocked: Level? }
+
+// The generated values favor the ends of each range that a bench file allows.
+test "any bench keeps its fluids, and no pressure falls below the air's" (
+  pumps: [Pump; 3],
+  shared_line: Line,
+  ticks: [Tick; 40],
+) {
+  var rig = Rig.new(Bench { duration_s: 1, pumps: named(pumps), shared_line })
+  for tick in ticks {
+    blocked: List<Site> = match tick.blocked {
+      none => []
+      some(0) => [:shared]
+      some(level) => [:pump(level - 1)]
+    }
+
+    rig.tick(rig.now + tick.length, blocked)
+
+    // Rounding may leave a place a few picoliters short.
+    expect rig.shared().stretch >= -10
+    for at in 0..3 {
+      expect rig.chamber(at).stretch >= -10 and rig.chamber(at).compression >= 0
+    }
+  }
+
+  for fluid in 0..=3 {
+    account = rig.plumbing.account(fluid)
+    expect account.in_pumps + account.in_shared_line + account.delivered == account.loaded
+  }
+}
