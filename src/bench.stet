@@ -55,11 +55,22 @@ pub data Pump {
   line: Line,
 } where (stop_s else start_s) >= start_s, "stop_s is before start_s"
 
+// It closes the downstream end of a line, until the earlier of its two times to clear, if it has
+// any.
+pub data Blockage {
+  line: Text,  // A pump's name, or "shared".
+  at_s: Time,
+  alarm_within_s: Time,
+  clear_after_s: Period? = none,
+  clear_after_alarm_s: Time? = none,
+}
+
 pub data Bench {
   duration_s: Period,
   tick_s: Period = 0.1,
   pumps: Map<Text, Pump>,  // A pump's name is also that of its fluid.
   shared_line: Line,
+  blockages: Map<Text, Blockage> = Map(),
 }
 
 pub Bench is Json
@@ -85,6 +96,20 @@ fn Bench.check(self) {
   for name, _ in @pumps {
     if not is_name(name) or name == priming_name or name == shared_name {
       fail Invalid { message: "pumps: {json.quote(name)} can't be a pump's name" }
+    }
+  }
+
+  for name, blockage in @blockages {
+    if not is_name(name) {
+      fail Invalid { message: "blockages: {json.quote(name)} can't be a blockage's name" }
+    }
+
+    if blockage.line != shared_name and not @pumps.has(blockage.line) {
+      fail Invalid { message: "blockages.{name}.line: must be a pump's name or \"{shared_name}\"" }
+    }
+
+    if blockage.at_s >= @duration_s {
+      fail Invalid { message: "blockages.{name}.at_s: must be before the end of the run" }
     }
   }
 }

@@ -48,3 +48,17 @@ test "a pump's name can't be mistaken for something else" {
 test "a bench needs a pump" {
   expect Bench { ..samples.one_pump(), pumps: Map() }.check() fails Invalid { .. }
 }
+
+fn blockage_refusal(name: Str, line: Str, at_s: Str) -> Text {
+  blockage = "\"{name}\": \{ \"line\": \"{line}\", \"at_s\": {at_s}, \"alarm_within_s\": 60 }"
+  refusal("600,", "600, \"blockages\": \{ {blockage} },")
+}
+
+test "a blockage has to be on a line of the bench, and within the run" {
+  expect blockage_refusal("kink", each("red", "shared"), "599.999") == "accepted"
+  expect blockage_refusal("", "red", "0") == `blockages: "" can't be a blockage's name`
+  expect blockage_refusal("kink", "blue", "0")
+    == `blockages.kink.line: must be a pump's name or "shared"`
+  expect blockage_refusal("kink", "red", "600")
+    == "blockages.kink.at_s: must be before the end of the run"
+}
