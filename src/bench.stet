@@ -75,6 +75,13 @@ pub data Bench {
 
 pub Bench is Json
 
+// The fluids, in the order of their numbers.
+pub fn Bench.fluid_names(self) -> List<Text> {
+  var names = @pumps.keys()
+  names.push(priming_name)
+  names
+}
+
 // The file isn't a bench. The message says where and why.
 pub data Invalid { message: Text }
 

@@ -1,0 +1,67 @@
+// What came of one run of a bench.
+import ./bench { Microliters, Seconds }
+import ./script { Detection }
+
+pub table Ending | words: Str {
+  running        | "running"
+  idle           | "idle"
+  empty          | "empty"
+  alarm          | "alarm"
+  false_alarm    | "false alarm"
+}
+
+pub data PumpResult {
+  name: Text,
+  ending: Ending,
+  alarm_s: Seconds?,
+  steps: Int,
+  set_ul: Microliters,
+  pumped_ul: Microliters,     // The net volume of any fluid that left its line.
+  delivered_ul: Microliters,  // The volume of its own fluid that passed the outlet.
+  error_percent: F64?,        // Delivered against set. There's none if nothing was set.
+}
+
+pub data BlockageResult {
+  name: Text,
+  line: Text,
+  at_s: Seconds,
+  alarm_within_s: Seconds,
+  detection: Detection,
+  alarm_delay_s: Seconds?,
+  alarmed_pump: Text?,
+  cleared_s: Seconds?,
+}
+
+pub data FluidResult {
+  name: Text,
+  loaded_ul: Microliters,
+  in_pumps_ul: Microliters,
+  in_shared_line_ul: Microliters,
+  delivered_ul: Microliters,
+}
+
+// The worst comes first.
+pub table Verdict | words: Str {
+  missed_alarm    | "FAIL: missed alarm"
+  late_alarm      | "FAIL: late alarm"
+  false_alarm     | "FAIL: false alarm"
+  passed          | "pass"
+}
+
+pub data Outcome {
+  pumps: List<PumpResult>,
+  blockages: List<BlockageResult>,
+  fluids: List<FluidResult>,
+}
+
+pub fn Outcome.verdict(self) -> Verdict {
+  claim (result == :missed_alarm) == any blockage in @blockages { blockage.detection == :missed }
+  claim (result == :passed)
+    == ((every blockage in @blockages { blockage.detection == :on_time })
+      and every pump in @pumps { pump.ending != :false_alarm })
+
+  if @blockages.any(blockage => blockage.detection == :missed) { return :missed_alarm }
+  if @blockages.any(blockage => blockage.detection == :late) { return :late_alarm }
+  if @pumps.any(pump => pump.ending == :false_alarm) { return :false_alarm }
+  :passed
+}

@@ -1,0 +1,147 @@
+// Runs a bench from start to end, and measures what happens.
+import ./bench { Bench, Microliters, Seconds }
+import ./motor { Milliseconds }
+import ./outcome { BlockageResult, Ending, FluidResult, Outcome, PumpResult }
+import ./rig { Rig, Site }
+import ./script { Episode, Raised }
+
+pub type Run {
+  setup: read Bench,
+  pub readonly rig: Rig,
+  episodes: List<Episode>,
+  false_alarms: List<Size>,  // The pumps that alarmed with no blockage holding them back.
+}
+  // An alarm that a blockage is credited with really sounded.
+  claim every episode in @episodes {
+    if episode.alarm is some(raised) { has_sounded(@rig, raised) }
+  }
+
+spec fn has_sounded(rig: Rig, raised: Raised) -> Bool {
+  raised.pump < rig.motors.size
+    and rig.motors[raised.pump].alarm is some(alarm)
+    and alarm.at == raised.at
+}
+
+pub fn Run.new(setup: Bench) -> Run {
+  episodes = setup.blockages.values().map(blockage => Episode.new(setup, blockage))
+  Run { setup, rig: Rig.new(setup), episodes, false_alarms: [] }
+}
+
+pub fn Run.is_over(self) -> Bool { @rig.now >= @setup.duration_s.units }
+
+// A tick is cut short where a blockage begins or clears, so that even a brief one has its effect.
+fn Run.end_of_tick(self) -> Milliseconds {
+  tick = @setup.tick_s.units
+  var until = min((@rig.now / tick + 1) * tick, @setup.duration_s.units)
+  for episode in @episodes {
+    if episode.next_change(@rig.now) is some(change) { until = min(until, change) }
+  }
+
+  until
+}
+
+pub fn Run.step(edit self) {
+  require not @is_over()
+
+  from = @rig.now
+  until = @end_of_tick()
+  blocked =
+    @episodes.filter_map(episode => if episode.is_in_place(from) { episode.site } else { none })
+  @rig.tick(until, blocked)
+  for pump in 0..@rig.motors.size {
+    if @rig.motors[pump].alarm?.at == until { @credit(Raised { pump, at: until }, from, blocked) }
+  }
+}
+
+fn Run.credit(edit self, alarm: Raised, from: Milliseconds, blocked: [Site]) {
+  proved require has_sounded(@rig, alarm)
+
+  if not @episodes.any(episode => episode.holds_back(alarm.pump, from, blocked)) {
+    @false_alarms.push(alarm.pump)
+  }
+
+  for edit episode in @episodes { episode.hear(alarm, from, blocked) }
+}
+
+fn Run.ending(self, at: Size) -> Ending {
+  motor = @rig.motors[at]
+  if @false_alarms.has(at) { return :false_alarm }
+  if motor.alarm is not none { return :alarm }
+  if motor.is_empty(@rig.pumps[at]) { return :empty }
+  if motor.is_running(@rig.pumps[at], @rig.now - 1, @rig.now) { :running } else { :idle }
+}
+
+fn Run.pump_result(self, at: Size, name: Str) -> PumpResult {
+  set = motor.set_volume(@rig.pumps[at], @rig.now)
+  delivered = @rig.plumbing.outlet.amount(at)
+  PumpResult {
+    name,
+    ending: @ending(at),
+    alarm_s: @rig.motors[at].alarm.map(alarm => Seconds.units(alarm.at)),
+    steps: @rig.motors[at].steps,
+    set_ul: Microliters.units(set),
+    pumped_ul: Microliters.units(@rig.pumped(at)),
+    delivered_ul: Microliters.units(delivered),
+    error_percent: if set > 0 { 100.0 * F64(delivered - set) / F64(set) } else { none },
+  }
+}
+
+fn Run.blockage_result(self, at: Size, name: Str) -> BlockageResult {
+  episode = @episodes[at]
+  BlockageResult {
+    name,
+    line: episode.blockage.line,
+    at_s: episode.blockage.at_s,
+    alarm_within_s: episode.blockage.alarm_within_s,
+    detection: episode.detection(),
+    alarm_delay_s: episode.alarm_delay().map(delay => Seconds.units(delay)),
+    alarmed_pump: episode.alarm.map(alarm => @setup.pumps.keys()[alarm.pump]),
+    cleared_s: if episode.clears_at() is some(end) and end <= @rig.now {
+      Seconds.units(end)
+    } else {
+      none
+    },
+  }
+}
+
+fn Run.fluid_result(self, fluid: Size, name: Str) -> FluidResult {
+  claim result.in_pumps_ul + result.in_shared_line_ul + result.delivered_ul == result.loaded_ul
+
+  account = @rig.plumbing.account(fluid)
+  FluidResult {
+    name,
+    loaded_ul: Microliters.units(account.loaded),
+    in_pumps_ul: Microliters.units(account.in_pumps),
+    in_shared_line_ul: Microliters.units(account.in_shared_line),
+    delivered_ul: Microliters.units(account.delivered),
+  }
+}
+
+fn Run.outcome(self) -> Outcome {
+  pump_names = @setup.pumps.keys()
+  blockage_names = @setup.blockages.keys()
+  fluid_names = @setup.fluid_names()
+  Outcome {
+    pumps: List.filled_by(@rig.motors.size, at => @pump_result(at, pump_names[at])),
+    blockages: List.filled_by(blockage_names.size, at => @blockage_result(at, blockage_names[at])),
+    fluids: List.filled_by(fluid_names.size, at => @fluid_result(at, fluid_names[at])),
+  }
+}
+
+pub fn simulate(setup: Bench) -> Outcome {
+  // Every blockage is reported, and it's missed unless a pump alarmed after it began.
+  claim result.blockages.size == setup.blockages.size
+  claim every blockage in result.blockages {
+    blockage.detection == :missed
+      or any pump in result.pumps { pump.alarm_s is some(time) and time > blockage.at_s }
+  }
+
+  claim result.fluids.size == setup.pumps.size + 1
+  claim every fluid in result.fluids {
+    fluid.in_pumps_ul + fluid.in_shared_line_ul + fluid.delivered_ul == fluid.loaded_ul
+  }
+
+  var run = Run.new(setup)
+  while not run.is_over() { run.step() }
+  run.outcome()
+}

@@ -1,0 +1,74 @@
+import ./bench { Blockage, Pump }
+import ./samples
+
+fn with_blockage(blockage: Blockage) -> Bench {
+  Bench { ..samples.one_pump(), blockages: Map.of_pairs([("clamp", blockage)]) }
+}
+
+const clamp = Blockage { line: "shared", at_s: 100, alarm_within_s: 400 }
+
+test "delivery falls short by the shared line's volume and the tubing's stretch" {
+  outcome = simulate(samples.one_pump())
+  red = outcome.pumps[0]
+  expect (red.ending, red.steps, red.set_ul) == (:running, 60_000, 600)
+
+  // The pump holds 0.72 uL at 0.72 mmHg, and the shared line another 0.036.
+  expect (red.pumped_ul - 599.28).abs() < 0.001 and (red.delivered_ul - 499.244).abs() < 0.001
+  expect red.error_percent is some(error) and error.is_near(-16.793, 0.001)
+  expect outcome.fluids.map(fluid => (fluid.name, fluid.loaded_ul))
+    == [("red", 50_100), ("priming", 100)]
+  expect outcome.fluids[1].delivered_ul == 100 and outcome.verdict() == :passed
+}
+
+test "an alarm comes when the flow has filled the compliance" {
+  (limit, verdict) = each((330, outcome.Verdict.passed), (329, outcome.Verdict.late_alarm))
+  result = simulate(with_blockage(Blockage {
+    ..clamp,
+    alarm_within_s: Seconds(limit),
+    clear_after_alarm_s: 5,
+  }))
+
+  // It takes 330 uL to reach 300 mmHg, and the flowing line already held 0.8.
+  blockage = result.blockages[0]
+  expect (blockage.alarm_delay_s, blockage.cleared_s, blockage.alarmed_pump)
+    == (329.3, 434.3, "red")
+  expect (result.pumps[0].ending, result.pumps[0].steps) == (:alarm, 42_930)
+  expect result.verdict() == verdict
+}
+
+test "a blockage is missed, whatever kept the alarm from coming" {
+  var setup = with_blockage(clamp)
+  edit red = setup.pumps["red"]
+  match each(0..5) {
+    0 => setup.duration_s = 400
+    1 => red.stop_s = 200
+    2 => red.syringe.volume_ml = 0.2
+    3 => red.rate_ml_h = 0
+    else => setup.blockages["clamp"].clear_after_s = 300
+  }
+
+  result = simulate(setup)
+  expect result.blockages[0].alarm_delay_s is none and result.verdict() == :missed_alarm
+}
+
+test "a second blockage is missed if the first one's alarm stopped the pump" {
+  var setup = with_blockage(Blockage { ..clamp, clear_after_alarm_s: 0 })
+  setup.blockages["kink"] = Blockage { ..clamp, line: "red", at_s: 500 }
+  result = simulate(setup)
+  expect result.blockages.map(blockage => blockage.detection) == [:on_time, :missed]
+  expect result.verdict() == :missed_alarm
+}
+
+test "friction above the alarm's limit raises a false alarm" {
+  var setup = samples.one_pump()
+  setup.pumps["red"].syringe.static_friction_mmhg = 301.0
+  result = simulate(setup)
+  expect (result.pumps[0].ending, result.pumps[0].alarm_s) == (:false_alarm, 120)
+  expect result.verdict() == :false_alarm
+}
+
+test "a blockage that's shorter than a tick isn't stepped over" {
+  var setup = with_blockage(Blockage { ..clamp, at_s: 10, clear_after_s: 340 })
+  setup.tick_s = 600
+  expect simulate(setup).pumps[0].alarm_s == 350
+}
