@@ -1,0 +1,79 @@
+// The outcome of one run, as tables for a person to read.
+import unicode { Align }
+import ./bench { Microliters, Seconds }
+import ./outcome { BlockageResult, FluidResult, Outcome, PumpResult }
+import ./script { Detection }
+
+pub fn seconds(time: Seconds?) -> Text {
+  if time is some(known) { known.text().without_trailing_zeros() } else { "-" }
+}
+
+pub fn volume(amount: Microliters) -> Text { F64(amount).to_fixed(1) }
+
+pub fn percent(share: F64?) -> Text {
+  if share is some(known) { known.to_fixed(1) } else { "-" }
+}
+
+// The first `word_columns` columns hold words, and the rest hold numbers.
+pub fn grid(headings: [Str], word_columns: Int, rows: [List<Text>]) -> Text {
+  alignments =
+    List.filled_by(headings.size, at => if at < word_columns { Align.left } else { Align.right })
+  var all: List<List<Text>> = [headings.map(heading => copy heading)]
+  all.extend(rows)
+  unicode.format_table(all, alignments)
+}
+
+table detection_words(detection: Detection) -> Str {
+  :missed  => "MISSED"
+  :late    => "LATE"
+  :on_time => "on time"
+}
+
+fn deliveries(pumps: [PumpResult]) -> Text {
+  headings = [
+    "pump", "at end", "alarm s", "steps", "set uL", "pumped uL", "delivered uL", "error %",
+  ]
+  grid(headings, 2, pumps.map(pump => [
+    pump.name,
+    pump.ending.words,
+    seconds(pump.alarm_s),
+    "{pump.steps}",
+    volume(pump.set_ul),
+    volume(pump.pumped_ul),
+    volume(pump.delivered_ul),
+    percent(pump.error_percent),
+  ]))
+}
+
+fn alarms(blockages: [BlockageResult]) -> Text {
+  headings = ["blockage", "line", "alarm", "from", "at s", "alarm delay s", "limit s", "cleared s"]
+  grid(headings, 4, blockages.map(blockage => [
+    blockage.name,
+    blockage.line,
+    detection_words(blockage.detection),
+    blockage.alarmed_pump else "-",
+    seconds(blockage.at_s),
+    seconds(blockage.alarm_delay_s),
+    seconds(blockage.alarm_within_s),
+    seconds(blockage.cleared_s),
+  ]))
+}
+
+fn accounts(fluids: [FluidResult]) -> Text {
+  headings = ["fluid", "loaded uL", "in pumps uL", "in shared line uL", "delivered uL"]
+  grid(headings, 1, fluids.map(fluid => [
+    fluid.name,
+    volume(fluid.loaded_ul),
+    volume(fluid.in_pumps_ul),
+    volume(fluid.in_shared_line_ul),
+    volume(fluid.delivered_ul),
+  ]))
+}
+
+pub fn text(outcome: Outcome) -> Text {
+  var sections: List<Text> = [deliveries(outcome.pumps)]
+  if not outcome.blockages.is_empty() { sections.push(alarms(outcome.blockages)) }
+  sections.push(accounts(outcome.fluids))
+  sections.push("{outcome.verdict().words}\n")
+  sections.join("\n")
+}
