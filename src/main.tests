@@ -16,6 +16,11 @@ fn with_tool(scene: fn()) {
 
 test "run reports deliveries, alarms and each fluid's account" with scenarios {
   expected = """
+    First drop at the outlet: 1.7 s
+
+    pump  flow delay s  arrival delay s  backflow uL  foreign uL  peak mmHg
+    red            1.7            434.4          0.0         0.0      300.1
+
     pump  at end  alarm s  steps  set uL  pumped uL  delivered uL  error %
     red   alarm     429.3  42930   600.0      429.3         329.3    -45.1
 

@@ -19,6 +19,11 @@ pub data PumpResult {
   pumped_ul: Microliters,     // The net volume of any fluid that left its line.
   delivered_ul: Microliters,  // The volume of its own fluid that passed the outlet.
   error_percent: F64?,        // Delivered against set. There's none if nothing was set.
+  flow_delay_s: Seconds?,     // From its start until a drop had left its line.
+  arrival_delay_s: Seconds?,  // From its start until a drop of its fluid had passed the outlet.
+  backflow_ul: Microliters,
+  foreign_ul: Microliters,
+  peak_mmhg: F64,
 }
 
 pub data BlockageResult {
@@ -49,6 +54,7 @@ pub table Verdict | words: Str {
 }
 
 pub data Outcome {
+  first_drop_s: Seconds?,  // When a drop of anything had passed the outlet.
   pumps: List<PumpResult>,
   blockages: List<BlockageResult>,
   fluids: List<FluidResult>,

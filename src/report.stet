@@ -29,6 +29,20 @@ table detection_words(detection: Detection) -> Str {
   :on_time => "on time"
 }
 
+fn startup(outcome: Outcome) -> Text {
+  headings = ["pump", "flow delay s", "arrival delay s", "backflow uL", "foreign uL", "peak mmHg"]
+  rows: List<List<Text>> = outcome.pumps.map(pump => [
+    pump.name,
+    seconds(pump.flow_delay_s),
+    seconds(pump.arrival_delay_s),
+    volume(pump.backflow_ul),
+    volume(pump.foreign_ul),
+    pump.peak_mmhg.to_fixed(1),
+  ])
+  first_drop = if outcome.first_drop_s is some(time) { "{seconds(time)} s" } else { "never" }
+  "First drop at the outlet: {first_drop}\n\n{grid(headings, 1, rows)}"
+}
+
 fn deliveries(pumps: [PumpResult]) -> Text {
   headings = [
     "pump", "at end", "alarm s", "steps", "set uL", "pumped uL", "delivered uL", "error %",
@@ -71,7 +85,7 @@ fn accounts(fluids: [FluidResult]) -> Text {
 }
 
 pub fn text(outcome: Outcome) -> Text {
-  var sections: List<Text> = [deliveries(outcome.pumps)]
+  var sections: List<Text> = [startup(outcome), deliveries(outcome.pumps)]
   if not outcome.blockages.is_empty() { sections.push(alarms(outcome.blockages)) }
   sections.push(accounts(outcome.fluids))
   sections.push("{outcome.verdict().words}\n")

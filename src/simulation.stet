@@ -1,5 +1,6 @@
 // Runs a bench from start to end, and measures what happens.
 import ./bench { Bench, Microliters, Seconds }
+import ./gauges { PumpGauge }
 import ./motor { Milliseconds }
 import ./outcome { BlockageResult, Ending, FluidResult, Outcome, PumpResult }
 import ./rig { Rig, Site }
@@ -10,6 +11,8 @@ pub type Run {
   pub readonly rig: Rig,
   episodes: List<Episode>,
   false_alarms: List<Size>,  // The pumps that alarmed with no blockage holding them back.
+  gauges: List<PumpGauge>,
+  first_drop_at: Milliseconds? = none,
 }
   // An alarm that a blockage is credited with really sounded.
   claim every episode in @episodes {
@@ -24,7 +27,8 @@ spec fn has_sounded(rig: Rig, raised: Raised) -> Bool {
 
 pub fn Run.new(setup: Bench) -> Run {
   episodes = setup.blockages.values().map(blockage => Episode.new(setup, blockage))
-  Run { setup, rig: Rig.new(setup), episodes, false_alarms: [] }
+  gauges = List.filled(setup.pumps.size, PumpGauge.new())
+  Run { setup, rig: Rig.new(setup), episodes, false_alarms: [], gauges }
 }
 
 pub fn Run.is_over(self) -> Bool { @rig.now >= @setup.duration_s.units }
@@ -51,6 +55,14 @@ pub fn Run.step(edit self) {
   for pump in 0..@rig.motors.size {
     if @rig.motors[pump].alarm?.at == until { @credit(Raised { pump, at: until }, from, blocked) }
   }
+
+  @watch()
+}
+
+fn Run.watch(edit self) {
+  drop = @setup.drop_ul.units
+  if @first_drop_at is none and @rig.plumbing.outlet.volume >= drop { @first_drop_at = @rig.now }
+  for pump in 0..@gauges.size { @gauges[pump].watch(@rig, pump, drop) }
 }
 
 fn Run.credit(edit self, alarm: Raised, from: Milliseconds, blocked: [Site]) {
@@ -74,6 +86,8 @@ fn Run.ending(self, at: Size) -> Ending {
 fn Run.pump_result(self, at: Size, name: Str) -> PumpResult {
   set = motor.set_volume(@rig.pumps[at], @rig.now)
   delivered = @rig.plumbing.outlet.amount(at)
+  gauge = @gauges[at]
+  start = @rig.pumps[at].start_s
   PumpResult {
     name,
     ending: @ending(at),
@@ -83,6 +97,11 @@ fn Run.pump_result(self, at: Size, name: Str) -> PumpResult {
     pumped_ul: Microliters.units(@rig.pumped(at)),
     delivered_ul: Microliters.units(delivered),
     error_percent: if set > 0 { 100.0 * F64(delivered - set) / F64(set) } else { none },
+    flow_delay_s: gauge.flowed_at.map(time => Seconds.units(time) - start),
+    arrival_delay_s: gauge.arrived_at.map(time => Seconds.units(time) - start),
+    backflow_ul: Microliters.units(gauge.backflow),
+    foreign_ul: Microliters.units(gauge.foreign),
+    peak_mmhg: gauge.peak_mmhg,
   }
 }
 
@@ -122,6 +141,7 @@ fn Run.outcome(self) -> Outcome {
   blockage_names = @setup.blockages.keys()
   fluid_names = @setup.fluid_names()
   Outcome {
+    first_drop_s: @first_drop_at.map(time => Seconds.units(time)),
     pumps: List.filled_by(@rig.motors.size, at => @pump_result(at, pump_names[at])),
     blockages: List.filled_by(blockage_names.size, at => @blockage_result(at, blockage_names[at])),
     fluids: List.filled_by(fluid_names.size, at => @fluid_result(at, fluid_names[at])),

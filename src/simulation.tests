@@ -72,3 +72,42 @@ test "a blockage that's shorter than a tick isn't stepped over" {
   setup.tick_s = 600
   expect simulate(setup).pumps[0].alarm_s == 350
 }
+
+test "startup waits for the slack, the friction, the valve and the shared line" {
+  var setup = samples.one_pump()
+  edit red = setup.pumps["red"]
+  red.start_s = 50
+  red.drive.slack_ul = 30
+  red.syringe.static_friction_mmhg = 50.0
+  red.syringe.sliding_friction_mmhg = 50.0
+  red.line.valve_mmhg = 40.0
+  result = simulate(setup)
+
+  // At 1 uL/s: 30 of slack, 20 against friction, 40 to open the valve, the drop, and 0.7 of
+  // stretch.
+  expect result.pumps[0].flow_delay_s == 91.7 and result.first_drop_s == 141.7
+  expect result.pumps[0].arrival_delay_s == 191.8
+}
+
+test "a pump that never gets going has no startup delay to report" {
+  var setup = samples.one_pump()
+  setup.pumps["red"].drive.slack_ul = 600
+  result = simulate(setup)
+  expect result.first_drop_s is none
+  expect result.pumps[0].flow_delay_s is none and result.pumps[0].arrival_delay_s is none
+}
+
+test "a blocked outlet pushes marked fluid into a neighbor, unless that has a valve" {
+  has_valve = each(false, true)
+  var setup = Bench { ..with_blockage(Blockage { ..clamp, at_s: 0 }), duration_s: 700 }
+  setup.pumps["blue"] = samples.pump(0)
+  if has_valve { setup.pumps["blue"].line.valve_mmhg = 0.0 }
+  result = simulate(setup)
+
+  // The neighbor takes up 1 uL for each of the 300 mmHg, and so nearly doubles the alarm's delay.
+  blue = result.pumps[1]
+  (backflow, delay) = if has_valve { (0.0, 330.0) } else { (300.0, 630.0) }
+  expect (F64(blue.backflow_ul) - backflow).abs() < 0.5 and blue.foreign_ul == blue.backflow_ul
+  expect result.blockages[0].alarm_delay_s is some(seconds) and (F64(seconds) - delay).abs() < 0.5
+  expect result.fluids[1].in_pumps_ul == result.fluids[1].loaded_ul
+}
