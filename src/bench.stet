@@ -68,8 +68,9 @@ pub data Blockage {
 pub data Bench {
   duration_s: Period,
   tick_s: Period = 0.1,
-  drop_ul: SmallVolume = 1,  // A startup delay ends once this much has flowed.
-  pumps: Map<Text, Pump>,    // A pump's name is also that of its fluid.
+  drop_ul: SmallVolume = 1,     // A startup delay ends once this much has flowed.
+  surge_window_s: Period = 60,  // How long the outlet is watched after a blockage clears.
+  pumps: Map<Text, Pump>,       // A pump's name is also that of its fluid.
   shared_line: Line,
   blockages: Map<Text, Blockage> = Map(),
 }

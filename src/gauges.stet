@@ -1,4 +1,5 @@
 // Instruments that watch the rig after each tick, and change nothing in it.
+import ./fluids { Fluid, Mix }
 import ./motor { Milliseconds }
 import ./rig { Rig }
 
@@ -30,4 +31,38 @@ pub fn PumpGauge.watch(edit self, rig: Rig, pump: Size, drop: Int) {
 
   @pumped = pumped
   @most_pumped = max(@most_pumped, pumped)
+}
+
+// Watches the outlet after a blockage has cleared. The surge is the furthest that the outlet gets
+// ahead of the motors, so it leaves out the flow that running pumps would have delivered anyway.
+pub type SurgeGauge {
+  pub readonly closes_at: Int,
+  outlet_at_start: Mix,
+  travel_at_start: Int,
+  pub readonly peak: Int = 0,
+  outlet_at_peak: Mix,
+}
+
+pub fn SurgeGauge.new(rig: Rig, window_ms: Int) -> SurgeGauge {
+  SurgeGauge {
+    closes_at: rig.now + window_ms,
+    outlet_at_start: rig.plumbing.outlet,
+    travel_at_start: rig.total_travel(),
+    outlet_at_peak: rig.plumbing.outlet,
+  }
+}
+
+pub fn SurgeGauge.watch(edit self, rig: Rig) {
+  if rig.now > @closes_at { return }
+  released = rig.plumbing.outlet.volume - @outlet_at_start.volume
+  excess = released - (rig.total_travel() - @travel_at_start)
+  if excess > @peak {
+    @peak = excess
+    @outlet_at_peak = rig.plumbing.outlet
+  }
+}
+
+// How much of one fluid came out between the clearing and the peak.
+pub fn SurgeGauge.released(self, fluid: Fluid) -> Int {
+  @outlet_at_peak.amount(fluid) - @outlet_at_start.amount(fluid)
 }

@@ -27,6 +27,8 @@ test "run reports deliveries, alarms and each fluid's account" with scenarios {
     blockage  line    alarm    from  at s  alarm delay s  limit s  cleared s
     clamp     shared  on time  red    100          329.3      400      434.3
 
+    Surge after clamp: 330.1 uL (released: red 329.3, priming 0.8).
+
     fluid    loaded uL  in pumps uL  in shared line uL  delivered uL
     red        50100.0      49670.7              100.0         329.3
     priming      100.0          0.0                0.0         100.0

@@ -26,6 +26,12 @@ pub data PumpResult {
   peak_mmhg: F64,
 }
 
+pub data Surge {
+  volume_ul: Microliters,
+  released_ul: Map<Text, Microliters>,  // All that came out until the surge's peak, by fluid.
+  is_cut_short: Bool,                   // The run ended before the surge's window did.
+}
+
 pub data BlockageResult {
   name: Text,
   line: Text,
@@ -35,6 +41,7 @@ pub data BlockageResult {
   alarm_delay_s: Seconds?,
   alarmed_pump: Text?,
   cleared_s: Seconds?,
+  surge: Surge?,
 }
 
 pub data FluidResult {

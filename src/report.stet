@@ -1,7 +1,7 @@
 // The outcome of one run, as tables for a person to read.
 import unicode { Align }
 import ./bench { Microliters, Seconds }
-import ./outcome { BlockageResult, FluidResult, Outcome, PumpResult }
+import ./outcome { BlockageResult, FluidResult, Outcome, PumpResult, Surge }
 import ./script { Detection }
 
 pub fn seconds(time: Seconds?) -> Text {
@@ -73,6 +73,12 @@ fn alarms(blockages: [BlockageResult]) -> Text {
   ]))
 }
 
+fn surge_line(name: Str, surge: Surge) -> Text {
+  released = surge.released_ul.map((fluid, amount) => "{fluid} {volume(amount)}").join(", ")
+  warning = if surge.is_cut_short { " The run ended while it was being measured." } else { "" }
+  "Surge after {name}: {volume(surge.volume_ul)} uL (released: {released}).{warning}\n"
+}
+
 fn accounts(fluids: [FluidResult]) -> Text {
   headings = ["fluid", "loaded uL", "in pumps uL", "in shared line uL", "delivered uL"]
   grid(headings, 1, fluids.map(fluid => [
@@ -87,6 +93,10 @@ fn accounts(fluids: [FluidResult]) -> Text {
 pub fn text(outcome: Outcome) -> Text {
   var sections: List<Text> = [startup(outcome), deliveries(outcome.pumps)]
   if not outcome.blockages.is_empty() { sections.push(alarms(outcome.blockages)) }
+  surges = outcome.blockages.filter_map(
+    blockage => blockage.surge.map(surge => surge_line(blockage.name, surge))
+  )
+  if not surges.is_empty() { sections.push(surges.join("")) }
   sections.push(accounts(outcome.fluids))
   sections.push("{outcome.verdict().words}\n")
   sections.join("\n")

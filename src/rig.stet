@@ -48,6 +48,12 @@ pub fn Rig.pumped(self, at: Size) -> Int {
   @plumbing.loaded[at] - branch.syringe.volume - branch.line.volume
 }
 
+pub fn Rig.total_travel(self) -> Int {
+  var total = 0
+  for at, pump in @pumps { total += @motors[at].travel(pump) }
+  total
+}
+
 // Pressures aren't stored. They follow from the fluid that each place holds.
 pub fn Rig.chamber(self, at: Size, is_blocked: Bool = false) -> Chamber {
   Chamber {

@@ -1,8 +1,8 @@
 // Runs a bench from start to end, and measures what happens.
 import ./bench { Bench, Microliters, Seconds }
-import ./gauges { PumpGauge }
+import ./gauges { PumpGauge, SurgeGauge }
 import ./motor { Milliseconds }
-import ./outcome { BlockageResult, Ending, FluidResult, Outcome, PumpResult }
+import ./outcome { BlockageResult, Ending, FluidResult, Outcome, PumpResult, Surge }
 import ./rig { Rig, Site }
 import ./script { Episode, Raised }
 
@@ -12,6 +12,7 @@ pub type Run {
   episodes: List<Episode>,
   false_alarms: List<Size>,  // The pumps that alarmed with no blockage holding them back.
   gauges: List<PumpGauge>,
+  surges: List<SurgeGauge?>,  // One for each episode, from when it clears.
   first_drop_at: Milliseconds? = none,
 }
   // An alarm that a blockage is credited with really sounded.
@@ -28,17 +29,23 @@ spec fn has_sounded(rig: Rig, raised: Raised) -> Bool {
 pub fn Run.new(setup: Bench) -> Run {
   episodes = setup.blockages.values().map(blockage => Episode.new(setup, blockage))
   gauges = List.filled(setup.pumps.size, PumpGauge.new())
-  Run { setup, rig: Rig.new(setup), episodes, false_alarms: [], gauges }
+  surges = List<SurgeGauge?>.filled(episodes.size, none)
+  Run { setup, rig: Rig.new(setup), episodes, false_alarms: [], gauges, surges }
 }
 
 pub fn Run.is_over(self) -> Bool { @rig.now >= @setup.duration_s.units }
 
-// A tick is cut short where a blockage begins or clears, so that even a brief one has its effect.
+// A tick is cut short where a blockage begins or clears, so that even a brief one has its effect,
+// and where a surge's window closes.
 fn Run.end_of_tick(self) -> Milliseconds {
   tick = @setup.tick_s.units
   var until = min((@rig.now / tick + 1) * tick, @setup.duration_s.units)
   for episode in @episodes {
     if episode.next_change(@rig.now) is some(change) { until = min(until, change) }
+  }
+
+  for surge in @surges {
+    if surge is some(gauge) and gauge.closes_at > @rig.now { until = min(until, gauge.closes_at) }
   }
 
   until
@@ -63,6 +70,13 @@ fn Run.watch(edit self) {
   drop = @setup.drop_ul.units
   if @first_drop_at is none and @rig.plumbing.outlet.volume >= drop { @first_drop_at = @rig.now }
   for pump in 0..@gauges.size { @gauges[pump].watch(@rig, pump, drop) }
+  for at, episode in @episodes {
+    if edit @surges[at] is some(gauge) {
+      gauge.watch(@rig)
+    } else if episode.clears_at() == @rig.now {
+      @surges[at] = SurgeGauge.new(@rig, @setup.surge_window_s.units)
+    }
+  }
 }
 
 fn Run.credit(edit self, alarm: Raised, from: Milliseconds, blocked: [Site]) {
@@ -105,6 +119,19 @@ fn Run.pump_result(self, at: Size, name: Str) -> PumpResult {
   }
 }
 
+fn Run.surge_result(self, gauge: SurgeGauge) -> Surge {
+  var released_ul = Map<Text, Microliters>()
+  for fluid, name in @setup.fluid_names() {
+    released_ul[name] = Microliters.units(gauge.released(fluid))
+  }
+
+  Surge {
+    volume_ul: Microliters.units(gauge.peak),
+    released_ul,
+    is_cut_short: gauge.closes_at > @rig.now,
+  }
+}
+
 fn Run.blockage_result(self, at: Size, name: Str) -> BlockageResult {
   episode = @episodes[at]
   BlockageResult {
@@ -120,6 +147,7 @@ fn Run.blockage_result(self, at: Size, name: Str) -> BlockageResult {
     } else {
       none
     },
+    surge: @surges[at].map(gauge => @surge_result(gauge)),
   }
 }
 

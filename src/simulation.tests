@@ -111,3 +111,42 @@ test "a blocked outlet pushes marked fluid into a neighbor, unless that has a va
   expect result.blockages[0].alarm_delay_s is some(seconds) and (F64(seconds) - delay).abs() < 0.5
   expect result.fluids[1].in_pumps_ul == result.fluids[1].loaded_ul
 }
+
+fn surge_of(setup: Bench) -> Surge {
+  simulate(setup).blockages[0].surge else panic("it never cleared")
+}
+
+test "the surge is what the blockage stored, with the shared line's fluid first" {
+  surge = surge_of(with_blockage(Blockage { ..clamp, at_s: 0, clear_after_alarm_s: 10 }))
+  expect (surge.volume_ul - 330).abs() < 0.01 and not surge.is_cut_short
+  expect surge.released_ul["priming"] == 100 and (surge.released_ul["red"] - 230).abs() < 0.01
+}
+
+test "a surge leaves out the flow of a pump that's still running" {
+  // Beyond a blocked pump line, the shared line relaxes, and takes 0.036 uL to stretch again.
+  (line, expected) = each(("shared", 80.0), ("red", 79.964))
+  surge = surge_of(with_blockage(Blockage { ..clamp, line, clear_after_s: 80 }))
+  expect (F64(surge.volume_ul) - expected).abs() < 0.01
+}
+
+test "friction holds back part of a surge" {
+  var setup = with_blockage(Blockage { ..clamp, at_s: 0, line: "red", clear_after_alarm_s: 0 })
+  setup.pumps["red"].syringe.static_friction_mmhg = 50.0
+  setup.pumps["red"].syringe.sliding_friction_mmhg = 50.0
+
+  // The chamber gives back 250 mmHg at 0.6 uL each, and the drive falls from 300 to 50 at 0.4.
+  expect (surge_of(setup).volume_ul - 250).abs() < 0.01
+}
+
+test "a surge is measured only within its window, and says if the run ended first" {
+  var setup = with_blockage(Blockage { ..clamp, at_s: 0, clear_after_alarm_s: 0 })
+  setup.shared_line.resistance_mmhg_per_ml_h = 25.0
+  setup.pumps["red"].line.resistance_mmhg_per_ml_h = 0.0001
+
+  // The window is one time constant, in which 63.2% of the 330 uL come out.
+  setup.surge_window_s = 99
+  expect (surge_of(setup).volume_ul - 208.6).abs() < 0.1
+  expect surge_of(Bench { ..setup, duration_s: 400 }).is_cut_short
+}
+
+expect simulate(with_blockage(clamp)).blockages[0].surge is none
