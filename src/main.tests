@@ -42,6 +42,21 @@ test "run reports deliveries, alarms and each fluid's account" with scenarios {
   })
 }
 
+test "trace prints a row at each interval, and one at the end" with scenarios {
+  expected = """
+    time_s,mmhg_shared,steps_red,force_mmhg_red,mmhg_red,pumped_ul_red,delivered_ul_red,delivered_ul_priming
+    0.000,0.000,0,0.000,0.000,0.000000,0.000000,0.000000
+    250.000,137.021,25000,137.054,137.054,112.946114,0.000000,99.243999
+    500.000,0.000,42930,0.000,0.000,429.299991,329.299990,100.000000
+    600.000,0.000,42930,0.000,0.000,429.299991,329.299990,100.000000
+
+    """
+  with_tool(() => {
+    expect run_command("trace good.json --every 250") == CommandResult { stdout: expected }
+    expect run_command("trace good.json --every 0").exit_code == 2
+  })
+}
+
 test "a bench that fails exits with 1" with scenarios {
   with_tool(() => {
     late = run_command("run late.json")
