@@ -89,7 +89,11 @@ pub data Invalid { message: Text }
 
 pub fn Invalid.of(error: json.Error) -> Invalid {
   Invalid {
-    message: if error.path.is_empty() { "{error}" } else { "{error.path}: {error.reason}" },
+    message: if error.path.is_empty() {
+      "the file {error}"
+    } else {
+      "{error.path}: {error.reason}"
+    },
   }
 }
 
@@ -123,8 +127,8 @@ fn Bench.check(self) {
   }
 }
 
-pub fn read(source: [u8]) -> Bench {
-  bench = json.decode_strict<Bench>(source) catch e { fail Invalid.of(e) }
+pub fn read(tree: json.Tree) -> Bench {
+  bench = tree.root().decode_strict<Bench>() catch e { fail Invalid.of(e) }
   bench.check()
   bench
 }

@@ -19,13 +19,15 @@ const text = """
   }
   """
 
+fn tree_of(source: Str) -> json.Tree { json.Tree.read_json(source) else panic("it's JSON") }
+
 // Returns why the sample is refused after one change to its text.
 fn refusal(from: Str, to: Str) -> Text {
-  _ = read(text.replace(from, to)) catch e { return e.message }
+  _ = read(tree_of(text.replace(from, to))) catch e { return e.message }
   "accepted"
 }
 
-expect read(text) == samples.one_pump()
+expect read(tree_of(text)) == samples.one_pump()
 
 test "a mistake is refused, with its place" {
   expect refusal("3.6", "-1") == "pumps.red.rate_ml_h: must be 0 to 10000"

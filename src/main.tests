@@ -9,8 +9,20 @@ fn clamped(alarm_within_s: bench.Time) -> Bench {
   Bench { ..samples.one_pump(), blockages: Map.of_pairs([("clamp", clamp)]) }
 }
 
+// At the low rate, the clamp's alarm would come after the run's end.
+fn varied() -> Text {
+  rates = [("high", "7.2"), ("low", "1.8"), ("medium", "3.6")].map(
+    ((name, rate)) => "\"{name}\": \{\"pumps\": \{\"red\": \{\"rate_ml_h\": {rate}}}}"
+  )
+  "\{\"vary\": \{\"rate\": \{{rates.join(", ")}}}, {json.encode(clamped(300))[1..]}"
+}
+
 fn with_tool(scene: fn()) {
-  files = [("good.json", json.encode(clamped(400))), ("late.json", json.encode(clamped(300)))]
+  files = [
+    ("good.json", json.encode(clamped(400))),
+    ("late.json", json.encode(clamped(300))),
+    ("varied.json", varied()),
+  ]
   scenarios.run(main, autostart: false, files: files.map(((name, text)) => (name, text[..])), scene)
 }
 
@@ -54,6 +66,20 @@ test "trace prints a row at each interval, and one at the end" with scenarios {
   with_tool(() => {
     expect run_command("trace good.json --every 250") == CommandResult { stdout: expected }
     expect run_command("trace good.json --every 0").exit_code == 2
+  })
+}
+
+test "a file that varies its bench is run one combination at a time" with scenarios {
+  with_tool(() => {
+    low = run_command("run varied.json -c 2")
+    expect low.stdout.starts_with("Results of combination 2 (rate: low)\n\n")
+    expect low.exit_code == 1 and low.stdout.ends_with("\nFAIL: missed alarm\n")
+    expect run_command("trace varied.json -c 3") == run_command("trace late.json")
+
+    stderr = "pumpbench: choose a combination from 1 to 3 with --combination\n"
+    for option in ["", " -c 0", " -c 4"] {
+      expect run_command("run varied.json{option}") == CommandResult { exit_code: 2, stderr }
+    }
   })
 }
 
