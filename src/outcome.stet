@@ -2,6 +2,8 @@
 import ./bench { Microliters, Seconds }
 import ./script { Detection }
 
+pub type Percent = Decimal(3)
+
 pub table Ending | words: Str {
   running        | "running"
   idle           | "idle"
@@ -18,7 +20,7 @@ pub data PumpResult {
   set_ul: Microliters,
   pumped_ul: Microliters,     // The net volume of any fluid that left its line.
   delivered_ul: Microliters,  // The volume of its own fluid that passed the outlet.
-  error_percent: F64?,        // Delivered against set. There's none if nothing was set.
+  error_percent: Percent?,    // Delivered against set. There's none if nothing was set.
   flow_delay_s: Seconds?,     // From its start until a drop had left its line.
   arrival_delay_s: Seconds?,  // From its start until a drop of its fluid had passed the outlet.
   backflow_ul: Microliters,

@@ -1,7 +1,7 @@
 // The outcome of one run, as tables for a person to read.
 import unicode { Align }
 import ./bench { Microliters, Seconds }
-import ./outcome { BlockageResult, FluidResult, Outcome, PumpResult, Surge }
+import ./outcome { BlockageResult, FluidResult, Outcome, Percent, PumpResult, Surge }
 import ./script { Detection }
 
 pub fn seconds(time: Seconds?) -> Text {
@@ -10,8 +10,8 @@ pub fn seconds(time: Seconds?) -> Text {
 
 pub fn volume(amount: Microliters) -> Text { F64(amount).to_fixed(1) }
 
-pub fn percent(share: F64?) -> Text {
-  if share is some(known) { known.to_fixed(1) } else { "-" }
+pub fn percent(share: Percent?) -> Text {
+  if share is some(known) { F64(known).to_fixed(1) } else { "-" }
 }
 
 // The first `word_columns` columns hold words, and the rest hold numbers.

@@ -2,7 +2,7 @@
 import ./bench { Bench, Microliters, Seconds }
 import ./gauges { PumpGauge, SurgeGauge }
 import ./motor { Milliseconds }
-import ./outcome { BlockageResult, Ending, FluidResult, Outcome, PumpResult, Surge }
+import ./outcome { BlockageResult, Ending, FluidResult, Outcome, Percent, PumpResult, Surge }
 import ./rig { Rig, Site }
 import ./script { Episode, Raised }
 
@@ -97,6 +97,10 @@ fn Run.ending(self, at: Size) -> Ending {
   if motor.is_running(@rig.pumps[at], @rig.now - 1, @rig.now) { :running } else { :idle }
 }
 
+fn percent(part: Int, whole: Int) -> Percent {
+  Percent.from_ratio(100 * part, whole, :half_even) else panic("a syringe's volume is limited")
+}
+
 fn Run.pump_result(self, at: Size, name: Str) -> PumpResult {
   set = motor.set_volume(@rig.pumps[at], @rig.now)
   delivered = @rig.plumbing.outlet.amount(at)
@@ -110,7 +114,7 @@ fn Run.pump_result(self, at: Size, name: Str) -> PumpResult {
     set_ul: Microliters.units(set),
     pumped_ul: Microliters.units(@rig.pumped(at)),
     delivered_ul: Microliters.units(delivered),
-    error_percent: if set > 0 { 100.0 * F64(delivered - set) / F64(set) } else { none },
+    error_percent: if set > 0 { percent(delivered - set, set) } else { none },
     flow_delay_s: gauge.flowed_at.map(time => Seconds.units(time) - start),
     arrival_delay_s: gauge.arrived_at.map(time => Seconds.units(time) - start),
     backflow_ul: Microliters.units(gauge.backflow),

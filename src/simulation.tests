@@ -14,7 +14,7 @@ test "delivery falls short by the shared line's volume and the tubing's stretch"
 
   // The pump holds 0.72 uL at 0.72 mmHg, and the shared line another 0.036.
   expect (red.pumped_ul - 599.28).abs() < 0.001 and (red.delivered_ul - 499.244).abs() < 0.001
-  expect red.error_percent is some(error) and error.is_near(-16.793, 0.001)
+  expect red.error_percent == -16.793
   expect outcome.fluids.map(fluid => (fluid.name, fluid.loaded_ul))
     == [("red", 50_100), ("priming", 100)]
   expect outcome.fluids[1].delivered_ul == 100 and outcome.verdict() == :passed

@@ -1,0 +1,105 @@
+// Scores each combination, and selects the worst for physical testing.
+import parallel
+import ./bench { Microliters, Seconds }
+import ./outcome { Outcome, Percent, Verdict }
+import ./plan { Plan }
+import ./simulation
+
+// What decides between two combinations with the same verdict.
+pub type Measure = alarm | surge | delivery | startup
+
+// The worst of each kind of result in one combination.
+pub data Score {
+  combination: Int,
+  verdict: Verdict,
+  missed: Size,             // Blockages that raised no alarm.
+  alarm_delay_s: Seconds?,  // Of the alarm that was most overdue.
+  overdue_s: Seconds?,      // It's negative if that alarm came before its limit.
+  surge_ul: Microliters?,
+  error_percent: Percent?,
+  arrival_delay_s: Seconds?,
+  never_arrived: Size,  // Pumps that were set to run, but whose fluid didn't reach the outlet.
+}
+
+pub fn Score.of(combination: Int, outcome: Outcome) -> Score {
+  spec has_missed = any blockage in outcome.blockages { blockage.detection == :missed }
+  claim result.combination == combination
+  claim (result.verdict == :missed_alarm) == has_missed and (result.missed > 0) == has_missed
+
+  latest = outcome.blockages
+    .filter_map(
+      blockage => blockage.alarm_delay_s.map(delay => (delay - blockage.alarm_within_s, delay))
+    )
+    .max()
+  driven = outcome.pumps.filter(pump => pump.set_ul > 0)
+  Score {
+    combination,
+    verdict: outcome.verdict(),
+    missed: outcome.blockages.count(blockage => blockage.detection == :missed),
+    alarm_delay_s: latest.map(((_, delay)) => delay),
+    overdue_s: latest.map(((overdue, _)) => overdue),
+    surge_ul: outcome.blockages.filter_map(blockage => blockage.surge?.volume_ul).max(),
+    error_percent: driven.filter_map(pump => pump.error_percent).max_by(error => error.abs()),
+    arrival_delay_s: driven.filter_map(pump => pump.arrival_delay_s).max(),
+    never_arrived: driven.count(pump => pump.arrival_delay_s is none),
+  }
+}
+
+// A lower number is worse. A result that doesn't apply comes last.
+fn Score.mildness(self, measure: Measure) -> Int {
+  severity = match measure {
+    :alarm => @overdue_s?.units
+    :surge => @surge_ul?.units
+    :delivery => @error_percent.map(error => error.units.abs())
+    :startup => if @never_arrived > 0 { Int.max_value() } else { @arrival_delay_s?.units }
+  }
+
+  if severity is some(amount) { -amount } else { Int.max_value() }
+}
+
+// The worst combination has the lowest key.
+fn Score.key(self, measure: Measure) -> (Int, Int, Int, Int, Int, Int) {
+  (
+    Int(@verdict),
+    -@missed,
+    @mildness(measure),
+    @mildness(:alarm),
+    @mildness(:surge),
+    @mildness(:delivery),
+  )
+}
+
+// Returns the `top` worst, in order. Ties keep their order.
+pub fn select(scores: [Score], measure: Measure, top: Size) -> List<Score> {
+  claim result.size == min(top, scores.size)
+  claim every chosen in result { scores.has(chosen) }
+
+  // Nothing that's left out is worse than something that's chosen.
+  claim every score in scores {
+    result.has(score) or every chosen in result { chosen.key(measure) <= score.key(measure) }
+  }
+
+  // Whatever the measure, a missed alarm is listed ahead of every other verdict, and is never left
+  // out to make room for one.
+  claim every later in 0..result.size {
+    every earlier in 0..later {
+      if result[later].verdict == :missed_alarm { result[earlier].verdict == :missed_alarm }
+    }
+  }
+
+  claim every score in scores {
+    if score.verdict == :missed_alarm and not result.has(score) {
+      every chosen in result { chosen.verdict == :missed_alarm }
+    }
+  }
+
+  var worst = scores.sorted_by(score => score.key(measure))
+  worst.truncate(top)
+  worst
+}
+
+pub fn score_all(plan: Plan) -> List<Score> {
+  // A mistake in the last combination is reported before any time goes into the first.
+  for number in 1..=plan.count { _ = plan.bench(number) }
+  parallel.filled_by(plan.count, at => Score.of(at + 1, simulation.simulate(plan.bench(at + 1))))
+}
