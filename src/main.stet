@@ -5,7 +5,9 @@ import system
 import ./bench { Invalid }
 import ./history
 import ./plan { Plan }
+import ./ranking { Measure }
 import ./report
+import ./shortlist { Shortlist }
 import ./simulation
 
 // Simulates syringe pumps that share elastic tubing.
@@ -13,10 +15,18 @@ data Options { command: Command }
 
 type Command =
   | run(bench: cli.FileOrDash, RunOptions)  // simulate a bench, and report deliveries and alarms
+  | rank(bench: cli.FileOrDash, RankOptions)  // simulate every combination, and list the worst
   | trace(bench: cli.FileOrDash, TraceOptions)  // print a run's pressures and volumes as CSV
 
 data RunOptions {
   combination: Int?,  // which one to run, if the file varies the bench
+}
+
+type Count = Int where 1 <= it <= 1_000_000_000
+
+data RankOptions {
+  top: Count = 10,            // how many to list
+  measure: Measure = :alarm,  // what orders combinations with the same verdict
 }
 
 data TraceOptions {
@@ -26,6 +36,8 @@ data TraceOptions {
 
 Options is cli.Cli { command as "COMMAND" }
 RunOptions is cli.Cli { combination as "-c --combination N" }
+
+RankOptions is cli.Cli { top as "--top N", measure as "--by" }
 
 TraceOptions is cli.Cli {
   combination as "-c --combination N", interval as "--every SECONDS"
@@ -58,6 +70,12 @@ fn run(file: cli.FileOrDash, options: RunOptions) -> u8 {
   if outcome.verdict() == :passed { 0 } else { 1 }
 }
 
+fn rank(file: cli.FileOrDash, options: RankOptions) -> u8 {
+  worst = Shortlist.of(read_plan(file), options.measure, options.top)
+  print(worst.text())
+  if worst.passed == worst.combinations { 0 } else { 1 }
+}
+
 fn trace_run(file: cli.FileOrDash, options: TraceOptions) -> u8 {
   combinations = read_plan(file)
   setup = combinations.bench(chosen_number(combinations, options.combination))
@@ -76,6 +94,7 @@ fn main() -> u8 {
   options = cli.read<Options>("pumpbench") catch e { return cli.report(e) }
   match options.command {
     :run(file, more) => run(file, more)
+    :rank(file, more) => rank(file, more)
     :trace(file, more) => trace_run(file, more)
   } catch e {
     match e {

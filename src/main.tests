@@ -83,6 +83,27 @@ test "a file that varies its bench is run one combination at a time" with scenar
   })
 }
 
+test "rank lists a missed alarm, then a late one, then a pass" with scenarios {
+  expected = """
+    Of 3 combinations, 1 missed an alarm, 1 alarmed late, 0 alarmed falsely and 1 passed.
+
+    number  verdict             rate    alarm delay s  surge uL  error %  arrival delay s
+    2       FAIL: missed alarm  low             never         -   -100.0            never
+    3       FAIL: late alarm    medium          329.3     330.1    -45.1            434.4
+    1       pass                high            164.3     330.1    -64.3             51.3
+
+    """
+  with_tool(() => {
+    expect run_command("rank varied.json") == CommandResult { exit_code: 1, stdout: expected }
+    expect run_command("rank varied.json --by surge --top 1").stdout
+        .lines()
+        .map(line => line.words().first() else "")
+      == ["Of", "", "number", "2"]
+    expect run_command("rank good.json").exit_code == 0
+    expect run_command("rank varied.json --top 0").exit_code == 2
+  })
+}
+
 test "a bench that fails exits with 1" with scenarios {
   with_tool(() => {
     late = run_command("run late.json")

@@ -99,6 +99,13 @@ pub fn select(scores: [Score], measure: Measure, top: Size) -> List<Score> {
 }
 
 pub fn score_all(plan: Plan) -> List<Score> {
+  claim if succeeds { result.size == plan.count }
+  claim if succeeds {
+    every at, score in result {
+      score.combination == at + 1 and (score.missed > 0) == (score.verdict == :missed_alarm)
+    }
+  }
+
   // A mistake in the last combination is reported before any time goes into the first.
   for number in 1..=plan.count { _ = plan.bench(number) }
   parallel.filled_by(plan.count, at => Score.of(at + 1, simulation.simulate(plan.bench(at + 1))))

@@ -1,0 +1,57 @@
+{
+  "duration_s": 14400,
+  "pumps": {
+    "red": {
+      "rate_ml_h": 1,
+      "alarm_mmhg": 400,
+      "drive": { "step_ul": 0.5, "slack_ul": 40, "compliance_ul_per_mmhg": 0.4 },
+      "syringe": {
+        "volume_ml": 50,
+        "compliance_ul_per_mmhg": 0.9,
+        "static_friction_mmhg": 70,
+        "sliding_friction_mmhg": 60
+      },
+      "line": { "volume_ul": 900, "compliance_ul_per_mmhg": 0.1, "resistance_mmhg_per_ml_h": 0.05 }
+    },
+    "blue": {
+      "rate_ml_h": 0.2,
+      "alarm_mmhg": 400,
+      "drive": { "step_ul": 0.5, "slack_ul": 40, "compliance_ul_per_mmhg": 0.4 },
+      "syringe": {
+        "volume_ml": 50,
+        "compliance_ul_per_mmhg": 0.9,
+        "static_friction_mmhg": 70,
+        "sliding_friction_mmhg": 60
+      },
+      "line": { "volume_ul": 900, "compliance_ul_per_mmhg": 0.1, "resistance_mmhg_per_ml_h": 0.05 }
+    }
+  },
+  "shared_line": { "volume_ul": 300, "compliance_ul_per_mmhg": 0.05, "resistance_mmhg_per_ml_h": 1.5 },
+  "blockages": {
+    "clamp": { "line": "shared", "at_s": 7200, "alarm_within_s": 3600, "clear_after_alarm_s": 60 }
+  },
+  "vary": {
+    "red rate": {
+      "0.5 mL/h": { "pumps": { "red": { "rate_ml_h": 0.5 } } },
+      "1 mL/h": { "pumps": { "red": { "rate_ml_h": 1 } } },
+      "5 mL/h": { "pumps": { "red": { "rate_ml_h": 5 } } }
+    },
+    "tubing": {
+      "stiff": {},
+      "soft": {
+        "pumps": {
+          "red": { "line": { "compliance_ul_per_mmhg": 0.8 } },
+          "blue": { "line": { "compliance_ul_per_mmhg": 0.8 } }
+        }
+      }
+    },
+    "blue valve": {
+      "none": {},
+      "fitted": { "pumps": { "blue": { "line": { "valve_mmhg": 15 } } } }
+    },
+    "clamp on": {
+      "shared": {},
+      "red": { "blockages": { "clamp": { "line": "red" } } }
+    }
+  }
+}

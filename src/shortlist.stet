@@ -1,0 +1,69 @@
+// The combinations to test physically, with a count of all the verdicts.
+import ./outcome { Verdict }
+import ./plan { Plan }
+import ./ranking { Measure, Score }
+import ./report
+
+pub data Entry { choices: Map<Text, Text>, score: Score }
+
+pub data Shortlist {
+  combinations: Int,
+  missed_alarm: Int,
+  late_alarm: Int,
+  false_alarm: Int,
+  passed: Int,
+  worst: List<Entry>,
+}
+
+pub fn Shortlist.of(plan: Plan, measure: Measure, top: Size) -> Shortlist {
+  claim if succeeds {
+    result.combinations == plan.count and result.worst.size == min(top, plan.count)
+  }
+
+  claim if succeeds {
+    every later in 0..result.worst.size {
+      every earlier in 0..later {
+        if result.worst[later].score.missed > 0 { result.worst[earlier].score.missed > 0 }
+      }
+    }
+  }
+
+  scores = ranking.score_all(plan)
+  Shortlist {
+    combinations: scores.size,
+    missed_alarm: count(scores, :missed_alarm),
+    late_alarm: count(scores, :late_alarm),
+    false_alarm: count(scores, :false_alarm),
+    passed: count(scores, :passed),
+    worst: ranking.select(scores, measure, top)
+      .map(score => Entry { choices: plan.choices(score.combination), score }),
+  }
+}
+
+fn count(scores: [Score], verdict: Verdict) -> Int {
+  scores.count(score => score.verdict == verdict)
+}
+
+fn Entry.cells(self) -> List<Text> {
+  var cells: List<Text> = ["{@score.combination}", @score.verdict.words]
+  cells.extend(@choices.values())
+  cells.push(if @score.missed > 0 { "never" } else { report.seconds(@score.alarm_delay_s) })
+  cells.push(@score.surge_ul.map(surge => report.volume(surge)) else "-")
+  cells.push(report.percent(@score.error_percent))
+  cells.push(
+    if @score.never_arrived > 0 { "never" } else { report.seconds(@score.arrival_delay_s) }
+  )
+  cells
+}
+
+pub fn Shortlist.text(self) -> Text {
+  factors = @worst.first()?.choices.keys() else []
+  var headings: List<Str> = ["number", "verdict"]
+  for factor in factors { headings.push(factor) }
+  headings.extend(["alarm delay s", "surge uL", "error %", "arrival delay s"])
+  listing = report.grid(headings, 2 + factors.size, @worst.map(entry => entry.cells()))
+
+  failures =
+    "{@missed_alarm} missed an alarm, {@late_alarm} alarmed late, {@false_alarm} alarmed falsely"
+  "Of {@combinations.with_noun("combination", "combinations")}, {failures} and {@passed} passed.\n\n{listing}"
+}
