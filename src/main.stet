@@ -20,6 +20,7 @@ type Command =
 
 data RunOptions {
   combination: Int?,  // which one to run, if the file varies the bench
+  json: Bool,         // print JSON, with exact volumes
 }
 
 type Count = Int where 1 <= it <= 1_000_000_000
@@ -27,6 +28,7 @@ type Count = Int where 1 <= it <= 1_000_000_000
 data RankOptions {
   top: Count = 10,            // how many to list
   measure: Measure = :alarm,  // what orders combinations with the same verdict
+  json: Bool,                 // print JSON, with exact volumes
 }
 
 data TraceOptions {
@@ -65,14 +67,19 @@ fn run(file: cli.FileOrDash, options: RunOptions) -> u8 {
   combinations = read_plan(file)
   number = chosen_number(combinations, options.combination)
   outcome = simulation.simulate(combinations.bench(number))
-  if combinations.is_varied() { print("Results of {combinations.describe(number)}\n\n") }
-  print(report.text(outcome))
+  if options.json {
+    print(report.as_json(outcome))
+  } else {
+    if combinations.is_varied() { print("Results of {combinations.describe(number)}\n\n") }
+    print(report.text(outcome))
+  }
+
   if outcome.verdict() == :passed { 0 } else { 1 }
 }
 
 fn rank(file: cli.FileOrDash, options: RankOptions) -> u8 {
   worst = Shortlist.of(read_plan(file), options.measure, options.top)
-  print(worst.text())
+  print(if options.json { worst.as_json() } else { worst.text() })
   if worst.passed == worst.combinations { 0 } else { 1 }
 }
 

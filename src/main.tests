@@ -104,6 +104,22 @@ test "rank lists a missed alarm, then a late one, then a pass" with scenarios {
   })
 }
 
+test "--json has the same results, with exact volumes" with scenarios {
+  with_tool(() => {
+    ran = run_command("run late.json --json")
+    outcome = json.parse(ran.stdout)
+    expect ran.exit_code == 1 and outcome.at("verdict").text() == "late_alarm"
+    expect outcome.at("blockages").item(0).at("alarm_delay_s").float() == 329.3
+    expect outcome.at("fluids").item(0).at("delivered_ul").float() == 329.29999
+
+    worst = json.parse(run_command("rank varied.json --json").stdout)
+    first = worst.at("worst").item(0)
+    expect worst.at("missed_alarm").int() == 1 and first.at("choices").at("rate").text() == "low"
+    expect first.at("score").at("verdict").text() == "missed_alarm"
+    expect first.at("score").at("alarm_delay_s").opt_float() is none
+  })
+}
+
 test "a bench that fails exits with 1" with scenarios {
   with_tool(() => {
     late = run_command("run late.json")

@@ -1,7 +1,9 @@
-// The outcome of one run, as tables for a person to read.
+// The outcome of one run, as tables for a person to read, or as JSON.
+import format
+import json { Json }
 import unicode { Align }
 import ./bench { Microliters, Seconds }
-import ./outcome { BlockageResult, FluidResult, Outcome, Percent, PumpResult, Surge }
+import ./outcome { BlockageResult, FluidResult, Outcome, Percent, PumpResult, Surge, Verdict }
 import ./script { Detection }
 
 pub fn seconds(time: Seconds?) -> Text {
@@ -100,4 +102,13 @@ pub fn text(outcome: Outcome) -> Text {
   sections.push(accounts(outcome.fluids))
   sections.push("{outcome.verdict().words}\n")
   sections.join("\n")
+}
+
+data Document { verdict: Verdict, outcome: format.Flat<Outcome> }
+Document is Json
+
+// Its volumes are exact, where the tables round them.
+pub fn as_json(outcome: Outcome) -> Text {
+  document = Document { verdict: outcome.verdict(), outcome: format.Flat(outcome) }
+  "{json.pretty(json.encode(document))}\n"
 }

@@ -1,4 +1,5 @@
 // The combinations to test physically, with a count of all the verdicts.
+import json { Json }
 import ./outcome { Verdict }
 import ./plan { Plan }
 import ./ranking { Measure, Score }
@@ -14,6 +15,8 @@ pub data Shortlist {
   passed: Int,
   worst: List<Entry>,
 }
+
+pub Shortlist is Json
 
 pub fn Shortlist.of(plan: Plan, measure: Measure, top: Size) -> Shortlist {
   claim if succeeds {
@@ -67,3 +70,5 @@ pub fn Shortlist.text(self) -> Text {
     "{@missed_alarm} missed an alarm, {@late_alarm} alarmed late, {@false_alarm} alarmed falsely"
   "Of {@combinations.with_noun("combination", "combinations")}, {failures} and {@passed} passed.\n\n{listing}"
 }
+
+pub fn Shortlist.as_json(self) -> Text { "{json.pretty(json.encode(self))}\n" }
