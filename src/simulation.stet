@@ -10,7 +10,8 @@ pub type Run {
   setup: read Bench,
   pub readonly rig: Rig,
   episodes: List<Episode>,
-  false_alarms: List<Size>,  // The pumps that alarmed with no blockage holding them back.
+  false_alarms: List<Size>,  // The pumps whose alarm no blockage raised.
+  control: Rig? = none,      // A copy from just before the first blockage, which is never blocked.
   gauges: List<PumpGauge>,
   surges: List<SurgeGauge?>,  // One for each episode, from when it clears.
   first_drop_at: Milliseconds? = none,
@@ -35,11 +36,14 @@ pub fn Run.new(setup: Bench) -> Run {
 
 pub fn Run.is_over(self) -> Bool { @rig.now >= @setup.duration_s.units }
 
+fn next_tick(setup: Bench, now: Milliseconds) -> Int {
+  (now / setup.tick_s.units + 1) * setup.tick_s.units
+}
+
 // A tick is cut short where a blockage begins or clears, so that even a brief one has its effect,
 // and where a surge's window closes.
 fn Run.end_of_tick(self) -> Milliseconds {
-  tick = @setup.tick_s.units
-  var until = min((@rig.now / tick + 1) * tick, @setup.duration_s.units)
+  var until = min(next_tick(@setup, @rig.now), @setup.duration_s.units)
   for episode in @episodes {
     if episode.next_change(@rig.now) is some(change) { until = min(until, change) }
   }
@@ -58,6 +62,7 @@ pub fn Run.step(edit self) {
   until = @end_of_tick()
   blocked =
     @episodes.filter_map(episode => if episode.is_in_place(from) { episode.site } else { none })
+  if @control is none and not blocked.is_empty() { @control = @rig }
   @rig.tick(until, blocked)
   for pump in 0..@rig.motors.size {
     if @rig.motors[pump].alarm?.at == until { @credit(Raised { pump, at: until }, from, blocked) }
@@ -82,11 +87,23 @@ fn Run.watch(edit self) {
 fn Run.credit(edit self, alarm: Raised, from: Milliseconds, blocked: [Site]) {
   proved require has_sounded(@rig, alarm)
 
-  if not @episodes.any(episode => episode.holds_back(alarm.pump, from, blocked)) {
+  is_held_back = @episodes.any(episode => episode.holds_back(alarm.pump, from, blocked))
+  if is_held_back and not @would_have_sounded(alarm) {
+    for edit episode in @episodes { episode.hear(alarm, from, blocked) }
+  } else {
     @false_alarms.push(alarm.pump)
   }
+}
 
-  for edit episode in @episodes { episode.hear(alarm, from, blocked) }
+// Whether the pump would have alarmed by the same time with no blockage at all. The control only
+// catches up when it's asked.
+fn Run.would_have_sounded(edit self, alarm: Raised) -> Bool {
+  edit control = @control else panic("something has been blocked")
+  while control.now < alarm.at {
+    control.tick(min(next_tick(@setup, control.now), alarm.at), [])
+  }
+
+  control.motors[alarm.pump].alarm is not none
 }
 
 fn Run.ending(self, at: Size) -> Ending {

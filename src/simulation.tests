@@ -67,6 +67,19 @@ test "friction above the alarm's limit raises a false alarm" {
   expect result.verdict() == :false_alarm
 }
 
+test "an alarm that would have sounded anyway doesn't count for a blockage" {
+  var setup = with_blockage(Blockage { ..clamp, at_s: each(0, 100.05) })
+  edit red = setup.pumps["red"]
+  if each(true, false) {
+    red.syringe.static_friction_mmhg = 301.0
+  } else {
+    red.line.valve_mmhg = 301.0
+  }
+
+  result = simulate(setup)
+  expect result.pumps[0].ending == :false_alarm and result.verdict() == :missed_alarm
+}
+
 test "a blockage that's shorter than a tick isn't stepped over" {
   var setup = with_blockage(Blockage { ..clamp, at_s: 10, clear_after_s: 340 })
   setup.tick_s = 600
