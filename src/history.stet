@@ -1,6 +1,7 @@
 // A run's pressures, steps and deliveries over time, as CSV.
 import csv
 import ./bench { Bench, Microliters, Period, Seconds }
+import ./report { fixed }
 import ./rig { Rig }
 import ./simulation { Run }
 
@@ -16,11 +17,11 @@ fn headings(setup: Bench) -> List<Text> {
 }
 
 fn row(rig: Rig) -> List<Text> {
-  var cells: List<Text> = [Seconds.units(rig.now).text(), rig.shared().pressure().to_fixed(3)]
+  var cells: List<Text> = [Seconds.units(rig.now).text(), fixed(rig.shared().pressure(), 3)]
   for at, motor in rig.motors {
     cells.push("{motor.steps}")
-    cells.push(rig.chamber(at).force().to_fixed(3))
-    cells.push(rig.chamber(at).pressure().to_fixed(3))
+    cells.push(fixed(rig.chamber(at).force(), 3))
+    cells.push(fixed(rig.chamber(at).pressure(), 3))
     cells.push(Microliters.units(rig.pumped(at)).text())
   }
 

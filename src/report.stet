@@ -10,10 +10,15 @@ pub fn seconds(time: Seconds?) -> Text {
   if time is some(known) { known.text().without_trailing_zeros() } else { "-" }
 }
 
-pub fn volume(amount: Microliters) -> Text { F64(amount).to_fixed(1) }
+// Adding zero keeps a tiny negative number from printing as "-0.0".
+pub fn fixed(number: F64, places: Int) -> Text { (number.round_to(places) + 0.0).to_fixed(places) }
+
+pub fn volume(amount: Microliters) -> Text { fixed(F64(amount), 1) }
+
+expect (volume(-0.000001), volume(-0.06), volume(2)) == ("0.0", "-0.1", "2.0")
 
 pub fn percent(share: Percent?) -> Text {
-  if share is some(known) { F64(known).to_fixed(1) } else { "-" }
+  if share is some(known) { fixed(F64(known), 1) } else { "-" }
 }
 
 // The first `word_columns` columns hold words, and the rest hold numbers.
