@@ -15,7 +15,7 @@
     },
     "blue": {
       "rate_ml_h": 0.2,
-      "alarm_mmhg": 400,
+      "alarm_mmhg": 500,
       "drive": { "step_ul": 0.5, "slack_ul": 40, "compliance_ul_per_mmhg": 0.4 },
       "syringe": {
         "volume_ml": 50,

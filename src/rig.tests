@@ -61,3 +61,22 @@ test "a syringe can be emptied to the last picoliter" {
   expect is_within(rig.delivered_ul(), 50.0, 0.001)
   expect rig.plumbing.branches[0].syringe.volume < 100 and rig.motors[0].alarm is none
 }
+
+test "static friction turns a steady motor into bursts" {
+  var bench = samples.one_pump()
+  bench.pumps["red"].syringe.static_friction_mmhg = 50.0
+  bench.pumps["red"].syringe.sliding_friction_mmhg = 30.0
+  var rig = Rig.new(bench), slipped_at = List<Int>()
+  while rig.now < 60_000 {
+    before = rig.plungers[0]
+    rig.tick(rig.now + 10, [])
+    if rig.plungers[0] != before { slipped_at.push(rig.now) }
+  }
+
+  // The first slip needs 50 mmHg at 0.4 uL each. It's too quick for the chamber to drain, so the
+  // drive and the chamber share the 20 mmHg that it frees, and the plunger moves 4.8 uL.
+  expect slipped_at.size == 9 and slipped_at[0] == 20_010
+  for at in 1..slipped_at.size {
+    expect is_within(F64(slipped_at[at] - slipped_at[at - 1]), 4800.0, 100.0)
+  }
+}

@@ -1,4 +1,5 @@
 import ./bench { Blockage, Pump }
+import ./plan
 import ./samples
 
 fn with_blockage(blockage: Blockage) -> Bench {
@@ -163,3 +164,24 @@ test "a surge is measured only within its window, and says if the run ended firs
 }
 
 expect simulate(with_blockage(clamp)).blockages[0].surge is none
+
+const example: [u8] = embed "../examples/two-pumps.json"
+
+test "a tenth of the default tick barely changes the example's results" {
+  // The tick moves each slip a little. One slip is 4 uL, which is over 1% of the backflow.
+  (static_friction, margin) = each((60.0, 0.002), (70.0, 0.02))
+  var setup = plan.read(example).bench(1)
+  for name in ["red", "blue"] {
+    setup.pumps[name].syringe.static_friction_mmhg = static_friction
+  }
+
+  results = [simulate(setup), simulate(Bench { ..setup, tick_s: 0.01 })].map(result => [
+    F64(result.first_drop_s else 0),
+    F64(result.pumps[1].arrival_delay_s else 0),
+    F64(result.pumps[1].foreign_ul),
+    F64(result.pumps[1].delivered_ul),
+    F64(result.blockages[0].alarm_delay_s else 0),
+    F64(result.blockages[0].surge?.volume_ul else 0),
+  ])
+  for at, fine in results[1] { expect (results[0][at] - fine).abs() < margin * fine }
+}

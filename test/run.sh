@@ -23,6 +23,18 @@ examples=$(dirname "$0")/../examples
 expect_exit 0 "$PROGRAM" run "$examples/two-pumps.json"
 expect_text out 'on time'
 
+expect_exit 1 "$PROGRAM" rank "$examples/sweep.json" --top 1
+expect_text out 'Of 24 combinations, 1 missed an alarm'
+expect_text out 'FAIL: missed alarm'
+
+expect_exit 0 "$PROGRAM" trace "$examples/sweep.json" --combination 5 --every 60
+[ "$(wc -l < out)" -eq 242 ]
+
+if [ -w /dev/full ]; then
+  expect_exit 3 sh -c '"$PROGRAM" run "$1" > /dev/full' sh "$examples/two-pumps.json"
+  expect_text err 'the output is incomplete'
+fi
+
 expect_exit 2 "$PROGRAM" run missing
 expect_text err 'no such file or folder'
 

@@ -1,0 +1,119 @@
+#!/usr/bin/env python3
+"""Runs large and extreme benches through the built program, $PROGRAM."""
+import json
+import math
+import os
+import random
+import subprocess
+from decimal import Decimal
+
+
+def call(command, bench):
+    done = subprocess.run(
+        [os.environ["PROGRAM"], command, "-", "--json"],
+        input=json.dumps(bench), capture_output=True, text=True,
+    )
+    assert done.returncode in (0, 1), (done.stderr, bench)
+    return json.loads(done.stdout, parse_float=Decimal)
+
+
+def run(bench):
+    outcome = call("run", bench)
+    for fluid in outcome["fluids"]:
+        found = fluid["in_pumps_ul"] + fluid["in_shared_line_ul"] + fluid["delivered_ul"]
+        assert found == fluid["loaded_ul"], (fluid, bench)
+
+    # The outlet can't get ahead of the motors, apart from a picoliter's rounding at each pump.
+    delivered = sum(fluid["delivered_ul"] for fluid in outcome["fluids"])
+    ordered = sum(pump["set_ul"] + Decimal("0.000001") for pump in outcome["pumps"])
+    assert delivered <= ordered, bench
+    return outcome
+
+
+def line(volume=100, compliance=0.1, resistance=0.1):
+    return {"volume_ul": volume, "compliance_ul_per_mmhg": compliance, "resistance_mmhg_per_ml_h": resistance}
+
+
+def pump(rate, volume=50):
+    return {
+        "rate_ml_h": rate,
+        "alarm_mmhg": 300,
+        "drive": {"step_ul": 0.01, "compliance_ul_per_mmhg": 0.4},
+        "syringe": {
+            "volume_ml": volume, "compliance_ul_per_mmhg": 0.5,
+            "static_friction_mmhg": 0, "sliding_friction_mmhg": 0,
+        },
+        "line": line(),
+    }
+
+
+def longest_run():
+    pumps = {"slow": pump(0.1, 1000), "emptied": pump(100, 1000)}
+    slow, emptied = run({"duration_s": 10_000_000, "tick_s": 5, "pumps": pumps, "shared_line": line()})["pumps"]
+    assert slow["steps"] == 27_777_777 and emptied["ending"] == "empty"
+
+
+def many_pumps():
+    pumps = {f"pump {n}": pump(0.36 if n else 360) for n in range(300)}
+    clamp = {"line": "shared", "at_s": 10, "alarm_within_s": 60, "clear_after_s": 30}
+    outcome = run({"duration_s": 60, "pumps": pumps, "shared_line": line(1000, 0.1, 0.001), "blockages": {"clamp": clamp}})
+    assert all(each["foreign_ul"] > 0 for each in outcome["pumps"][1:])
+
+
+def many_combinations():
+    rates = {str(n): {"pumps": {"red": {"rate_ml_h": n}}} for n in range(100, 0, -1)}
+    limits = {str(n): {"pumps": {"red": {"alarm_mmhg": n}}} for n in range(201, 301)}
+    shortlist = call("rank", {
+        "duration_s": 400, "tick_s": 1, "pumps": {"red": pump(1)}, "shared_line": line(),
+        "blockages": {"kink": {"line": "red", "at_s": 0, "alarm_within_s": 100}},
+        "vary": {"rate": rates, "limit": limits},
+    })
+
+    # The pump takes up 1 uL for each mmHg. In 400 s, 1 mL/h reaches no limit, and 2 mL/h reaches 222.
+    assert (shortlist["combinations"], shortlist["missed_alarm"]) == (10_000, 100 + 78)
+    assert all(entry["score"]["verdict"] == "missed_alarm" for entry in shortlist["worst"])
+
+
+def extreme_bench(rng):
+    def spread(low, high, places=6):
+        if rng.random() < 0.3:
+            return rng.choice([low, high])
+        return max(low, round(math.exp(rng.uniform(math.log(low), math.log(high))), places))
+
+    def any_line():
+        valve = {"valve_mmhg": spread(0.01, 1e5)} if rng.random() < 0.4 else {}
+        return {**line(spread(1, 1e6), spread(1e-4, 1e3), spread(1e-4, 1e5)), **valve}
+
+    def any_pump():
+        sliding, static = sorted(rng.choice([0, spread(0.01, 1e5)]) for _ in range(2))
+        return {
+            "rate_ml_h": spread(0.001, 1e4, 3),
+            "alarm_mmhg": spread(1, 1e5),
+            "drive": {"step_ul": spread(1e-6, 1e6), "compliance_ul_per_mmhg": spread(1e-4, 1e3)},
+            "syringe": {
+                "volume_ml": spread(0.001, 1000), "compliance_ul_per_mmhg": spread(1e-4, 1e3),
+                "static_friction_mmhg": static, "sliding_friction_mmhg": sliding,
+            },
+            "line": any_line(),
+        }
+
+    duration = spread(1, 1e7, 3)
+    pumps = {f"pump {n}": any_pump() for n in range(rng.choice([1, 2, 3, 8]))}
+    blockages = {
+        f"clamp {n}": {
+            "line": rng.choice(["shared", "pump 0"]),
+            "at_s": round(duration * rng.random() * 0.9, 3),
+            "alarm_within_s": 60,
+            rng.choice(["clear_after_s", "clear_after_alarm_s"]): spread(0.001, duration, 3),
+        }
+        for n in range(rng.randrange(4))
+    }
+    tick = round(duration / rng.choice([1, 30, 1000]), 3)
+    return {"duration_s": duration, "tick_s": tick, "pumps": pumps, "shared_line": any_line(), "blockages": blockages}
+
+
+longest_run()
+many_pumps()
+many_combinations()
+for seed in range(500):
+    run(extreme_bench(random.Random(seed)))
