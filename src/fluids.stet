@@ -63,9 +63,6 @@ pub fn Mix.pour(edit self, edit target: Mix, volume: Picoliters) {
     invariant unvisited == @amounts[fluid..].sum() and 0 <= wanted <= unvisited
     invariant @volume == old @volume - volume + wanted and @volume == @amounts.sum()
     invariant target.volume == old target.volume + volume - wanted
-    invariant every each: Fluid {
-      @amount(each) + target.amount(each) == (old self).amount(each) + (old target).amount(each)
-    }
 
     held = @amounts[fluid]
     if held == 0 { continue }

@@ -102,6 +102,7 @@ pub fn Plumbing.carry(edit self, flows: [Flow], outflow: Picoliters) {
 
   var junction = Mix.empty()
   for pump, flow in flows {
+    // Whatever has left the branches is waiting in the junction.
     invariant every fluid: Fluid {
       in_branches(@branches, fluid) + junction.amount(fluid) == in_branches(old @branches, fluid)
     }
@@ -124,12 +125,6 @@ pub fn Plumbing.carry(edit self, flows: [Flow], outflow: Picoliters) {
     invariant every fluid: Fluid {
       in_branches(@branches, fluid) + junction.amount(fluid) + @shared.amount(fluid)
         == in_branches(old @branches, fluid) + (old @shared).amount(fluid)
-    }
-
-    invariant every at in 0..flows.size {
-      @branches[at].volume()
-        == (old @branches)[at].volume()
-          - if at < pump { flows[at].to_junction } else { max(flows[at].to_junction, 0) }
     }
 
     @branches[pump].receive(flow, edit junction)

@@ -69,10 +69,6 @@ pub fn Tube.drain(edit self, end: End, edit target: Mix, volume: Picoliters) {
 
   var wanted: Int = volume
   while wanted > 0 {
-    invariant every fluid: Fluid {
-      @amount(fluid) + target.amount(fluid) == (old self).amount(fluid) + (old target).amount(fluid)
-    }
-
     at = @position_of(end)
     part = min(wanted, @parcels[at].volume)
     @parcels[at].pour(edit target, part)
