@@ -1,11 +1,14 @@
 # Notes
 
 ## Open questions
-- SPEC.md gives no equations. The model's choices haven't been compared with a physical bench.
-- Does a blockage count as missed if no pump could have noticed it, because it was brief or every
-  pump behind it had stopped? SPEC.md makes no exception, so it does.
+- SPEC.md gives no equations. Is the model in README.md enough? It has no partial blockages, leaks,
+  gravity, or mixing along a line, and a pump keeps one rate and never backs off after an alarm.
+- Does a blockage count as missed if no pump could have noticed it, because it was brief, the run
+  ended or every pump behind it had stopped? SPEC.md makes no exception, so it does.
 - Does a pump sense the force on its plunger or the pressure in its line? Here it's the force, so
   friction brings an alarm sooner.
+- Should a large delivery error or surge fail a bench? SPEC.md gives no limit, so they only affect
+  the ranking.
 
 ## Rules that must always hold
 1. A motor takes whole steps, and never runs ahead of its set rate.
@@ -15,3 +18,28 @@
 5. A blockage that never raises an alarm is a failure.
 6. A combination with such a blockage ranks ahead of every late alarm, and no combination is
    selected while a worse one is left out.
+
+## Other rules
+- A run starts at rest, at the air's pressure. Nothing is drawn back in at the outlet.
+- A pump reads its force at the end of each tick, and only while it's running. An alarm stops that
+  pump alone, for the rest of the run. An empty syringe stops it too, but isn't an alarm.
+- A blockage raises an alarm only if it's in place, it holds that pump back, and the pump wouldn't
+  have alarmed by then with no blockages. Any other alarm is a false alarm.
+- A blockage of the shared line doesn't hold back a pump whose own line is blocked. Two blockages in
+  the same place both raise the same alarm.
+- An alarm exactly at `alarm_within_s` is on time.
+- A blockage clears at the earlier of its two times, and stays if it has neither. It has to begin
+  before the run ends.
+- A pump's set volume goes on growing after an alarm or an empty syringe, so those count as error.
+  So does fluid that's still in the shared line at the end.
+- An arrival delay is negative if backflow washed a pump's fluid out before the pump started.
+- Fluid that enters a line is stirred with at most 1% of its contents. A syringe is well stirred.
+- A flow of under a picoliter in a tick waits until the pressure has risen.
+- A combination's row has its most overdue alarm, largest surge, largest error and longest arrival
+  delay. Ties in the ranking go to the alarm, the surge, the error and then the lower number.
+- Combinations are numbered from 1, and the last factor changes fastest. If two factors set the same
+  field, the later one wins. One invalid combination stops `rank` before anything is simulated.
+- `run` and `trace` need `--combination` if there's more than one.
+- A pump can't be named `shared` or `priming`. Unknown fields are refused, and so are numbers outside
+  the ranges in src/bench.stet. Times go to the millisecond and up to 10,000,000 s, rates to
+  0.001 mL/h, and volumes to the picoliter.
