@@ -5,7 +5,7 @@ import ./rig { Rig, Site }
 
 // The plain model works in microliters and seconds. It takes explicit steps of a millisecond, and
 // solves nothing.
-type ModelPump { motor: F64 = 0.0, plunger: F64 = 0.0, pumped: F64 = 0.0, alarm_s: F64? = none }
+type ModelPump { motor: F64 = 0.0, plunger: F64 = 0.0, pumped: F64 = 0.0, is_stopped: Bool = false }
 type Model { pumps: List<ModelPump>, delivered: F64 = 0.0 }
 
 fn model_flow(line: Line, drop: F64) -> F64 {
@@ -23,8 +23,8 @@ fn Model.step(edit self, bench: Bench, pumps: [Pump], seconds: F64, blocked: [Si
   for at, pump in pumps {
     edit state = @pumps[at]
     step = F64(pump.drive.step_ul)
-    if state.alarm_s is none {
-      state.motor = (F64(pump.rate_ml_h) / 3.6 * seconds / step).floor() * step
+    if not state.is_stopped {
+      state.motor = (F64(pump.rate_ml_h) / 3.6 * seconds / step + 1e-9).floor() * step
     }
 
     drive = pump.drive.compliance_ul_per_mmhg
@@ -38,11 +38,6 @@ fn Model.step(edit self, bench: Bench, pumps: [Pump], seconds: F64, blocked: [Si
     pressure = (state.plunger - state.pumped) / chamber
     if not blocked.has(:pump(at)) {
       state.pumped += model_flow(pump.line, pressure - junction) * 0.001
-    }
-
-    force = (state.motor - state.plunger) / drive
-    if pump.rate_ml_h > 0 and state.alarm_s is none and force >= pump.alarm_mmhg {
-      state.alarm_s = seconds
     }
   }
 }
@@ -84,38 +79,78 @@ fn named(pumps: [Pump]) -> Map<Text, Pump> {
   by_name
 }
 
-// Each of the three phases lasts 15 s, and may have the shared line or one pump's line blocked.
-test "the rig matches a plain model" (
-  choices: [PumpChoice; 3],
-  shared: LineChoice,
-  phases: [Level?; 3],
-) {
-  set_time_limit(120s)
+// The shared line is 0, and the pumps are numbered from 1.
+fn sites(level: Level?) -> List<Site> {
+  match level {
+    none => []
+    some(0) => [:shared]
+    some(pump) => [:pump(pump - 1)]
+  }
+}
+
+// Each of the three phases lasts 15 s, and may have one line blocked.
+//
+// An alarm is all or nothing, so two runs that agree closely can part ways if a force only touches
+// its limit. So the model's force has to bear out each of the rig's readings, and its motor then
+// stops when the rig's does.
+fn compare(choices: [PumpChoice], shared: LineChoice, phases: [Level?]) {
   pumps = choices.map(choice => choice.pump())
   setup = Bench { duration_s: 45, pumps: named(pumps), shared_line: shared.line() }
   var rig = Rig.new(setup), model = Model { pumps: List.filled(3, ModelPump {}) }
   for phase in phases {
-    blocked: List<Site> = match phase {
-      none => []
-      some(0) => [:shared]
-      some(level) => [:pump(level - 1)]
-    }
-
+    blocked = sites(phase)
     for _ in 0..3000 {
       for ms in 1..=5 {
         model.step(setup, pumps, F64(rig.now + ms) / 1000.0, blocked)
       }
 
       rig.tick(rig.now + 5, blocked)
+      for at, pump in pumps {
+        edit state = model.pumps[at]
+        if pump.rate_ml_h == 0 { expect rig.motors[at].alarm is none }
+        if pump.rate_ml_h == 0 or state.is_stopped { continue }
+        over = (state.motor - state.plunger) / pump.drive.compliance_ul_per_mmhg - pump.alarm_mmhg
+        state.is_stopped = rig.motors[at].alarm is not none
+        if state.is_stopped { expect over > -0.5 } else { expect over < 0.5 }
+      }
     }
 
     expect (F64(rig.plumbing.outlet.volume) / 1e6 - model.delivered).abs() < 0.25
     for at, expected in model.pumps {
       expect (F64(rig.pumped(at)) / 1e6 - expected.pumped).abs() < 0.25
-      alarm_s = F64(rig.motors[at].alarm?.at else rig.now) / 1000.0
-      expect (alarm_s - (expected.alarm_s else F64(rig.now) / 1000.0)).abs() < 0.25
     }
   }
+}
+
+test "the rig matches a plain model" (
+  choices: [PumpChoice; 3],
+  shared: LineChoice,
+  phases: [Level?; 3],
+) {
+  set_time_limit(120s)
+  compare(choices, shared, phases)
+}
+
+test "they match when a force touches its limit just as the blockage clears" {
+  fast = PumpChoice {
+    rate: 3,
+    friction: 1,
+    stiffness: 1,
+    line: LineChoice { compliance: 3, resistance: 0, valve: 3 },
+  }
+
+  idle = PumpChoice {
+    rate: 0,
+    friction: 0,
+    stiffness: 0,
+    line: LineChoice { compliance: 0, resistance: 0, valve: none },
+  }
+
+  compare([fast, idle, fast], LineChoice { compliance: 3, resistance: 2, valve: none }, [
+    2,
+    1,
+    none,
+  ])
 }
 
 type Tick { length: Int where 1 <= it <= 100_000_000, blocked: Level? }
@@ -128,13 +163,7 @@ test "any bench keeps its fluids, and no pressure falls below the air's" (
 ) {
   var rig = Rig.new(Bench { duration_s: 1, pumps: named(pumps), shared_line })
   for tick in ticks {
-    blocked: List<Site> = match tick.blocked {
-      none => []
-      some(0) => [:shared]
-      some(level) => [:pump(level - 1)]
-    }
-
-    rig.tick(rig.now + tick.length, blocked)
+    rig.tick(rig.now + tick.length, sites(tick.blocked))
 
     // Rounding may leave a place a few picoliters short.
     expect rig.shared().stretch >= -10
