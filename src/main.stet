@@ -64,6 +64,10 @@ fn print(text: Str) {
 }
 
 fn run(file: cli.FileOrDash, options: RunOptions) -> u8 {
+  claim if succeeds {
+    last simulation.simulate returned ran and result == if ran.verdict() == :passed { 0 } else { 1 }
+  }
+
   combinations = read_plan(file)
   number = chosen_number(combinations, options.combination)
   outcome = simulation.simulate(combinations.bench(number))

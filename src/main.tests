@@ -127,6 +127,41 @@ test "a bench that fails exits with 1" with scenarios {
   })
 }
 
+// Blue's friction is above its limit, and its valve keeps it from changing red's alarm.
+fn with_false_alarm(take setup: Bench) -> Bench {
+  var blue = samples.pump(3.6)
+  blue.syringe.static_friction_mmhg = 301.0
+  blue.line.valve_mmhg = 0.0
+  setup.pumps["blue"] = blue
+  setup
+}
+
+test "run and rank give a bench its worst verdict, and exit with 0 only for a pass" with scenarios {
+  (setup, verdict) = match each(0..6) {
+    0 => (clamped(400), "passed")
+    1 => (with_false_alarm(clamped(400)), "false_alarm")
+    2 => (clamped(300), "late_alarm")
+    3 => (with_false_alarm(clamped(300)), "late_alarm")
+    4 => (Bench { ..clamped(300), duration_s: 200 }, "missed_alarm")
+    else => (with_false_alarm(Bench { ..clamped(300), duration_s: 200 }), "missed_alarm")
+  }
+
+  exit_code = if verdict == "passed" { 0 } else { 1 }
+  input = json.encode(Bench { ..setup, tick_s: 1 })
+  with_tool(() => {
+    for command in ["run -", "run - --json", "rank -", "rank - --json"] {
+      expect run_command(command, input: input).exit_code == exit_code
+    }
+
+    expect json.parse(run_command("run - --json", input: input).stdout).at("verdict").text()
+      == verdict
+    counts = json.parse(run_command("rank - --json", input: input).stdout)
+    for name in ["missed_alarm", "late_alarm", "false_alarm", "passed"] {
+      expect counts.at(name).int() == if name == verdict { 1 } else { 0 }
+    }
+  })
+}
+
 test "input that can't be used exits with 2" with scenarios {
   with_tool(() => {
     expect run_command("run x")

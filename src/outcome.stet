@@ -70,7 +70,12 @@ pub data Outcome {
 }
 
 pub fn Outcome.verdict(self) -> Verdict {
-  claim (result == :missed_alarm) == any blockage in @blockages { blockage.detection == :missed }
+  spec has_missed = any blockage in @blockages { blockage.detection == :missed }
+  spec has_late = any blockage in @blockages { blockage.detection == :late }
+  spec has_false = any pump in @pumps { pump.ending == :false_alarm }
+  claim (result == :missed_alarm) == has_missed
+  claim (result == :late_alarm) == (has_late and not has_missed)
+  claim (result == :false_alarm) == (has_false and not has_late and not has_missed)
   claim (result == :passed)
     == ((every blockage in @blockages { blockage.detection == :on_time })
       and every pump in @pumps { pump.ending != :false_alarm })
