@@ -82,6 +82,17 @@ fn run(file: cli.FileOrDash, options: RunOptions) -> u8 {
 }
 
 fn rank(file: cli.FileOrDash, options: RankOptions) -> u8 {
+  claim before Shortlist.of(_, measure, top) { measure == options.measure and top == options.top }
+  claim if succeeds {
+    last Shortlist.of(combinations, _, _) returned _
+      and result
+        == if ranking.score_all(combinations).all(score => score.verdict == :passed) {
+          0
+        } else {
+          1
+        }
+  }
+
   worst = Shortlist.of(read_plan(file), options.measure, options.top)
   print(if options.json { worst.as_json() } else { worst.text() })
   if worst.passed == worst.combinations { 0 } else { 1 }

@@ -104,6 +104,45 @@ test "rank lists a missed alarm, then a late one, then a pass" with scenarios {
   })
 }
 
+// All four pass, and each is the worst by the measure that it's named after.
+const four_ways = """
+  \{"vary": \{"worst by": \{
+    "startup": \{"pumps": \{"red": \{"drive": \{"slack_ul": 20}}}},
+    "delivery": \{"duration_s": 900},
+    "surge": \{"pumps": \{"red": \{"alarm_mmhg": 320}}},
+    "alarm": \{"blockages": \{"clamp": \{"alarm_within_s": 340}}}
+  }},
+  """
+
+test "rank --by selects and orders by that measure" with scenarios {
+  (option, expected) = each(
+    ("", ["alarm", "surge"]),
+    (" --by alarm", ["alarm", "surge"]),
+    (" --by surge", ["surge", "alarm"]),
+    (" --by delivery", ["delivery", "startup"]),
+    (" --by startup", ["startup", "alarm"]),
+  )
+  var setup = Bench { ..clamped(400), tick_s: 1 }
+  setup.blockages["clamp"].at_s = 200
+  with_tool(() => {
+    ranked =
+      run_command("rank - --json --top 2{option}", input: four_ways + json.encode(setup)[1..])
+    listing = json.parse(ranked.stdout)
+    expect ranked.exit_code == 0 and listing.at("passed").int() == 4
+    for at, name in expected {
+      expect listing.at("worst").item(at).at("choices").at("worst by").text() == name
+    }
+  })
+}
+
+test "one invalid combination stops rank, and the first is named" with scenarios {
+  input = four_ways.replace("320", "-1").replace("340", "-1") + json.encode(clamped(400))[1..]
+  stderr = "pumpbench: combination 3 (worst by: surge): pumps.red.alarm_mmhg: must be 0 to 100000\n"
+  with_tool(() => {
+    expect run_command("rank -", input: input) == CommandResult { exit_code: 2, stderr }
+  })
+}
+
 test "--json has the same results, with exact volumes" with scenarios {
   with_tool(() => {
     ran = run_command("run late.json --json")

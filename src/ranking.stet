@@ -58,7 +58,7 @@ fn Score.mildness(self, measure: Measure) -> Int {
 }
 
 // The worst combination has the lowest key.
-fn Score.key(self, measure: Measure) -> (Int, Int, Int, Int, Int, Int) {
+pub fn Score.key(self, measure: Measure) -> (Int, Int, Int, Int, Int, Int) {
   (
     Int(@verdict),
     -@missed,
@@ -77,6 +77,10 @@ pub fn select(scores: [Score], measure: Measure, top: Size) -> List<Score> {
   // Nothing that's left out is worse than something that's chosen.
   claim every score in scores {
     result.has(score) or every chosen in result { chosen.key(measure) <= score.key(measure) }
+  }
+
+  claim every later in 0..result.size {
+    every earlier in 0..later { result[earlier].key(measure) <= result[later].key(measure) }
   }
 
   // Whatever the measure, a missed alarm is listed ahead of every other verdict, and is never left
@@ -98,8 +102,22 @@ pub fn select(scores: [Score], measure: Measure, top: Size) -> List<Score> {
   worst
 }
 
+// Simulates one combination, which has to be valid.
+pub fn score_one(plan: Plan, number: Int) -> Score {
+  claim result.combination == number and (result.missed > 0) == (result.verdict == :missed_alarm)
+  claim result == Score.of(number, simulation.simulate(plan.bench(number)))
+
+  setup = plan.bench(number) catch _ { panic("the combination was checked") }
+  Score.of(number, simulation.simulate(setup))
+}
+
 pub fn score_all(plan: Plan) -> List<Score> {
+  claim succeeds == every number in 1..=plan.count { plan.bench(number) succeeds }
   claim if succeeds { result.size == plan.count }
+  claim if succeeds {
+    every at in 0..plan.count { result[at] == score_one(plan, at + 1) }
+  }
+
   claim if succeeds {
     every at, score in result {
       score.combination == at + 1 and (score.missed > 0) == (score.verdict == :missed_alarm)
@@ -108,5 +126,5 @@ pub fn score_all(plan: Plan) -> List<Score> {
 
   // A mistake in the last combination is reported before any time goes into the first.
   for number in 1..=plan.count { _ = plan.bench(number) }
-  parallel.filled_by(plan.count, at => Score.of(at + 1, simulation.simulate(plan.bench(at + 1))))
+  parallel.filled_by(plan.count, at => score_one(plan, at + 1))
 }

@@ -18,6 +18,10 @@ pub data Shortlist {
 
 pub Shortlist is Json
 
+spec fn Shortlist.lists(self, score: Score) -> Bool {
+  any entry in @worst { entry.score == score }
+}
+
 pub fn Shortlist.of(plan: Plan, measure: Measure, top: Size) -> Shortlist {
   claim if succeeds {
     result.combinations == plan.count and result.worst.size == min(top, plan.count)
@@ -29,6 +33,50 @@ pub fn Shortlist.of(plan: Plan, measure: Measure, top: Size) -> Shortlist {
         if result.worst[later].score.missed > 0 { result.worst[earlier].score.missed > 0 }
       }
     }
+  }
+
+  // Each entry has the choices and the score of the combination with its number.
+  claim if succeeds {
+    every entry in result.worst {
+      spec number = entry.score.combination
+      1 <= number <= plan.count
+        and entry.score == ranking.score_one(plan, number)
+        and identical(entry.choices, plan.choices(number))
+    }
+  }
+
+  // The list is in order by this measure, and nothing that's left out is worse than an entry.
+  claim if succeeds {
+    every later in 0..result.worst.size {
+      every earlier in 0..later {
+        result.worst[earlier].score.key(measure) <= result.worst[later].score.key(measure)
+      }
+    }
+  }
+
+  claim if succeeds {
+    every score in ranking.score_all(plan) {
+      result.lists(score)
+        or every entry in result.worst { entry.score.key(measure) <= score.key(measure) }
+    }
+  }
+
+  // A missed alarm is never left out to make room for another verdict.
+  claim if succeeds {
+    every score in ranking.score_all(plan) {
+      if score.missed > 0 and not result.lists(score) {
+        every entry in result.worst { entry.score.missed > 0 }
+      }
+    }
+  }
+
+  // Every combination is counted, whether or not it's listed.
+  claim if succeeds {
+    spec all = ranking.score_all(plan)
+    result.missed_alarm == all.count(score => score.verdict == :missed_alarm)
+      and result.late_alarm == all.count(score => score.verdict == :late_alarm)
+      and result.false_alarm == all.count(score => score.verdict == :false_alarm)
+      and result.passed == all.count(score => score.verdict == :passed)
   }
 
   scores = ranking.score_all(plan)
