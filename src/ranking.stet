@@ -25,6 +25,34 @@ pub fn Score.of(combination: Int, outcome: Outcome) -> Score {
   spec has_missed = any blockage in outcome.blockages { blockage.detection == :missed }
   claim result.combination == combination
   claim (result.verdict == :missed_alarm) == has_missed and (result.missed > 0) == has_missed
+  claim result.verdict == outcome.verdict()
+  claim result.missed == outcome.blockages.count(blockage => blockage.detection == :missed)
+
+  // No blockage or pump did worse than the score says.
+  claim every blockage in outcome.blockages {
+    if blockage.alarm_delay_s is some(delay) {
+      result.overdue_s is some(worst) and delay - blockage.alarm_within_s <= worst
+    }
+  }
+
+  claim every blockage in outcome.blockages {
+    if blockage.surge is some(surge) { result.surge_ul is some(worst) and surge.volume_ul <= worst }
+  }
+
+  claim every pump in outcome.pumps {
+    if pump.set_ul > 0 and pump.error_percent is some(error) {
+      result.error_percent is some(worst) and error.abs() <= worst.abs()
+    }
+  }
+
+  claim every pump in outcome.pumps {
+    if pump.set_ul > 0 {
+      match pump.arrival_delay_s {
+        some(delay) => result.arrival_delay_s is some(worst) and delay <= worst
+        none => result.never_arrived > 0
+      }
+    }
+  }
 
   latest = outcome.blockages
     .filter_map(
@@ -58,7 +86,7 @@ fn Score.mildness(self, measure: Measure) -> Int {
 }
 
 // The worst combination has the lowest key.
-pub fn Score.key(self, measure: Measure) -> (Int, Int, Int, Int, Int, Int) {
+pub fn Score.key(self, measure: Measure) -> (Int, Int, Int, Int, Int, Int, Int) {
   (
     Int(@verdict),
     -@missed,
@@ -66,10 +94,41 @@ pub fn Score.key(self, measure: Measure) -> (Int, Int, Int, Int, Int, Int) {
     @mildness(:alarm),
     @mildness(:surge),
     @mildness(:delivery),
+    @combination,
   )
 }
 
-// Returns the `top` worst, in order. Ties keep their order.
+// Whether both results apply, and the first is the larger.
+spec fn is_above(a: Int?, b: Int?) -> Bool { a is some(x) and b is some(y) and x > y }
+
+spec fn Score.is_worse_by(self, other: Score, measure: Measure) -> Bool {
+  match measure {
+    :alarm => is_above(@overdue_s?.units, other.overdue_s?.units)
+    :surge => is_above(@surge_ul?.units, other.surge_ul?.units)
+    :delivery => is_above(@error_percent?.units.abs(), other.error_percent?.units.abs())
+    :startup => other.never_arrived == 0
+      and is_above(
+        if @never_arrived > 0 { Int.max_value() } else { @arrival_delay_s?.units },
+        other.arrival_delay_s?.units,
+      )
+  }
+}
+
+// The claims about the shortlist compare keys, so this says what a lower key means.
+pub proof fn worse_has_the_lower_key(a: Score, b: Score, measure: Measure) {
+  require a.key(measure) returns _, b.key(measure) returns _  // Only -2^63 overflows a key.
+
+  spec is_ahead = a.key(measure) < b.key(measure)
+  claim if a.verdict == :missed_alarm and b.verdict != :missed_alarm { is_ahead }
+  claim if a.verdict == :late_alarm and b.verdict == :false_alarm { is_ahead }
+  claim if a.verdict != :passed and b.verdict == :passed { is_ahead }
+  claim if a.verdict == b.verdict and a.missed > b.missed { is_ahead }
+  claim if a.verdict == b.verdict and a.missed == b.missed and a.is_worse_by(b, measure) {
+    is_ahead
+  }
+}
+
+// Returns the `top` worst, in order.
 pub fn select(scores: [Score], measure: Measure, top: Size) -> List<Score> {
   claim result.size == min(top, scores.size)
   claim every chosen in result { scores.has(chosen) }

@@ -61,6 +61,17 @@ test "ties go to the larger surge, and then stay in order" {
   expect order([], :alarm) == []
 }
 
+test "ties go to the alarm, then the surge, and then the error" {
+  mild = Score { ..passing, overdue_s: -9, surge_ul: 1, error_percent: 1, arrival_delay_s: 5 }
+  scores: List<Score> = [
+    mild,
+    Score { ..mild, error_percent: -2 },
+    Score { ..mild, surge_ul: 2 },
+    Score { ..mild, overdue_s: -8 },
+  ]
+  expect order(scores, :startup) == [4, 3, 2, 1]
+}
+
 test "a score has the worst of a run's pumps and blockages" {
   var setup = Bench { ..samples.one_pump(), duration_s: 1000 }
   setup.pumps["blue"] = samples.pump(1.8)

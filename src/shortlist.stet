@@ -45,11 +45,12 @@ pub fn Shortlist.of(plan: Plan, measure: Measure, top: Size) -> Shortlist {
     }
   }
 
-  // The list is in order by this measure, and nothing that's left out is worse than an entry.
+  // The list is in strict order by this measure, so it has no repeats, and nothing that's left out
+  // is worse than an entry.
   claim if succeeds {
     every later in 0..result.worst.size {
       every earlier in 0..later {
-        result.worst[earlier].score.key(measure) <= result.worst[later].score.key(measure)
+        result.worst[earlier].score.key(measure) < result.worst[later].score.key(measure)
       }
     }
   }
