@@ -23,6 +23,8 @@
 - A run starts at rest, at the air's pressure. Nothing is drawn back in at the outlet.
 - A pump reads its force at the end of each tick, and only while it's running. An alarm stops that
   pump alone, for the rest of the run. An empty syringe stops it too, but isn't an alarm.
+- A tick ends early where a pump is due to stop or run empty, a blockage begins or clears, or a
+  surge's window closes.
 - A blockage raises an alarm only if it's in place, it holds that pump back, and the pump wouldn't
   have alarmed by then with no blockages. Any other alarm is a false alarm.
 - A blockage of the shared line doesn't hold back a pump whose own line is blocked. Two blockages in

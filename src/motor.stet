@@ -18,6 +18,16 @@ fn last_step(pump: Pump) -> Int {
   (pump.drive.slack_ul.units + pump.syringe.volume_ml.units) / pump.drive.step_ul.units
 }
 
+// When the pump stops if it raises no alarm: at its set time, or with the step that empties it.
+pub fn stop_time(pump: Pump) -> Int {
+  claim if pump.stop_s is some(stop) { result <= stop.units }
+
+  if pump.rate_ml_h == 0 { return pump.start_s.units }
+  volume = last_step(pump) * pump.drive.step_ul.units
+  emptied = pump.start_s.units + (volume * 18).ceil_div(pump.rate_ml_h.units * 5)
+  min(emptied, pump.stop_s?.units else emptied)
+}
+
 pub data Alarm { at: Milliseconds, steps: Int }
 
 pub type Motor { pub readonly steps: Int where it >= 0, pub readonly alarm: Alarm? }

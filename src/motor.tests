@@ -54,3 +54,19 @@ test "an alarm stops it, even after the force has fallen" {
   expect motor.steps == 200
   expect motor.alarm == Alarm { at: 2000, steps: 200 }
 }
+
+// Whether it's driven in the millisecond after `now`.
+fn runs_on(pump: Pump, now: Milliseconds) -> Bool {
+  var motor = Motor.new()
+  motor.advance(pump, now)
+  motor.is_running(pump, now, now + 1)
+}
+
+test "it runs until its stop time, and no longer" {
+  var pump = Pump { ..samples.pump(each(0.007, 3.6, 9999)), start_s: 2 }
+  if each(false, true) { pump.stop_s = 7 }
+  pump.drive.step_ul = each(0.000001, 0.7)
+  pump.drive.slack_ul = each(0, 3)
+  pump.syringe.volume_ml = 0.004
+  expect runs_on(pump, stop_time(pump) - 1) and not runs_on(pump, stop_time(pump))
+}

@@ -9,6 +9,7 @@ import ./script { Episode, Raised }
 pub type Run {
   setup: read Bench,
   pub readonly rig: Rig,
+  stop_times: List<Int>,  // One for each pump.
   episodes: List<Episode>,
   false_alarms: List<Size>,  // The pumps whose alarm no blockage raised.
   control: Rig? = none,      // A copy from just before the first blockage, which is never blocked.
@@ -31,19 +32,28 @@ pub fn Run.new(setup: Bench) -> Run {
   episodes = setup.blockages.values().map(blockage => Episode.new(setup, blockage))
   gauges = List.filled(setup.pumps.size, PumpGauge.new())
   surges = List<SurgeGauge?>.filled(episodes.size, none)
-  Run { setup, rig: Rig.new(setup), episodes, false_alarms: [], gauges, surges }
+  rig = Rig.new(setup)
+  stop_times = rig.pumps.map(pump => motor.stop_time(pump))
+  Run { setup, rig, stop_times, episodes, false_alarms: [], gauges, surges }
 }
 
 pub fn Run.is_over(self) -> Bool { @rig.now >= @setup.duration_s.units }
 
-fn next_tick(setup: Bench, now: Milliseconds) -> Int {
-  (now / setup.tick_s.units + 1) * setup.tick_s.units
+// A pump reads its force at the end of a tick, so a tick ends where a pump stops. Otherwise it
+// could alarm at a pressure that only came afterward.
+fn next_tick(setup: Bench, stop_times: [Int], now: Milliseconds) -> Int {
+  var until = (now / setup.tick_s.units + 1) * setup.tick_s.units
+  for stop in stop_times {
+    if stop > now { until = min(until, stop) }
+  }
+
+  until
 }
 
-// A tick is cut short where a blockage begins or clears, so that even a brief one has its effect,
-// and where a surge's window closes.
+// A tick is also cut short where a blockage begins or clears, so that even a brief one has its
+// effect, and where a surge's window closes.
 fn Run.end_of_tick(self) -> Milliseconds {
-  var until = min(next_tick(@setup, @rig.now), @setup.duration_s.units)
+  var until = min(next_tick(@setup, @stop_times, @rig.now), @setup.duration_s.units)
   for episode in @episodes {
     if episode.next_change(@rig.now) is some(change) { until = min(until, change) }
   }
@@ -100,7 +110,7 @@ fn Run.credit(edit self, alarm: Raised, from: Milliseconds, blocked: [Site]) {
 fn Run.would_have_sounded(edit self, alarm: Raised) -> Bool {
   edit control = @control else panic("something has been blocked")
   while control.now < alarm.at {
-    control.tick(min(next_tick(@setup, control.now), alarm.at), [])
+    control.tick(min(next_tick(@setup, @stop_times, control.now), alarm.at), [])
   }
 
   control.motors[alarm.pump].alarm is not none

@@ -87,6 +87,18 @@ test "a blockage that's shorter than a tick isn't stepped over" {
   expect simulate(setup).pumps[0].alarm_s == 350
 }
 
+test "a pump that stops partway through a tick can't alarm at the end of it" {
+  var setup = Bench { ..with_blockage(Blockage { ..clamp, at_s: 0 }), duration_s: 120 }
+  setup.tick_s = each(0.1, 60)
+
+  // Blue stops after a second, and red takes 42 s to push it to its limit.
+  var blue = Pump { ..samples.pump(3.6), alarm_mmhg: 20.0 }
+  if each(true, false) { blue.stop_s = 1 } else { blue.syringe.volume_ml = 0.001 }
+  setup.pumps["blue"] = blue
+  result = simulate(setup)
+  expect result.pumps[1].alarm_s is none and result.verdict() == :missed_alarm
+}
+
 test "startup waits for the slack, the friction, the valve and the shared line" {
   var setup = samples.one_pump()
   edit red = setup.pumps["red"]
