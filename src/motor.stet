@@ -3,10 +3,24 @@ import ./bench { Pump }
 
 pub type Milliseconds = Int where 0 <= it <= 10_000_000_000
 
+// The picoliters that the set rate comes to by `now`, rounded down.
+pub spec fn due_volume(pump: Pump, now: Int) -> Int {
+  running_ms = max(min(now, pump.stop_s?.units else now) - pump.start_s.units, 0)
+  pump.rate_ml_h.units * 1_000_000 * running_ms / 3_600_000
+}
+
+// Whether `steps` is the most whole steps that fit both the set rate until `now` and the syringe.
+pub spec fn is_on_pace(pump: Pump, steps: Int, now: Int) -> Bool {
+  opaque
+  allowed = min(due_volume(pump, now), pump.drive.slack_ul.units + pump.syringe.volume_ml.units)
+  steps * pump.drive.step_ul.units <= allowed < (steps + 1) * pump.drive.step_ul.units
+}
+
 // The picoliters that the pump was set to deliver by `now`, whether or not an alarm stopped it.
 pub fn set_volume(pump: Pump, now: Milliseconds) -> Int {
   spec picoliters_an_hour = pump.rate_ml_h.units * 1_000_000
   claim 0 <= result * 3_600_000 <= picoliters_an_hour * max(now - pump.start_s.units, 0)
+  claim result == due_volume(pump, now)
 
   until = if pump.stop_s is some(stop) { min(now, stop.units) } else { now }
   running = max(until - pump.start_s.units, 0)
@@ -58,6 +72,7 @@ pub fn Motor.advance(edit self, pump: Pump, now: Milliseconds) {
   claim if @alarm is none { @steps * step <= set_volume(pump, now) }
   claim if @alarm is none and not @is_empty(pump) { set_volume(pump, now) < (@steps + 1) * step }
   claim if @alarm is none { @travel(pump) <= pump.syringe.volume_ml.units }
+  claim if @alarm is none { is_on_pace(pump, @steps, now) }
 
   if @alarm is none {
     @steps = min(set_volume(pump, now) / pump.drive.step_ul.units, last_step(pump))
@@ -73,6 +88,7 @@ pub fn Motor.travel(self, pump: Pump) -> Int {
 pub fn Motor.sense(edit self, pump: Pump, force: F64, now: Milliseconds) {
   claim @steps == old @steps
   claim (@alarm is not none) == (old @alarm is not none or force >= pump.alarm_mmhg)
+  claim (@alarm?.at else now) == ((old @alarm)?.at else now)
 
   if @alarm is none and force >= pump.alarm_mmhg { @alarm = Alarm { at: now, steps: @steps } }
 }

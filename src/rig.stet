@@ -16,6 +16,10 @@ pub type Rig {
   plungers: List<Int>,  // How far each has moved, in picoliters.
   pub readonly plumbing: Plumbing,
 }
+  // Each motor has kept to its own pump's rate until its alarm, or else until now.
+  claim @motors.size == @pumps.size and every at in 0..@pumps.size {
+    motor.is_on_pace(@pumps[at], @motors[at].steps, @motors[at].alarm?.at else @now)
+  }
   // Once a pump's alarm has sounded, its motor never changes again.
   claim every method {
     @motors.size == old @motors.size and every at in 0..@motors.size {
@@ -79,8 +83,29 @@ fn Rig.flow(self, at: Size, move: Move) -> Flow {
   Flow { from_syringe: @plumbing.branches[at].syringe.volume - stays, to_junction: move.flow }
 }
 
+// Nothing passes a blockage, and nothing comes back through a valve or in at the outlet.
+pub spec fn respects_barriers(
+  before: Plumbing,
+  after: Plumbing,
+  pumps: [Pump],
+  blocked: [Site],
+) -> Bool {
+  outflow = after.outlet.volume - before.outlet.volume
+  outflow >= 0
+    and (if blocked.has(:shared) { outflow == 0 })
+    and before.branches.size == pumps.size
+    and after.branches.size == pumps.size
+    and every at in 0..pumps.size {
+      gain = after.branches[at].volume() - before.branches[at].volume()
+      (if blocked.has(:pump(at)) { gain == 0 })
+        and (if pumps[at].line.valve_mmhg is not none { gain <= 0 })
+    }
+}
+
 // Moves the plungers and the fluids, in answer to the steps that the motors have just taken.
 fn Rig.respond(edit self, blocked: [Site], tick_ms: Int) {
+  claim respects_barriers(old @plumbing, @plumbing, @pumps, blocked)
+
   chambers = List.filled_by(@pumps.size, at => @chamber(at, blocked.has(:pump(at))))
   solution = hydraulics.solve(chambers, @shared(blocked.has(:shared)), tick_ms)
   flows = List.filled_by(@pumps.size, at => @flow(at, solution.moves[at]))
@@ -92,22 +117,14 @@ fn Rig.respond(edit self, blocked: [Site], tick_ms: Int) {
 pub fn Rig.tick(edit self, until: Milliseconds, blocked: [Site]) {
   require until > @now
 
-  claim @now == until
-
-  // Nothing passes a blockage, and nothing comes back through a valve.
-  claim if blocked.has(:shared) { @plumbing.outlet.volume == old @plumbing.outlet.volume }
-  claim every at in 0..@pumps.size {
-    spec gain = @plumbing.branches[at].volume() - (old @plumbing).branches[at].volume()
-    (if blocked.has(:pump(at)) { gain == 0 })
-      and (if @pumps[at].line.valve_mmhg is not none { gain <= 0 })
-  }
+  claim @now == until and respects_barriers(old @plumbing, @plumbing, @pumps, blocked)
 
   was_running = List.filled_by(@pumps.size, at => @motors[at].is_running(@pumps[at], @now, until))
+  tick_ms = until - @now
+  @now = until
   for at, pump in @pumps { @motors[at].advance(pump, until) }
-  @respond(blocked, until - @now)
+  @respond(blocked, tick_ms)
   for at, pump in @pumps {
     if was_running[at] { @motors[at].sense(pump, @chamber(at).force(), until) }
   }
-
-  @now = until
 }

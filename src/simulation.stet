@@ -17,6 +17,7 @@ pub type Run {
   surges: List<SurgeGauge?>,  // One for each episode, from when it clears.
   first_drop_at: Milliseconds? = none,
 }
+  claim identical(@rig.pumps, @setup.pumps.values()) and @rig.now <= @setup.duration_s.units
   // An alarm that a blockage is credited with really sounded.
   claim every episode in @episodes {
     if episode.alarm is some(raised) { has_sounded(@rig, raised) }
@@ -208,6 +209,15 @@ fn Run.outcome(self) -> Outcome {
 }
 
 pub fn simulate(setup: Bench) -> Outcome {
+  // Each motor took just the whole steps that were due by its alarm, or else by the end.
+  claim result.pumps.size == setup.pumps.size
+  claim every at, pump in setup.pumps.values() {
+    spec ran = result.pumps[at]
+    ran.name == setup.pumps.keys()[at]
+      and ran.set_ul.units == motor.due_volume(pump, setup.duration_s.units)
+      and motor.is_on_pace(pump, ran.steps, (ran.alarm_s else setup.duration_s).units)
+  }
+
   // Every blockage is reported, and it's missed unless a pump alarmed after it began.
   claim result.blockages.size == setup.blockages.size
   claim every blockage in result.blockages {
