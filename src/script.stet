@@ -15,9 +15,36 @@ pub type Episode {
   claim if @alarm is some(alarm) {
     alarm.at > @blockage.at_s.units and (@site == :shared or @site == :pump(alarm.pump))
   }
+  // An alarm that comes after its time to clear doesn't count.
+  claim if @alarm is some(alarm) and @blockage.clear_after_s is some(wait) {
+    alarm.at <= @blockage.at_s.units + wait.units
+  }
+
+// Whether this is the given blockage, on the line that it names.
+pub spec fn Episode.follows(self, setup: Bench, blockage: Blockage) -> Bool {
+  @blockage == blockage and match @site {
+    :shared => blockage.line == bench.shared_name
+    :pump(at) => at < setup.pumps.size and blockage.line == setup.pumps.keys()[at]
+  }
+}
+
+// Whether the script has it in place for the millisecond that begins at `time`.
+pub spec fn Episode.covers(self, time: Int) -> Bool {
+  age = time - @blockage.at_s.units
+  age >= 0
+    and (if @blockage.clear_after_s is some(wait) { age < wait.units })
+    and (if @alarm is some(alarm) and @blockage.clear_after_alarm_s is some(wait) {
+      time - alarm.at < wait.units
+    })
+}
+
+// Whether it neither begins nor clears between the two times.
+pub spec fn Episode.is_steady(self, from: Int, until: Int) -> Bool {
+  not (from < @blockage.at_s.units < until) and (if @covers(from) { @covers(until - 1) })
+}
 
 pub fn Episode.new(setup: Bench, blockage: Blockage) -> Episode {
-  claim result.alarm is none
+  claim result.alarm is none and result.follows(setup, blockage)
 
   site: Site = if blockage.line == bench.shared_name {
     :shared
@@ -38,6 +65,8 @@ pub fn Episode.clears_at(self) -> Int? {
 }
 
 pub fn Episode.is_in_place(self, now: Milliseconds) -> Bool {
+  claim result == @covers(now)
+
   @blockage.at_s.units <= now and not (@clears_at() is some(end) and end <= now)
 }
 
@@ -63,9 +92,11 @@ pub fn Episode.holds_back(self, pump: Size, now: Milliseconds, blocked: [Site]) 
 // Takes note of an alarm at the end of the tick that began at `from`, with those sites blocked.
 pub fn Episode.hear(edit self, alarm: Raised, from: Milliseconds, blocked: [Site]) {
   require from < alarm.at
+  proved require @is_steady(from, alarm.at)
 
   claim @alarm == old @alarm
     or (old @alarm is none and @alarm == alarm and (old self).is_in_place(from))
+  claim @is_steady(from, alarm.at)
 
   if @alarm is none and @holds_back(alarm.pump, from, blocked) { @alarm = alarm }
 }

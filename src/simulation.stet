@@ -1,5 +1,5 @@
 // Runs a bench from start to end, and measures what happens.
-import ./bench { Bench, Microliters, Seconds }
+import ./bench { Bench, Blockage, Microliters, Seconds }
 import ./gauges { PumpGauge, SurgeGauge }
 import ./motor { Milliseconds }
 import ./outcome { BlockageResult, Ending, FluidResult, Outcome, Percent, PumpResult, Surge }
@@ -18,6 +18,9 @@ pub type Run {
   first_drop_at: Milliseconds? = none,
 }
   claim identical(@rig.pumps, @setup.pumps.values()) and @rig.now <= @setup.duration_s.units
+  claim @episodes.size == @setup.blockages.size and every at in 0..@episodes.size {
+    @episodes[at].follows(@setup, @setup.blockages.values()[at])
+  }
   // An alarm that a blockage is credited with really sounded.
   claim every episode in @episodes {
     if episode.alarm is some(raised) { has_sounded(@rig, raised) }
@@ -54,6 +57,11 @@ fn next_tick(setup: Bench, stop_times: [Int], now: Milliseconds) -> Int {
 // A tick is also cut short where a blockage begins or clears, so that even a brief one has its
 // effect, and where a surge's window closes.
 fn Run.end_of_tick(self) -> Milliseconds {
+  proved require not @is_over()
+
+  claim @rig.now < result <= @setup.duration_s.units
+  claim every episode in @episodes { episode.is_steady(@rig.now, result) }
+
   var until = min(next_tick(@setup, @stop_times, @rig.now), @setup.duration_s.units)
   for episode in @episodes {
     if episode.next_change(@rig.now) is some(change) { until = min(until, change) }
@@ -68,6 +76,17 @@ fn Run.end_of_tick(self) -> Milliseconds {
 
 pub fn Run.step(edit self) {
   require not @is_over()
+
+  // If the script has a blockage in place for any part of this tick, nothing passes it.
+  claim every episode in old @episodes {
+    if any time in old @rig.now..@rig.now { episode.covers(time) } {
+      match episode.site {
+        :shared => @rig.plumbing.outlet.volume == old @rig.plumbing.outlet.volume
+        :pump(at) =>
+          @rig.plumbing.branches[at].volume() == (old @rig).plumbing.branches[at].volume()
+      }
+    }
+  }
 
   from = @rig.now
   until = @end_of_tick()
@@ -97,6 +116,9 @@ fn Run.watch(edit self) {
 
 fn Run.credit(edit self, alarm: Raised, from: Milliseconds, blocked: [Site]) {
   proved require has_sounded(@rig, alarm)
+  proved require every episode in @episodes { episode.is_steady(from, alarm.at) }
+
+  claim every episode in @episodes { episode.is_steady(from, alarm.at) }
 
   is_held_back = @episodes.any(episode => episode.holds_back(alarm.pump, from, blocked))
   if is_held_back and not @would_have_sounded(alarm) {
@@ -208,6 +230,19 @@ fn Run.outcome(self) -> Outcome {
   }
 }
 
+// A blockage with no delay is missed. A delay is that of a real alarm, from a pump that feeds the
+// blocked line, before its time to clear. It's late if it's over the bench's limit.
+spec fn is_borne_out(reported: BlockageResult, scripted: Blockage, pumps: [PumpResult]) -> Bool {
+  delay = reported.alarm_delay_s else return reported.detection == :missed
+  0 < delay <= (scripted.clear_after_s else delay)
+    and reported.detection == (if delay > scripted.alarm_within_s { :late } else { :on_time })
+    and any pump in pumps {
+      pump.alarm_s?.units == scripted.at_s.units + delay.units
+        and reported.alarmed_pump == pump.name
+        and (scripted.line == bench.shared_name or scripted.line == pump.name)
+    }
+}
+
 pub fn simulate(setup: Bench) -> Outcome {
   // Each motor took just the whole steps that were due by its alarm, or else by the end.
   claim result.pumps.size == setup.pumps.size
@@ -223,6 +258,11 @@ pub fn simulate(setup: Bench) -> Outcome {
   claim every blockage in result.blockages {
     blockage.detection == :missed
       or any pump in result.pumps { pump.alarm_s is some(time) and time > blockage.at_s }
+  }
+
+  claim every at, scripted in setup.blockages.values() {
+    result.blockages[at].name == setup.blockages.keys()[at]
+      and is_borne_out(result.blockages[at], scripted, result.pumps)
   }
 
   claim result.fluids.size == setup.pumps.size + 1

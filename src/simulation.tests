@@ -1,4 +1,4 @@
-import ./bench { Blockage, Pump }
+import ./bench { Pump }
 import ./plan
 import ./samples
 
