@@ -32,9 +32,27 @@ fn last_step(pump: Pump) -> Int {
   (pump.drive.slack_ul.units + pump.syringe.volume_ml.units) / pump.drive.step_ul.units
 }
 
+// Whether the pump has nothing more to do from `now` on, even if it raises no alarm.
+pub spec fn has_stopped(pump: Pump, now: Int) -> Bool {
+  opaque
+  step = pump.drive.step_ul.units
+  capacity = pump.drive.slack_ul.units + pump.syringe.volume_ml.units
+  pump.rate_ml_h == 0
+    or (pump.stop_s is some(stop) and stop.units <= now)
+    or due_volume(pump, now) >= capacity / step * step
+}
+
+// Whether a pump that has started runs until just this time.
+pub spec fn is_stop_time(pump: Pump, time: Int) -> Bool {
+  every now: Milliseconds {
+    if now >= pump.start_s.units { has_stopped(pump, now) == (now >= time) }
+  }
+}
+
 // When the pump stops if it raises no alarm: at its set time, or with the step that empties it.
 pub fn stop_time(pump: Pump) -> Int {
   claim if pump.stop_s is some(stop) { result <= stop.units }
+  claim is_stop_time(pump, result)
 
   if pump.rate_ml_h == 0 { return pump.start_s.units }
   volume = last_step(pump) * pump.drive.step_ul.units
@@ -56,8 +74,12 @@ pub fn Motor.new() -> Motor { Motor { steps: 0, alarm: none } }
 // Whether the motor is driven at some time between `from` and `to`. Only then can it raise an
 // alarm.
 pub fn Motor.is_running(self, pump: Pump, from: Milliseconds, to: Milliseconds) -> Bool {
-  has_stopped = pump.stop_s is some(stop) and stop.units <= max(from, pump.start_s.units)
-  is_scheduled = pump.rate_ml_h > 0 and pump.start_s.units < to and not has_stopped
+  claim if result and is_on_pace(pump, @steps, from) {
+    not has_stopped(pump, max(from, pump.start_s.units))
+  }
+
+  is_past_stop = pump.stop_s is some(stop) and stop.units <= max(from, pump.start_s.units)
+  is_scheduled = pump.rate_ml_h > 0 and pump.start_s.units < to and not is_past_stop
   is_scheduled and @alarm is none and not @is_empty(pump)
 }
 

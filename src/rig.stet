@@ -20,6 +20,12 @@ pub type Rig {
   claim @motors.size == @pumps.size and every at in 0..@pumps.size {
     motor.is_on_pace(@pumps[at], @motors[at].steps, @motors[at].alarm?.at else @now)
   }
+  claim every at in 0..@pumps.size {
+    if @motors[at].alarm is some(alarm) { @pumps[at].start_s.units < alarm.at <= @now }
+  }
+  claim @plumbing.loaded
+    == @pumps.map(pump => pump.syringe.volume_ml.units + pump.line.volume_ul.units)
+      + [@shared_line.volume_ul.units]
   // Once a pump's alarm has sounded, its motor never changes again.
   claim every method {
     @motors.size == old @motors.size and every at in 0..@motors.size {
@@ -118,6 +124,13 @@ pub fn Rig.tick(edit self, until: Milliseconds, blocked: [Site]) {
   require until > @now
 
   claim @now == until and respects_barriers(old @plumbing, @plumbing, @pumps, blocked)
+
+  // Only a pump that was running raises an alarm, and it's timed at the end of the tick.
+  claim every at in 0..@pumps.size {
+    @motors[at].alarm == (old @motors)[at].alarm
+      or (@motors[at].alarm?.at == until
+        and not motor.has_stopped(@pumps[at], max(old @now, @pumps[at].start_s.units)))
+  }
 
   was_running = List.filled_by(@pumps.size, at => @motors[at].is_running(@pumps[at], @now, until))
   tick_ms = until - @now

@@ -21,6 +21,13 @@ pub type Run {
   claim @episodes.size == @setup.blockages.size and every at in 0..@episodes.size {
     @episodes[at].follows(@setup, @setup.blockages.values()[at])
   }
+  // No pump alarms after it has stopped.
+  claim @stop_times.size == @rig.pumps.size and every at in 0..@rig.pumps.size {
+    motor.is_stop_time(@rig.pumps[at], @stop_times[at])
+      and if @rig.motors[at].alarm is some(alarm) {
+        not motor.has_stopped(@rig.pumps[at], alarm.at - 1)
+      }
+  }
   // An alarm that a blockage is credited with really sounded.
   claim every episode in @episodes {
     if episode.alarm is some(raised) { has_sounded(@rig, raised) }
@@ -61,6 +68,7 @@ fn Run.end_of_tick(self) -> Milliseconds {
 
   claim @rig.now < result <= @setup.duration_s.units
   claim every episode in @episodes { episode.is_steady(@rig.now, result) }
+  claim every stop in @stop_times { not (@rig.now < stop < result) }
 
   var until = min(next_tick(@setup, @stop_times, @rig.now), @setup.duration_s.units)
   for episode in @episodes {
@@ -253,6 +261,13 @@ pub fn simulate(setup: Bench) -> Outcome {
       and motor.is_on_pace(pump, ran.steps, (ran.alarm_s else setup.duration_s).units)
   }
 
+  // A pump only alarms while it's running.
+  claim every at, pump in setup.pumps.values() {
+    if result.pumps[at].alarm_s is some(time) {
+      time > pump.start_s and not motor.has_stopped(pump, time.units - 1)
+    }
+  }
+
   // Every blockage is reported, and it's missed unless a pump alarmed after it began.
   claim result.blockages.size == setup.blockages.size
   claim every blockage in result.blockages {
@@ -268,6 +283,15 @@ pub fn simulate(setup: Bench) -> Outcome {
   claim result.fluids.size == setup.pumps.size + 1
   claim every fluid in result.fluids {
     fluid.in_pumps_ul + fluid.in_shared_line_ul + fluid.delivered_ul == fluid.loaded_ul
+  }
+
+  // Each account starts from what the bench loads, and a pump's delivery is that of its own fluid.
+  claim result.fluids[setup.pumps.size].loaded_ul == setup.shared_line.volume_ul
+  claim every at, pump in setup.pumps.values() {
+    spec fluid = result.fluids[at]
+    fluid.name == result.pumps[at].name
+      and fluid.loaded_ul.units == pump.syringe.volume_ml.units + pump.line.volume_ul.units
+      and fluid.delivered_ul == result.pumps[at].delivered_ul
   }
 
   var run = Run.new(setup)
