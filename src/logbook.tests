@@ -1,0 +1,290 @@
+// Checks every result of a whole run against a plain logbook. That works the rig by hand, watching
+// the clock a millisecond at a time, and keeps a copy after each tick. Each result is then read off
+// those pages, as README.md defines it. The rig itself is checked in model.tests.
+import random
+import ./bench { Bench, Blockage, Drive, Line, Microliters, Pump, Seconds, Syringe }
+import ./outcome { BlockageResult, Ending, PumpResult, Surge }
+import ./rig { Rig, Site }
+import ./simulation
+
+type Clamp { script: Blockage, site: Site, alarmed_pump: Int? = none, alarmed_at: Int? = none }
+
+fn Clamp.is_closed(self, now: Int) -> Bool {
+  age = now - @script.at_s.units
+  if @script.clear_after_s is some(wait) and age >= wait.units { return false }
+  if @script.clear_after_alarm_s is some(wait) and @alarmed_at is some(time) {
+    return age >= 0 and now - time < wait.units
+  }
+
+  age >= 0
+}
+
+fn Clamp.opens_at(self, now: Int) -> Bool { @is_closed(now - 1) and not @is_closed(now) }
+
+fn is_used_up(pump: Pump, steps: Int) -> Bool {
+  (steps + 1) * pump.drive.step_ul.units > pump.drive.slack_ul.units + pump.syringe.volume_ml.units
+}
+
+fn set_picoliters(pump: Pump, now: Int) -> Int {
+  until = min(now, pump.stop_s?.units else now)
+  pump.rate_ml_h.units * 1_000_000 * max(until - pump.start_s.units, 0) / 3_600_000
+}
+
+// Whether it's driven in the millisecond before `now`, if it raises no alarm.
+fn is_due(pump: Pump, now: Int) -> Bool {
+  pump.rate_ml_h > 0
+    and pump.start_s.units < now <= (pump.stop_s?.units else now)
+    and not is_used_up(pump, set_picoliters(pump, now - 1) / pump.drive.step_ul.units)
+}
+
+fn stops_at(pump: Pump, now: Int) -> Bool {
+  (now == pump.start_s.units or is_due(pump, now)) and not is_due(pump, now + 1)
+}
+
+type Logbook { setup: Bench, pages: List<Rig>, clamps: List<Clamp>, false_alarms: List<Int> = [] }
+
+fn Logbook.of(setup: Bench) -> Logbook {
+  clamps = setup.blockages.values().map(script => Clamp {
+    script,
+    site: if setup.pumps.keys().find(script.line) is some(pump) { :pump(pump) } else { :shared },
+  })
+
+  first_closing = clamps.map(clamp => clamp.script.at_s.units).min()
+  var rig = Rig.new(setup), unblocked = Rig.new(setup)
+  var book = Logbook { setup, pages: [rig], clamps }
+  for now in 1..=setup.duration_s.units {
+    is_regular = now % setup.tick_s.units == 0 or rig.pumps.any(pump => stops_at(pump, now))
+    is_scripted = book.clamps.any(
+      clamp => clamp.is_closed(now) != clamp.is_closed(now - 1)
+        or clamp.opens_at(now - setup.surge_window_s.units)
+    )
+    if not (is_regular or is_scripted or now == setup.duration_s.units) { continue }
+
+    blocked = book.clamps.filter(clamp => clamp.is_closed(now - 1)).map(clamp => clamp.site)
+    rig.tick(now, blocked)
+    book.pages.push(rig)
+    if is_regular or now == first_closing { unblocked.tick(now, []) }
+    for pump, motor in rig.motors {
+      if motor.alarm?.at == now { book.note_alarm(pump, now, blocked, edit unblocked) }
+    }
+  }
+
+  book
+}
+
+fn Logbook.note_alarm(edit self, pump: Size, now: Int, blocked: [Site], edit unblocked: Rig) {
+  nearest: Site = if blocked.has(:pump(pump)) { :pump(pump) } else { :shared }
+  if blocked.has(nearest) and unblocked.now < now { unblocked.tick(now, []) }
+  if not blocked.has(nearest) or unblocked.motors[pump].alarm is not none {
+    @false_alarms.push(pump)
+    return
+  }
+
+  for edit clamp in @clamps {
+    if clamp.site == nearest and clamp.is_closed(now - 1) and clamp.alarmed_at is none {
+      clamp.alarmed_pump = pump
+      clamp.alarmed_at = now
+    }
+  }
+}
+
+fn Logbook.first_time(self, since: Seconds, is_reached: fn(Rig) -> Bool) -> Seconds? {
+  page = try @pages.first_where(is_reached)
+  Seconds.units(page.now) - since
+}
+
+fn Logbook.ending(self, at: Size, end: Rig) -> Ending {
+  if @false_alarms.has(at) { return :false_alarm }
+  if end.motors[at].alarm is not none { return :alarm }
+  if is_used_up(end.pumps[at], end.motors[at].steps) { return :empty }
+  if is_due(end.pumps[at], end.now) { :running } else { :idle }
+}
+
+fn Logbook.pump_result(self, at: Size) -> PumpResult {
+  var backflow = 0, foreign = 0, peak_mmhg = 0.0
+  for number, page in @pages {
+    for earlier in @pages[..number] {
+      backflow = max(backflow, earlier.pumped(at) - page.pumped(at))
+    }
+
+    held = List.filled_by(page.pumps.size + 1, fluid => page.plumbing.branches[at].measure(fluid))
+    foreign = max(foreign, held.sum() - held[at])
+    peak_mmhg = max(peak_mmhg, page.chamber(at).pressure())
+  }
+
+  end = @pages[@pages.size - 1]
+  start = end.pumps[at].start_s
+  set = set_picoliters(end.pumps[at], end.now)
+  delivered = end.plumbing.outlet.amount(at)
+  drop = @setup.drop_ul.units
+  PumpResult {
+    name: @setup.pumps.keys()[at],
+    ending: @ending(at, end),
+    alarm_s: end.motors[at].alarm.map(alarm => Seconds.units(alarm.at)),
+    steps: end.motors[at].steps,
+    set_ul: Microliters.units(set),
+    pumped_ul: Microliters.units(end.pumped(at)),
+    delivered_ul: Microliters.units(delivered),
+    error_percent: if set == 0 {
+      none
+    } else {
+      outcome.Percent.from_ratio(100 * (delivered - set), set, :half_even)
+    },
+    flow_delay_s: @first_time(start, page => page.pumped(at) >= drop),
+    arrival_delay_s: @first_time(start, page => page.plumbing.outlet.amount(at) >= drop),
+    backflow_ul: Microliters.units(backflow),
+    foreign_ul: Microliters.units(foreign),
+    peak_mmhg,
+  }
+}
+
+// How far the outlet is ahead of the motors.
+fn lead(page: Rig) -> Int {
+  var ahead: Int = page.plumbing.outlet.volume
+  for at, pump in page.pumps {
+    ahead -= max(page.motors[at].steps * pump.drive.step_ul.units - pump.drive.slack_ul.units, 0)
+  }
+
+  ahead
+}
+
+fn Logbook.surge(self, opening: Rig) -> Surge {
+  closes_at = opening.now + @setup.surge_window_s.units
+  var peak = copy opening
+  for page in @pages {
+    if opening.now < page.now <= closes_at and lead(page) > lead(peak) { peak = page }
+  }
+
+  var released_ul = Map<Text, Microliters>()
+  for fluid, name in @setup.pumps.keys() + ["priming"] {
+    released = peak.plumbing.outlet.amount(fluid) - opening.plumbing.outlet.amount(fluid)
+    released_ul[name] = Microliters.units(released)
+  }
+
+  Surge {
+    volume_ul: Microliters.units(lead(peak) - lead(opening)),
+    released_ul,
+    is_cut_short: closes_at > @setup.duration_s.units,
+  }
+}
+
+fn Logbook.blockage_result(self, at: Size) -> BlockageResult {
+  clamp = @clamps[at]
+  delay = clamp.alarmed_at.map(time => Seconds.units(time) - clamp.script.at_s)
+  opening = @pages.find_where(page => clamp.opens_at(page.now))
+  BlockageResult {
+    name: @setup.blockages.keys()[at],
+    line: clamp.script.line,
+    at_s: clamp.script.at_s,
+    alarm_within_s: clamp.script.alarm_within_s,
+    detection: match delay {
+      none => :missed
+      some(seconds) => if seconds <= clamp.script.alarm_within_s { :on_time } else { :late }
+    },
+    alarm_delay_s: delay,
+    alarmed_pump: clamp.alarmed_pump.map(pump => @setup.pumps.keys()[pump]),
+    cleared_s: opening.map(number => Seconds.units(@pages[number].now)),
+    surge: opening.map(number => @surge(@pages[number])),
+  }
+}
+
+fn pick<T: Copy>(edit rng: random.Rng, choices: [T]) -> T { choices[rng.below(choices.size)] }
+
+// Most times are round, so that events often coincide. The rest fall inside a tick.
+fn some_time(edit rng: random.Rng, tenths: Int) -> Seconds {
+  Seconds.units(100 * rng.below(tenths) + pick(edit rng, [0, 0, 0, 1, 37]))
+}
+
+fn some_line(edit rng: random.Rng) -> Line {
+  Line {
+    volume_ul: Microliters(pick(edit rng, [1, 4, 15])),
+    compliance_ul_per_mmhg: pick(edit rng, [0.01, 0.05]),
+    resistance_mmhg_per_ml_h: pick(edit rng, [0.01, 0.05, 0.3]),
+    valve_mmhg: if rng.below(4) == 0 { pick(edit rng, [0.0, 20.0]) } else { none },
+  }
+}
+
+fn some_pump(edit rng: random.Rng) -> Pump {
+  start_s = if rng.below(3) == 0 { some_time(edit rng, 22) } else { Seconds(0) }
+  friction = pick(edit rng, [0.0, 20.0])
+  Pump {
+    rate_ml_h: bench.MillilitersPerHour(pick(edit rng, [0, 36, 130, 360])),
+    start_s,
+    stop_s: if rng.below(3) == 0 { start_s + some_time(edit rng, 15) } else { none },
+    alarm_mmhg: pick(edit rng, [50.0, 120.0, 300.0]),
+    drive: Drive {
+      step_ul: Microliters.units(pick(edit rng, [10_000, 700_000])),
+      slack_ul: Microliters(pick(edit rng, [0, 0, 3, 20])),
+      compliance_ul_per_mmhg: pick(edit rng, [0.02, 0.2]),
+    },
+    syringe: Syringe {
+      volume_ml: if rng.below(4) == 0 { 0.02 } else { 1 },
+      compliance_ul_per_mmhg: 0.03,
+      static_friction_mmhg: friction + pick(edit rng, [0.0, 10.0, 60.0]),
+      sliding_friction_mmhg: friction,
+    },
+    line: some_line(edit rng),
+  }
+}
+
+// It's small and fast, so that all of a long run's events fit in two seconds.
+fn some_bench(seed: u32) -> Bench {
+  var rng = random.new(seed)
+  var setup = Bench {
+    duration_s: 2,
+    tick_s: Seconds.units(pick(edit rng, [30, 50, 100, 700, 5000])),
+    drop_ul: Microliters(pick(edit rng, [1, 4])),
+    surge_window_s: max(some_time(edit rng, 6), 0.001),
+    pumps: Map(),
+    shared_line: some_line(edit rng),
+  }
+
+  for name in ["red", "blue", "green"][..1 + rng.below(3)] {
+    setup.pumps[name] = some_pump(edit rng)
+  }
+
+  for name in ["kink", "clamp", "tap"][..rng.below(4)] {
+    setup.blockages[name] = Blockage {
+      line: if rng.below(2) == 0 { "shared" } else { pick(edit rng, setup.pumps.keys()) },
+      at_s: some_time(edit rng, 14),
+      alarm_within_s: some_time(edit rng, 10),
+      clear_after_s: if rng.below(2) == 0 { max(some_time(edit rng, 12), 0.001) } else { none },
+      clear_after_alarm_s: if rng.below(2) == 0 { some_time(edit rng, 3) } else { none },
+    }
+  }
+
+  setup
+}
+
+fn checked_run(setup: Bench) -> outcome.Outcome {
+  ran = simulation.simulate(setup)
+  book = Logbook.of(setup)
+  expect ran.first_drop_s
+    == book.first_time(0, page => page.plumbing.outlet.volume >= setup.drop_ul.units)
+  for at in 0..setup.pumps.size { expect ran.pumps[at] == book.pump_result(at) }
+  for at in 0..setup.blockages.size { expect ran.blockages[at] == book.blockage_result(at) }
+  end = book.pages[book.pages.size - 1].plumbing
+  for fluid, account in ran.fluids {
+    expect account.in_shared_line_ul.units == end.shared.measure(fluid)
+    expect account.delivered_ul.units == end.outlet.amount(fluid)
+  }
+
+  ran
+}
+
+test "a run's results match the logbook's exactly" (seed: u32) {
+  set_time_limit(120s)
+  _ = checked_run(some_bench(seed))
+}
+
+test "they match on benches with every kind of result" {
+  set_time_limit(120s)
+  runs = List.filled_by(400, seed => checked_run(some_bench(u32(seed))))
+  pumps = runs.flat_map(ran => ran.pumps)
+  surges = runs.flat_map(ran => ran.blockages).filter_map(blockage => blockage.surge)
+  for verdict in outcome.Verdict.all { expect runs.any(ran => ran.verdict() == verdict) }
+  for ending in Ending.all { expect pumps.any(pump => pump.ending == ending) }
+  expect pumps.any(pump => pump.arrival_delay_s is some(delay) and delay < 0)
+  expect pumps.any(pump => 0 < pump.foreign_ul < pump.backflow_ul)
+  expect surges.any(surge => surge.is_cut_short) and surges.any(surge => surge.volume_ul > 10)
+}
