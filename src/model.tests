@@ -1,6 +1,7 @@
 // Checks the rig against a plain model of the same physics, and against its rules on extreme
 // benches.
 import ./bench { Bench, Drive, Line, Pump, Syringe }
+import ./markers { Markers, Shift }
 import ./rig { Rig, Site }
 
 // The plain model works in microliters and seconds. It takes explicit steps of a millisecond, and
@@ -40,6 +41,19 @@ fn Model.step(edit self, bench: Bench, pumps: [Pump], seconds: F64, blocked: [Si
       state.pumped += model_flow(pump.line, pressure - junction) * 0.001
     }
   }
+}
+
+// What has left the syringe: all that the plunger swept, less what the syringe's stretch holds.
+fn ModelPump.expelled(self, pump: Pump) -> F64 {
+  syringe = pump.syringe.compliance_ul_per_mmhg
+  @plunger - (@plunger - @pumped) * syringe / (syringe + pump.line.compliance_ul_per_mmhg)
+}
+
+fn Model.shifts_since(self, before: Model, pumps: [Pump]) -> List<Shift> {
+  List.filled_by(3, at => Shift {
+    from_syringe: @pumps[at].expelled(pumps[at]) - before.pumps[at].expelled(pumps[at]),
+    from_line: @pumps[at].pumped - before.pumps[at].pumped,
+  })
 }
 
 type Level = Int where 0 <= it <= 3
@@ -88,6 +102,15 @@ fn sites(level: Level?) -> List<Site> {
   }
 }
 
+fn gap(picoliters: Int, microliters: F64) -> F64 { (F64(picoliters) / 1e6 - microliters).abs() }
+
+// The model never stirs a line, where the rig may stir 1% of it, and so move a marker by that much.
+fn stirred_volume(rig: Rig) -> F64 {
+  var fullest = rig.plumbing.shared.volume
+  for branch in rig.plumbing.branches { fullest = max(fullest, branch.line.volume) }
+  F64(fullest) / 1e6 / 100.0
+}
+
 // Each of the three phases lasts 15 s, and may have one line blocked.
 //
 // An alarm is all or nothing, so two runs that agree closely can part ways if a force only touches
@@ -97,14 +120,22 @@ fn compare(choices: [PumpChoice], shared: LineChoice, phases: [Level?]) {
   pumps = choices.map(choice => choice.pump())
   setup = Bench { duration_s: 45, pumps: named(pumps), shared_line: shared.line() }
   var rig = Rig.new(setup), model = Model { pumps: List.filled(3, ModelPump {}) }
+  var marked = Markers.new(setup), stirred = 0.0
   for phase in phases {
     blocked = sites(phase)
     for _ in 0..3000 {
+      before = copy model
       for ms in 1..=5 {
         model.step(setup, pumps, F64(rig.now + ms) / 1000.0, blocked)
       }
 
+      marked.carry(model.shifts_since(before, pumps), model.delivered - before.delivered)
       rig.tick(rig.now + 5, blocked)
+      stirred = max(stirred, stirred_volume(rig))
+      for fluid in 0..=3 {
+        expect gap(rig.plumbing.outlet.amount(fluid), marked.outlet[fluid]) < 0.25 + stirred
+      }
+
       for at, pump in pumps {
         edit state = model.pumps[at]
         if pump.rate_ml_h == 0 { expect rig.motors[at].alarm is none }
@@ -115,9 +146,13 @@ fn compare(choices: [PumpChoice], shared: LineChoice, phases: [Level?]) {
       }
     }
 
-    expect (F64(rig.plumbing.outlet.volume) / 1e6 - model.delivered).abs() < 0.25
+    expect gap(rig.plumbing.outlet.volume, model.delivered) < 0.25
     for at, expected in model.pumps {
-      expect (F64(rig.pumped(at)) / 1e6 - expected.pumped).abs() < 0.25
+      expect gap(rig.pumped(at), expected.pumped) < 0.25
+      for fluid in 0..=3 {
+        expect gap(rig.plumbing.branches[at].measure(fluid), marked.in_pump(at, fluid))
+          < 0.25 + stirred
+      }
     }
   }
 }
@@ -151,6 +186,14 @@ test "they match when a force touches its limit just as the blockage clears" {
     1,
     none,
   ])
+}
+
+test "they match when a surge washes into two soft lines, which stir it" {
+  stiff = LineChoice { compliance: 0, resistance: 2, valve: none }
+  soft = LineChoice { compliance: 3, resistance: 3, valve: none }
+  neighbor = PumpChoice { rate: 3, friction: 0, stiffness: 0, line: soft }
+  surging = PumpChoice { ..neighbor, stiffness: 1, line: stiff }
+  compare([surging, neighbor, neighbor], stiff, [1, none, none])
 }
 
 type Tick { length: Int where 1 <= it <= 100_000_000, blocked: Level? }
