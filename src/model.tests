@@ -6,12 +6,57 @@ import ./rig { Rig, Site }
 
 // The plain model works in microliters and seconds. It takes explicit steps of a millisecond, and
 // solves nothing.
-type ModelPump { motor: F64 = 0.0, plunger: F64 = 0.0, pumped: F64 = 0.0, is_stopped: Bool = false }
+type ModelPump {
+  motor: F64 = 0.0,
+  plunger: F64 = 0.0,
+  pumped: F64 = 0.0,
+  is_stopped: Bool = false,
+  is_loose: Bool = true,
+}
+
 type Model { pumps: List<ModelPump>, delivered: F64 = 0.0 }
 
 fn model_flow(line: Line, drop: F64) -> F64 {
   driving = if line.valve_mmhg is some(opening) { max(drop - opening, 0.0) } else { drop }
   driving / line.resistance_mmhg_per_ml_h * 1000.0 / 3600.0
+}
+
+// How far the motor has pushed by this time, if no alarm stops it.
+fn model_travel(pump: Pump, seconds: F64) -> F64 {
+  (step, slack) = (F64(pump.drive.step_ul), F64(pump.drive.slack_ul))
+  until = if pump.stop_s is some(stop) { min(seconds, F64(stop)) } else { seconds }
+  due = F64(pump.rate_ml_h) / 3.6 * (until - F64(pump.start_s))
+  possible = slack + F64(pump.syringe.volume_ml) * 1000.0
+  max((min(due, possible) / step + 1e-9).floor() * step - slack, 0.0)
+}
+
+// Whether it's driven just after this time, if no alarm stops it.
+fn model_is_running(pump: Pump, seconds: F64) -> Bool {
+  pump.rate_ml_h > 0
+    and seconds >= F64(pump.start_s)
+    and not (pump.stop_s is some(stop) and seconds >= F64(stop))
+    and model_travel(pump, seconds) < model_travel(Pump { ..pump, stop_s: none }, 1e9)
+}
+
+fn ModelPump.force(self, pump: Pump) -> F64 {
+  (@motor - @plunger) / pump.drive.compliance_ul_per_mmhg
+}
+
+fn chamber_compliance(pump: Pump) -> F64 {
+  pump.syringe.compliance_ul_per_mmhg + pump.line.compliance_ul_per_mmhg
+}
+
+fn ModelPump.pressure(self, pump: Pump) -> F64 { (@plunger - @pumped) / chamber_compliance(pump) }
+
+// What friction has to hold.
+fn ModelPump.push(self, pump: Pump) -> F64 { @force(pump) - @pressure(pump) }
+
+fn ModelPump.slide(edit self, pump: Pump) {
+  (drive, chamber) = (pump.drive.compliance_ul_per_mmhg, chamber_compliance(pump))
+  (push, friction) = (@push(pump), pump.syringe.sliding_friction_mmhg)
+  if @is_loose and push.abs() > friction {
+    @plunger += (push - push.sign() * friction) * drive * chamber / (drive + chamber)
+  }
 }
 
 fn Model.step(edit self, bench: Bench, pumps: [Pump], seconds: F64, blocked: [Site]) {
@@ -23,30 +68,19 @@ fn Model.step(edit self, bench: Bench, pumps: [Pump], seconds: F64, blocked: [Si
 
   for at, pump in pumps {
     edit state = @pumps[at]
-    step = F64(pump.drive.step_ul)
-    if not state.is_stopped {
-      state.motor = (F64(pump.rate_ml_h) / 3.6 * seconds / step + 1e-9).floor() * step
-    }
+    if not state.is_stopped { state.motor = model_travel(pump, seconds) }
 
-    drive = pump.drive.compliance_ul_per_mmhg
-    chamber = pump.syringe.compliance_ul_per_mmhg + pump.line.compliance_ul_per_mmhg
-    push = (state.motor - state.plunger) / drive - (state.plunger - state.pumped) / chamber
-    if push.abs() > pump.syringe.static_friction_mmhg {
-      state.plunger += (push - push.sign() * pump.syringe.sliding_friction_mmhg) * drive * chamber
-        / (drive + chamber)
-    }
-
-    pressure = (state.plunger - state.pumped) / chamber
+    state.slide(pump)
     if not blocked.has(:pump(at)) {
-      state.pumped += model_flow(pump.line, pressure - junction) * 0.001
+      state.pumped += model_flow(pump.line, state.pressure(pump) - junction) * 0.001
+      state.slide(pump)  // It may stick from here on, so it has to answer this flow now.
     }
   }
 }
 
 // What has left the syringe: all that the plunger swept, less what the syringe's stretch holds.
 fn ModelPump.expelled(self, pump: Pump) -> F64 {
-  syringe = pump.syringe.compliance_ul_per_mmhg
-  @plunger - (@plunger - @pumped) * syringe / (syringe + pump.line.compliance_ul_per_mmhg)
+  @plunger - @pressure(pump) * pump.syringe.compliance_ul_per_mmhg
 }
 
 fn Model.shifts_since(self, before: Model, pumps: [Pump]) -> List<Shift> {
@@ -56,9 +90,22 @@ fn Model.shifts_since(self, before: Model, pumps: [Pump]) -> List<Shift> {
   })
 }
 
+const tick_ms = 5  // The rig's.
+
 type Level = Int where 0 <= it <= 3
 type LineChoice { compliance: Level, resistance: Level, valve: Level? }
-type PumpChoice { rate: Level, friction: Level, stiffness: Level, line: LineChoice }
+
+type PumpChoice {
+  rate: Level,
+  friction: Level,
+  stiffness: Level,
+  line: LineChoice,
+  sticking: Level = 0,
+  slack: Level = 0,
+  start: Level = 0,
+  stop: Level = 0,
+  is_small: Bool = false,
+}
 
 fn LineChoice.line(self) -> Line {
   Line {
@@ -69,18 +116,22 @@ fn LineChoice.line(self) -> Line {
   }
 }
 
-// Its two frictions are equal. Otherwise one late slip would shift all of those after it.
 fn PumpChoice.pump(self) -> Pump {
   friction = 15.0 * F64(@friction)
   Pump {
     rate_ml_h: bench.MillilitersPerHour([0, 2, 7, 18][@rate]),
-    stop_s: none,
+    start_s: bench.Seconds([0, 0, 4, 17][@start]),
+    stop_s: if @stop < 2 { none } else { bench.Seconds(11 * @stop) },
     alarm_mmhg: 250.0,
-    drive: Drive { step_ul: 0.05, compliance_ul_per_mmhg: [0.02, 0.05, 0.1, 0.2][@stiffness] },
+    drive: Drive {
+      step_ul: 0.05,
+      slack_ul: bench.Microliters.units(2_520_000 * @slack),
+      compliance_ul_per_mmhg: [0.02, 0.05, 0.1, 0.2][@stiffness],
+    },
     syringe: Syringe {
-      volume_ml: 10,
+      volume_ml: if @is_small { 0.1 } else { 10 },
       compliance_ul_per_mmhg: 0.1,
-      static_friction_mmhg: friction,
+      static_friction_mmhg: friction + [0.0, 0.0, 5.0, 20.0][@sticking],
       sliding_friction_mmhg: friction,
     },
     line: @line.line(),
@@ -111,11 +162,80 @@ fn stirred_volume(rig: Rig) -> F64 {
   F64(fullest) / 1e6 / 100.0
 }
 
-// Each of the three phases lasts 15 s, and may have one line blocked.
-//
+fn Model.run_tick(edit self, setup: Bench, pumps: [Pump], until: Int, blocked: [Site]) {
+  for ms in until - tick_ms + 1..=until { @step(setup, pumps, F64(ms) / 1000.0, blocked) }
+}
+
+fn plungers(rig: Rig) -> List<Int> {
+  List.filled_by(3, at => rig.motors[at].travel(rig.pumps[at]) - rig.chamber(at).compression)
+}
+
+// Their steps differ, so in a surge the two may be 0.25 uL apart. That's this many mmHg in the
+// stiffest chamber.
+const push_margin = 2.0
+
+// By the rig's own pressures, friction needs no such margin.
+fn check_friction(rig: Rig, were_at: [Int]) {
+  for at, position in plungers(rig) {
+    push = rig.chamber(at).force() - rig.chamber(at).pressure()
+    syringe = rig.pumps[at].syringe
+    if position == were_at[at] {
+      expect push.abs() < syringe.static_friction_mmhg + 0.001
+    } else {
+      direction = F64((position - were_at[at]).sign())
+      expect (push - direction * syringe.sliding_friction_mmhg).abs() < 0.001
+    }
+  }
+}
+
+// A jump from static to sliding friction is all or nothing, and one late jump would shift all of
+// those after it. So such a plunger jumps in the ticks that the rig's does, and the model's forces
+// have to bear that out. It returns the model at the end of the tick that the rig has just run.
+fn Model.follow_slips(self, setup: Bench, rig: Rig, were_at: [Int], blocked: [Site]) -> Model {
+  are_at = plungers(rig)
+  var start = copy self
+  for at, pump in rig.pumps {
+    start.pumps[at].is_loose = not sticks(pump) or are_at[at] != were_at[at]
+  }
+
+  var end = copy start
+  end.run_tick(setup, rig.pumps, rig.now, blocked)
+  for at, pump in rig.pumps {
+    if not end.pumps[at].is_loose {
+      expect end.pumps[at].push(pump).abs() < pump.syringe.static_friction_mmhg + push_margin
+    } else if sticks(pump) {
+      var held = copy start
+      held.pumps[at].is_loose = false
+      held.run_tick(setup, rig.pumps, rig.now, blocked)
+      expect held.pumps[at].push(pump).abs() > pump.syringe.static_friction_mmhg - push_margin
+    }
+  }
+
+  end
+}
+
+fn sticks(pump: Pump) -> Bool {
+  pump.syringe.static_friction_mmhg > pump.syringe.sliding_friction_mmhg
+}
+
 // An alarm is all or nothing, so two runs that agree closely can part ways if a force only touches
 // its limit. So the model's force has to bear out each of the rig's readings, and its motor then
 // stops when the rig's does.
+fn Model.follow_alarms(edit self, rig: Rig) {
+  for at, pump in rig.pumps {
+    edit state = @pumps[at]
+    if state.is_stopped { continue }
+    state.is_stopped = rig.motors[at].alarm is not none
+    if model_is_running(pump, F64(rig.now - tick_ms) / 1000.0) {
+      over = state.force(pump) - pump.alarm_mmhg
+      if state.is_stopped { expect over > -0.5 } else { expect over < 0.5 }
+    } else {
+      expect not state.is_stopped
+    }
+  }
+}
+
+// Each of the three phases lasts 15 s, and may have one line blocked.
 fn compare(choices: [PumpChoice], shared: LineChoice, phases: [Level?]) {
   pumps = choices.map(choice => choice.pump())
   setup = Bench { duration_s: 45, pumps: named(pumps), shared_line: shared.line() }
@@ -123,26 +243,17 @@ fn compare(choices: [PumpChoice], shared: LineChoice, phases: [Level?]) {
   var marked = Markers.new(setup), stirred = 0.0
   for phase in phases {
     blocked = sites(phase)
-    for _ in 0..3000 {
-      before = copy model
-      for ms in 1..=5 {
-        model.step(setup, pumps, F64(rig.now + ms) / 1000.0, blocked)
-      }
-
-      marked.carry(model.shifts_since(before, pumps), model.delivered - before.delivered)
-      rig.tick(rig.now + 5, blocked)
+    for _ in 0..15_000 / tick_ms {
+      were_at = plungers(rig)
+      rig.tick(rig.now + tick_ms, blocked)
+      check_friction(rig, were_at)
+      next = model.follow_slips(setup, rig, were_at, blocked)
+      marked.carry(next.shifts_since(model, pumps), next.delivered - model.delivered)
+      model = next
+      model.follow_alarms(rig)
       stirred = max(stirred, stirred_volume(rig))
       for fluid in 0..=3 {
         expect gap(rig.plumbing.outlet.amount(fluid), marked.outlet[fluid]) < 0.25 + stirred
-      }
-
-      for at, pump in pumps {
-        edit state = model.pumps[at]
-        if pump.rate_ml_h == 0 { expect rig.motors[at].alarm is none }
-        if pump.rate_ml_h == 0 or state.is_stopped { continue }
-        over = (state.motor - state.plunger) / pump.drive.compliance_ul_per_mmhg - pump.alarm_mmhg
-        state.is_stopped = rig.motors[at].alarm is not none
-        if state.is_stopped { expect over > -0.5 } else { expect over < 0.5 }
       }
     }
 
@@ -194,6 +305,30 @@ test "they match when a surge washes into two soft lines, which stir it" {
   neighbor = PumpChoice { rate: 3, friction: 0, stiffness: 0, line: soft }
   surging = PumpChoice { ..neighbor, stiffness: 1, line: stiff }
   compare([surging, neighbor, neighbor], stiff, [1, none, none])
+}
+
+test "they match with slack, sticking plungers, a late start, a stop and an empty syringe" {
+  line = LineChoice { compliance: 1, resistance: 1, valve: none }
+  plain = PumpChoice { rate: 3, friction: 1, stiffness: 2, line }
+  pumps = [
+    PumpChoice { ..plain, sticking: 3, slack: 2, is_small: true },
+    PumpChoice { ..plain, sticking: 2, start: 3, stop: 3 },
+    PumpChoice { ..plain, rate: 2, sticking: 3, slack: 1, start: 2 },
+  ]
+  compare(pumps, line, [none, 0, none])
+}
+
+test "they match when a surge shakes a plunger loose" {
+  stiff = LineChoice { compliance: 0, resistance: 0, valve: none }
+  idle = PumpChoice { rate: 0, friction: 0, stiffness: 0, line: stiff }
+  compare([idle, idle, PumpChoice { ..idle, rate: 2, sticking: 2 }], stiff, [3, none, none])
+
+  guarded = PumpChoice { ..idle, line: LineChoice { ..stiff, valve: 0 } }
+  surging = PumpChoice { ..idle, rate: 3, sticking: 2, line: LineChoice { ..stiff, valve: 1 } }
+  compare([guarded, guarded, surging], stiff, [3, 0, none])
+
+  (pushing, stuck) = (PumpChoice { ..idle, rate: 2 }, PumpChoice { ..idle, sticking: 3 })
+  compare([pushing, guarded, stuck], stiff, [none, 1, none])
 }
 
 type Tick { length: Int where 1 <= it <= 100_000_000, blocked: Level? }
