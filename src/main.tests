@@ -135,6 +135,29 @@ test "rank --by selects and orders by that measure" with scenarios {
   })
 }
 
+test "rank counts every verdict, and a short list keeps the missed alarms" with scenarios {
+  patches = [
+    `{"pumps": {"blue": null}}`,
+    `{}`,
+    `{"blockages": {"clamp": {"alarm_within_s": 1}}}`,
+    `{"duration_s": 200}`,
+  ]
+
+  // The worse a verdict is, the later it comes and the fewer have it.
+  choices = List.filled_by(10, at => "\"{at}\": {patches[[0, 0, 0, 0, 1, 1, 1, 2, 2, 3][at]]}")
+  setup = Bench { ..with_false_alarm(clamped(400)), tick_s: 1 }
+  input = "\{\"vary\": \{\"case\": \{{choices.join(", ")}}}, {json.encode(setup)[1..]}"
+  measure = each(Measure.all)
+  with_tool(() => {
+    lines = run_command("rank - --top 4 --by {measure.name}", input: input).stdout
+      .lines()
+      .map(line => copy line)
+    expect lines[0]
+      == "Of 10 combinations, 1 missed an alarm, 2 alarmed late, 3 alarmed falsely and 4 passed."
+    expect lines[3..].map(line => line.cut(' ').0) == ["10", "8", "9", "5"]
+  })
+}
+
 test "one invalid combination stops rank, and the first is named" with scenarios {
   input = four_ways.replace("320", "-1").replace("340", "-1") + json.encode(clamped(400))[1..]
   stderr = "pumpbench: combination 3 (worst by: surge): pumps.red.alarm_mmhg: must be 0 to 100000\n"

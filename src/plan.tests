@@ -38,8 +38,17 @@ test "a choice changes only what it names, a null removes, and the later factor 
   expect plan.bench(2).pumps == samples.one_pump().pumps
 }
 
+test "a choice can add a blockage that the bench doesn't have" {
+  kink = `{"line": "red", "at_s": 1, "alarm_within_s": 2, "clear_after_s": null}`
+  plan = varied(`{"fault": {"none": {}, "kink": {"blockages": {"kink": ` + kink + "}}}}")
+  expect plan.bench(1).blockages.is_empty()
+  expect plan.bench(2).blockages["kink"]
+    == bench.Blockage { line: "red", at_s: 1, alarm_within_s: 2 }
+}
+
 test "a mistake is refused, with the combination that has it" {
   expect refusal("[]") == "vary: must be an object"
+  expect refusal(`{" ": {"low": {}}}`) == `vary: " " can't be a name`
   expect refusal(`{"rate": {}}`) == "vary.rate: needs at least one choice"
   expect refusal(`{"rate": {"low": 1}}`) == "vary.rate.low: must be an object"
   expect refusal(`{"rate": {"": {}}}`) == `vary.rate: "" can't be a name`

@@ -27,6 +27,14 @@ test "backflow leaves again before the tube's own fluid" {
   expect tube.tap(:downstream, 600) == [100, 0, 500]
 }
 
+test "a marker is stirred with at most 1% of the tube" {
+  var tube = Tube.filled(0, 10_000)
+  for _ in 0..each(0..250) { tube.feed(:upstream, 1, 1) }
+  ahead = tube.volume
+  for _ in 0..200 { tube.feed(:upstream, 2, 1) }
+  expect tube.tap(:downstream, ahead - tube.volume / 100)[2] == 0
+}
+
 type Move { is_fill: Bool, end: End, fluid: Int where 0 <= it <= 2, volume: Int where 0 <= it <= 9 }
 
 // A tube this small never stirs two picoliters together.

@@ -33,6 +33,8 @@ expect_exit 0 "$PROGRAM" trace "$examples/sweep.json" --combination 5 --every 60
 if [ -w /dev/full ]; then
   expect_exit 3 sh -c '"$PROGRAM" run "$1" > /dev/full' sh "$examples/two-pumps.json"
   expect_text err 'the output is incomplete'
+  expect_exit 3 sh -c '"$PROGRAM" rank "$1" > /dev/full' sh "$examples/two-pumps.json"
+  expect_exit 3 sh -c '"$PROGRAM" trace "$1" > /dev/full' sh "$examples/two-pumps.json"
 fi
 
 expect_exit 2 "$PROGRAM" run missing
