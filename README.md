@@ -69,22 +69,39 @@ missed blockages come first, and then `--by` decides. By default that's how over
 
 ## What's proved, and what's only tested
 
-Proved, for every bench:
-- A motor takes whole steps and is never ahead of its set rate. After its alarm, it takes no step.
-- For each fluid, what's in the pumps, in the shared line and past the outlet adds up to what was
-  loaded, to the picoliter, after every tick and in the results.
-- In a tick, no volume passes a blocked site, and none comes back through a pump's valve.
-- Every blockage has a result, which is "missed" unless a pump alarmed after it began. A bench has the
-  verdict "missed alarm" exactly when one of its blockages was missed.
-- By any measure, a combination with a missed alarm is listed ahead of every other, and is never left
-  out to make room for one. Nothing that's left out sorts as worse than something that's listed.
+Proved of every run that finishes:
+- A motor takes exactly the whole steps that its rate and its syringe allow until its alarm, and none
+  after it. A pump only alarms after its start, and no later than it stops or runs empty.
+- For each fluid, what's in the pumps, in the shared line and past the outlet adds up to what the
+  bench loads, to the picoliter, after every tick and in the results.
+- No volume passes a blockage in any tick in which the bench has it in place, and none comes back
+  through a pump's valve or in at the outlet. That's the net volume, and not each fluid's.
+- Every blockage has a result. It's "missed" unless a pump that feeds its line alarmed after it began
+  and within any `clear_after_s`, and it's "late" exactly when that delay is over `alarm_within_s`.
+- A bench's verdict is the worst that applies, and `run` exits with 0 for a pass and 1 for any other.
+
+Proved of every ranking:
+- It's refused exactly when a combination is invalid. Otherwise each is counted under its verdict,
+  and `rank` exits with 0 if all passed, or else with 1.
+- The list has the `--top` worst by the `--by` measure, in order and once each. A missed alarm is ahead
+  of every other verdict, and is never left out to make room for one.
+- An entry has the score of the bench with its number. No blockage or driven pump of that bench did
+  worse than the score says.
+
+The proofs begin with the benches that a file was read as, and end with the results before they're
+printed. They don't show that a run finishes.
 
 Only tested:
-- The pressures, flows and friction, and so every delay, error and surge. They're compared with cases
-  worked by hand, and with a separate plain model on generated benches. They haven't been compared
-  with a physical bench.
-- The order in which fluids leave a line, when each blockage is in place, and which alarm it raised.
-- Reading the file, forming the combinations, the order within a verdict, and printing.
+- The pressures, flows and friction, which fluid arrives when, and that a pump does alarm at its
+  limit. They're compared with cases worked by hand, and with a separate plain model on generated
+  benches (src/model.tests). That model takes the ticks of alarms and of a sticking plunger's jumps
+  from the program, and checks each against its own forces. Nothing has been compared with a physical
+  bench.
+- Which alarms count for a blockage and which are false, and measuring the delays, errors, backflow
+  and surge. On generated benches, each has to equal what a plain log of the run gives
+  (src/logbook.tests).
+- Reading the file and the options, forming and numbering the combinations, which results break a tie
+  in the ranking, and printing.
 
 That a place is never drained of more than it holds is checked at run time.
 
