@@ -59,6 +59,13 @@ test "a mistake is refused, with the combination that has it" {
     == "combination 1 (rate: low): pumps.red.rate_mlh: isn't allowed here. Did you mean rate_ml_h?"
 }
 
+test "a null with a misspelled name is refused" {
+  expect refusal(`{"valve": {"none": {"shared_line": {"valve": null}}}}`)
+    == "vary.valve.none.shared_line.valve: there's no such field to remove"
+  expect refusal(`{"pumps": {"fewer": {"pumps": {"rde": null}}}}`)
+    == "vary.pumps.fewer.pumps.rde: neither the bench nor any choice has that name"
+}
+
 test "a count of combinations that overflows is refused" {
   factors = List.filled_by(63, at => "\"{at}\": \{\"a\": \{}, \"b\": \{}}")
   expect refusal("\{{factors.join(", ")}}") == "vary: there are too many combinations to number"
