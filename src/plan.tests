@@ -66,6 +66,81 @@ test "a null with a misspelled name is refused" {
     == "vary.pumps.fewer.pumps.rde: neither the bench nor any choice has that name"
 }
 
+// It has every field that a bench can have.
+fn full_bench() -> Tree {
+  var setup = samples.one_pump()
+  setup.pumps["red"].stop_s = 500
+  setup.pumps["red"].line.valve_mmhg = 1.0
+  setup.pumps["blue"] = samples.pump(1)
+  setup.shared_line.valve_mmhg = 2.0
+  setup.blockages["clamp"] = bench.Blockage {
+    line: "shared",
+    at_s: 1,
+    alarm_within_s: 2,
+    clear_after_s: 3,
+    clear_after_alarm_s: 4,
+  }
+
+  json.parse(json.encode(setup)).tree()
+}
+
+// Each member at any depth, with the names of the objects that it's inside.
+fn all_members(tree: Tree, outer: [Text] = []) -> List<(List<Text>, Text, Tree)> {
+  :object(fields) = tree else return []
+  var found = List<(List<Text>, Text, Tree)>()
+  for at, name in fields.names {
+    found.push((copy outer, name, fields.values[at]))
+    found.append(all_members(fields.values[at], outer + [name]))
+  }
+
+  found
+}
+
+fn choice_of(outer: [Text], name: Str, value: Str) -> Text {
+  var patch = "\{\"{name}\": {value}}"
+  for parent in reverse outer { patch = "\{\"{parent}\": {patch}}" }
+  patch
+}
+
+fn chosen(base: Tree, choice: Str) -> Bench {
+  read("\{\"vary\": \{\"factor\": \{\"choice\": {choice}}}, {base.json()[1..]}").bench(1)
+}
+
+test "no name in a choice is ignored, whatever its place and its value" {
+  base = full_bench()
+  unchanged = bench.read(base)
+  for (outer, name, value) in all_members(base) {
+    for given in [value.json(), "null", "\{}", `{"inner": null}`] {
+      // Only a whole pump or blockage can have a new name, and then it's added.
+      changed = chosen(base, choice_of(outer, "{name}x", given)) catch _ { continue }
+      expect outer.size == 1 and given == value.json() and changed != unchanged
+    }
+  }
+}
+
+test "a null has the effect of leaving its member out, even if it's out already" {
+  base = full_bench()
+  for (outer, name, _) in all_members(base) {
+    var without = copy base
+    _ = without.remove_at((outer + [name]).map(step => step[..]))
+    choice = choice_of(outer, name, "null")
+    expected = bench.read(without) catch _ {
+      expect chosen(base, choice) fails Invalid { .. }
+      continue
+    }
+
+    expect chosen(base, choice) == expected
+    is_named_by_user = outer == ["pumps"] or outer == ["blockages"]
+    if not is_named_by_user { expect chosen(without, choice) == expected }
+  }
+}
+
+test "a choice can remove a blockage that only another choice adds" {
+  kink = `{"blockages": {"kink": {"line": "red", "at_s": 1, "alarm_within_s": 2}}}`
+  plan = varied(`{"fault": {"none": {"blockages": {"kink": null}}, "kink": ` + kink + "}}")
+  expect [1, 2].map(number => plan.bench(number).blockages.size) == [0, 1]
+}
+
 test "a count of combinations that overflows is refused" {
   factors = List.filled_by(63, at => "\"{at}\": \{\"a\": \{}, \"b\": \{}}")
   expect refusal("\{{factors.join(", ")}}") == "vary: there are too many combinations to number"
