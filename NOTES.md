@@ -41,6 +41,8 @@
   delay. Ties in the ranking go to the alarm, the surge, the error and then the lower number.
 - Combinations are numbered from 1, and the last factor changes fastest. If two factors set the same
   field, the later one wins. One invalid combination stops `rank` before anything is simulated.
+- A `null` in a choice has to name a field, or a pump or blockage that the bench or some choice has.
+  It does nothing in a combination that lacks it.
 - `run` and `trace` need `--combination` if there's more than one.
 - A pump can't be named `shared` or `priming`. Unknown fields are refused, and so are numbers outside
   the ranges in src/bench.stet. Times go to the millisecond and up to 10,000,000 s, rates to
