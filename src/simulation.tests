@@ -81,6 +81,44 @@ test "an alarm that would have sounded anyway doesn't count for a blockage" {
   expect result.pumps[0].ending == :false_alarm and result.verdict() == :missed_alarm
 }
 
+test "nor does an alarm that another line's blockage brought forward" {
+  // The outlet's valve never opens, so the clamp changes nothing. The kink takes away blue's give.
+  var setup = with_blockage(clamp)
+  setup.shared_line.valve_mmhg = 400.0
+  setup.pumps["blue"] = Pump { ..samples.pump(7.2), alarm_mmhg: 100.0 }
+  setup.blockages["kink"] = Blockage { ..clamp, line: "blue", at_s: 0 }
+  result = simulate(setup)
+  expect result.pumps.map(pump => (pump.ending, pump.alarm_s))
+    == [(:false_alarm, 330), (:alarm, 50)]
+  expect result.blockages.map(blockage => blockage.detection) == [:missed, :on_time]
+}
+
+test "an alarm counts even if a neighbor could have raised one, had it not been blocked" {
+  // Blue's flow would take red past its limit, but the kink stops blue before any gets through.
+  var setup = Bench {
+    ..with_blockage(Blockage { ..clamp, line: "red", at_s: 600 }),
+    duration_s: 900,
+  }
+
+  setup.shared_line.resistance_mmhg_per_ml_h = 10.0
+  setup.pumps["blue"] = Pump { ..samples.pump(36), alarm_mmhg: 900.0 }
+  setup.blockages["kink"] = Blockage { ..clamp, line: "blue", at_s: 0 }
+  result = simulate(setup)
+  expect result.blockages.map(blockage => blockage.alarm_delay_s) == [263.7, 90]
+  expect result.verdict() == :passed
+}
+
+test "an alarm counts even if the blockage kept a neighbor's surge from raising one" {
+  var setup = with_blockage(Blockage { ..clamp, line: "red", at_s: 0 })
+  setup.shared_line.resistance_mmhg_per_ml_h = 5.0
+  setup.pumps["blue"] = Pump { ..samples.pump(36), alarm_mmhg: 900.0 }
+  setup.blockages["kink"] = Blockage { ..clamp, line: "blue", at_s: 0, clear_after_alarm_s: 0 }
+  expect simulate(setup).blockages.map(blockage => blockage.alarm_delay_s) == [300, 90]
+
+  _ = setup.blockages.swap_remove("clamp")
+  expect simulate(setup).pumps[0].ending == :false_alarm
+}
+
 test "a blockage that's shorter than a tick isn't stepped over" {
   var setup = with_blockage(Blockage { ..clamp, at_s: 10, clear_after_s: 340 })
   setup.tick_s = 600
