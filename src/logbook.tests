@@ -228,7 +228,7 @@ fn some_pump(edit rng: random.Rng) -> Pump {
 }
 
 // It's small and fast, so that all of a long run's events fit in two seconds.
-fn some_bench(seed: u32) -> Bench {
+pub fn some_bench(seed: u32) -> Bench {
   var rng = random.new(seed)
   var setup = Bench {
     duration_s: 2,
