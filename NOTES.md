@@ -25,8 +25,10 @@
   pump alone, for the rest of the run. An empty syringe stops it too, but isn't an alarm.
 - A tick ends early where a pump is due to stop or run empty, a blockage begins or clears, or a
   surge's window closes.
-- A blockage raises an alarm only if it's in place, it holds that pump back, and the pump wouldn't
-  have alarmed by then with no blockages. Any other alarm is a false alarm.
+- A blockage raises an alarm only if it's in place, it holds that pump back, and the pump's force
+  would be below its limit at that moment had its way to the outlet stayed open since that place was
+  blocked. That's with the same motor steps, and the same blockages on other pumps' lines. Any other
+  alarm is a false alarm.
 - A blockage of the shared line doesn't hold back a pump whose own line is blocked. Two blockages in
   the same place both raise the same alarm.
 - An alarm exactly at `alarm_within_s` is on time.

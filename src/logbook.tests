@@ -41,7 +41,13 @@ fn stops_at(pump: Pump, now: Int) -> Bool {
   (now == pump.start_s.units or is_due(pump, now)) and not is_due(pump, now + 1)
 }
 
-type Logbook { setup: Bench, pages: List<Rig>, clamps: List<Clamp>, false_alarms: List<Int> = [] }
+type Logbook {
+  setup: Bench,
+  pages: List<Rig>,
+  closed: List<List<Site>> = [],  // What was blocked from each page to the next.
+  clamps: List<Clamp>,
+  false_alarms: List<Int> = [],
+}
 
 fn Logbook.of(setup: Bench) -> Logbook {
   clamps = setup.blockages.values().map(script => Clamp {
@@ -49,8 +55,7 @@ fn Logbook.of(setup: Bench) -> Logbook {
     site: if setup.pumps.keys().find(script.line) is some(pump) { :pump(pump) } else { :shared },
   })
 
-  first_closing = clamps.map(clamp => clamp.script.at_s.units).min()
-  var rig = Rig.new(setup), unblocked = Rig.new(setup)
+  var rig = Rig.new(setup)
   var book = Logbook { setup, pages: [rig], clamps }
   for now in 1..=setup.duration_s.units {
     is_regular = now % setup.tick_s.units == 0 or rig.pumps.any(pump => stops_at(pump, now))
@@ -63,19 +68,42 @@ fn Logbook.of(setup: Bench) -> Logbook {
     blocked = book.clamps.filter(clamp => clamp.is_closed(now - 1)).map(clamp => clamp.site)
     rig.tick(now, blocked)
     book.pages.push(rig)
-    if is_regular or now == first_closing { unblocked.tick(now, []) }
+    book.closed.push(blocked)
     for pump, motor in rig.motors {
-      if motor.alarm?.at == now { book.note_alarm(pump, now, blocked, edit unblocked) }
+      if motor.alarm?.at == now { book.note_alarm(pump, now, blocked) }
     }
   }
 
   book
 }
 
-fn Logbook.note_alarm(edit self, pump: Size, now: Int, blocked: [Site], edit unblocked: Rig) {
+// Works the rig again from the start, but leaves the way from `site` to the outlet open from when
+// that last closed. No pump can alarm, so each is set to stop where it really did.
+fn Logbook.force_if_open(self, pump: Size, site: Site) -> F64 {
+  var setup = copy @setup
+  for at, name in @setup.pumps.keys() {
+    setup.pumps[name].alarm_mmhg = 100_000.0
+    if @pages[@pages.size - 1].motors[at].alarm is some(alarm) {
+      setup.pumps[name].stop_s = Seconds.units(alarm.at)
+    }
+  }
+
+  var rig = Rig.new(setup)
+  for at, sites in @closed {
+    is_opened = @closed[at..].all(later => later.has(site))
+    rig.tick(
+      @pages[at + 1].now,
+      sites.filter(each => not (is_opened and [site, :shared].has(each))),
+    )
+  }
+
+  rig.chamber(pump).force()
+}
+
+fn Logbook.note_alarm(edit self, pump: Size, now: Int, blocked: [Site]) {
   nearest: Site = if blocked.has(:pump(pump)) { :pump(pump) } else { :shared }
-  if blocked.has(nearest) and unblocked.now < now { unblocked.tick(now, []) }
-  if not blocked.has(nearest) or unblocked.motors[pump].alarm is not none {
+  limit = @setup.pumps.values()[pump].alarm_mmhg
+  if not blocked.has(nearest) or @force_if_open(pump, nearest) >= limit {
     @false_alarms.push(pump)
     return
   }

@@ -141,3 +141,13 @@ pub fn Rig.tick(edit self, until: Milliseconds, blocked: [Site]) {
     if was_running[at] { @motors[at].sense(pump, @chamber(at).force(), until) }
   }
 }
+
+// Runs the tick that `leader` has just run, with its motors in place of this rig's own.
+pub fn Rig.following(take self, leader: Rig, blocked: [Site]) -> Rig {
+  require @now < leader.now and @plumbing.loaded == leader.plumbing.loaded
+
+  tick_ms = leader.now - @now
+  var next = Rig { ..leader, plungers: take @plungers, plumbing: take @plumbing }
+  next.respond(blocked, tick_ms)
+  next
+}

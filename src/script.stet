@@ -80,7 +80,7 @@ pub fn Episode.next_change(self, now: Milliseconds) -> Int? {
 
 // Whether it stands between a pump and the outlet. A pump whose own line is blocked can't feel a
 // blockage of the shared line.
-pub fn Episode.holds_back(self, pump: Size, now: Milliseconds, blocked: [Site]) -> Bool {
+fn Episode.holds_back(self, pump: Size, now: Milliseconds, blocked: [Site]) -> Bool {
   is_nearest = match @site {
     :shared => not blocked.has(:pump(pump))
     :pump(other) => other == pump

@@ -1,5 +1,6 @@
 // Runs a bench from start to end, and measures what happens.
 import ./bench { Bench, Blockage, Microliters, Seconds }
+import ./controls { Controls }
 import ./gauges { PumpGauge, SurgeGauge }
 import ./motor { Milliseconds }
 import ./outcome { BlockageResult, Ending, FluidResult, Outcome, Percent, PumpResult, Surge }
@@ -12,7 +13,7 @@ pub type Run {
   stop_times: List<Int>,  // One for each pump.
   episodes: List<Episode>,
   false_alarms: List<Size>,  // The pumps whose alarm no blockage raised.
-  control: Rig? = none,      // A copy from just before the first blockage, which is never blocked.
+  controls: Controls = Controls.new(),
   gauges: List<PumpGauge>,
   surges: List<SurgeGauge?>,  // One for each episode, from when it clears.
   first_drop_at: Milliseconds? = none,
@@ -100,8 +101,9 @@ pub fn Run.step(edit self) {
   until = @end_of_tick()
   blocked =
     @episodes.filter_map(episode => if episode.is_in_place(from) { episode.site } else { none })
-  if @control is none and not blocked.is_empty() { @control = @rig }
+  @controls.prepare(@rig, blocked)
   @rig.tick(until, blocked)
+  @controls.follow(@rig, blocked)
   for pump in 0..@rig.motors.size {
     if @rig.motors[pump].alarm?.at == until { @credit(Raised { pump, at: until }, from, blocked) }
   }
@@ -128,23 +130,11 @@ fn Run.credit(edit self, alarm: Raised, from: Milliseconds, blocked: [Site]) {
 
   claim every episode in @episodes { episode.is_steady(from, alarm.at) }
 
-  is_held_back = @episodes.any(episode => episode.holds_back(alarm.pump, from, blocked))
-  if is_held_back and not @would_have_sounded(alarm) {
+  if @controls.explain_alarm(alarm.pump) {
     for edit episode in @episodes { episode.hear(alarm, from, blocked) }
   } else {
     @false_alarms.push(alarm.pump)
   }
-}
-
-// Whether the pump would have alarmed by the same time with no blockage at all. The control only
-// catches up when it's asked.
-fn Run.would_have_sounded(edit self, alarm: Raised) -> Bool {
-  edit control = @control else panic("something has been blocked")
-  while control.now < alarm.at {
-    control.tick(min(next_tick(@setup, @stop_times, control.now), alarm.at), [])
-  }
-
-  control.motors[alarm.pump].alarm is not none
 }
 
 fn Run.ending(self, at: Size) -> Ending {
