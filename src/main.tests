@@ -135,6 +135,25 @@ test "rank --by selects and orders by that measure" with scenarios {
   })
 }
 
+test "rank --by surge doesn't pass over a surge that the run's end hid" with scenarios {
+  // The higher limit stores 385 uL, against 330. It clears at 395 s, and drains slowly.
+  (duration_s, cell) = each((400, "at least 84.5"), (390, "not measured"))
+  var setup = Bench { ..clamped(400), duration_s: bench.Seconds(duration_s), surge_window_s: 40 }
+  setup.blockages["clamp"] = Blockage {
+    ..setup.blockages["clamp"],
+    at_s: 0,
+    clear_after_alarm_s: 10,
+  }
+
+  setup.shared_line.resistance_mmhg_per_ml_h = 5.0
+  limits = `{"vary": {"limit": {"low": {}, "high": {"pumps": {"red": {"alarm_mmhg": 350}}}}}, `
+  with_tool(() => {
+    ranked = run_command("rank - --by surge --top 1", input: limits + json.encode(setup)[1..])
+    row = ranked.stdout.lines()[3]
+    expect row.starts_with("2 ") and row.contains(cell)
+  })
+}
+
 test "rank counts every verdict, and a short list keeps the missed alarms" with scenarios {
   patches = [
     `{"pumps": {"blue": null}}`,
