@@ -67,6 +67,9 @@ those of every other factor.
 Missed alarms rank first, then late alarms, false alarms and passes. Within each of those, more
 missed blockages come first, and then `--by` decides. By default that's how overdue the alarm was.
 
+If a run ends before a surge has been measured in full, `rank` shows "at least" or "not measured",
+and `--by surge` puts it ahead of the complete ones. Lengthen `duration_s` to see its true size.
+
 ## What's proved, and what's only tested
 
 Proved of every run that finishes:

@@ -21,6 +21,15 @@ fn Clamp.is_closed(self, now: Int) -> Bool {
 
 fn Clamp.opens_at(self, now: Int) -> Bool { @is_closed(now - 1) and not @is_closed(now) }
 
+// No clamp here opens as much as 3 s after the end.
+fn Clamp.opening_after(self, end: Int) -> Seconds? {
+  for now in end + 1..end + 3000 {
+    if @opens_at(now) { return Seconds.units(now) }
+  }
+
+  none
+}
+
 fn is_used_up(pump: Pump, steps: Int) -> Bool {
   (steps + 1) * pump.drive.step_ul.units > pump.drive.slack_ul.units + pump.syringe.volume_ml.units
 }
@@ -212,6 +221,7 @@ fn Logbook.blockage_result(self, at: Size) -> BlockageResult {
     alarm_delay_s: delay,
     alarmed_pump: clamp.alarmed_pump.map(pump => @setup.pumps.keys()[pump]),
     cleared_s: opening.map(number => Seconds.units(@pages[number].now)),
+    due_to_clear_s: clamp.opening_after(@setup.duration_s.units),
     surge: opening.map(number => @surge(@pages[number])),
   }
 }

@@ -43,7 +43,13 @@ pub data BlockageResult {
   alarm_delay_s: Seconds?,
   alarmed_pump: Text?,
   cleared_s: Seconds?,
+  due_to_clear_s: Seconds?,  // When it would have cleared, if the run ended first.
   surge: Surge?,
+}
+
+// Whether the run ended before all of its surge was measured.
+pub fn BlockageResult.is_surge_cut_short(self) -> Bool {
+  @due_to_clear_s is not none or (@surge is some(surge) and surge.is_cut_short)
 }
 
 pub data FluidResult {

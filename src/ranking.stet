@@ -16,6 +16,7 @@ pub data Score {
   alarm_delay_s: Seconds?,  // Of the alarm that was most overdue.
   overdue_s: Seconds?,      // It's negative if that alarm came before its limit.
   surge_ul: Microliters?,
+  is_surge_cut_short: Bool,  // The run ended too soon, so there may be a larger one.
   error_percent: Percent?,
   arrival_delay_s: Seconds?,
   never_arrived: Size,  // Pumps that were set to run, but whose fluid didn't reach the outlet.
@@ -27,6 +28,10 @@ pub fn Score.of(combination: Int, outcome: Outcome) -> Score {
   claim (result.verdict == :missed_alarm) == has_missed and (result.missed > 0) == has_missed
   claim result.verdict == outcome.verdict()
   claim result.missed == outcome.blockages.count(blockage => blockage.detection == :missed)
+
+  claim result.is_surge_cut_short == any blockage in outcome.blockages {
+    blockage.due_to_clear_s is not none or blockage.surge?.is_cut_short == true
+  }
 
   // No blockage or pump did worse than the score says.
   claim every blockage in outcome.blockages {
@@ -67,6 +72,7 @@ pub fn Score.of(combination: Int, outcome: Outcome) -> Score {
     alarm_delay_s: latest.map(((_, delay)) => delay),
     overdue_s: latest.map(((overdue, _)) => overdue),
     surge_ul: outcome.blockages.filter_map(blockage => blockage.surge?.volume_ul).max(),
+    is_surge_cut_short: outcome.blockages.any(blockage => blockage.is_surge_cut_short()),
     error_percent: driven.filter_map(pump => pump.error_percent).max_by(error => error.abs()),
     arrival_delay_s: driven.filter_map(pump => pump.arrival_delay_s).max(),
     never_arrived: driven.count(pump => pump.arrival_delay_s is none),
@@ -85,11 +91,12 @@ fn Score.mildness(self, measure: Measure) -> Int {
   if severity is some(amount) { -amount } else { Int.max_value() }
 }
 
-// The worst combination has the lowest key.
-pub fn Score.key(self, measure: Measure) -> (Int, Int, Int, Int, Int, Int, Int) {
+// The worst combination has the lowest key. A surge that was cut short could be the largest of all.
+pub fn Score.key(self, measure: Measure) -> (Int, Int, Int, Int, Int, Int, Int, Int) {
   (
     Int(@verdict),
     -@missed,
+    if measure == :surge and @is_surge_cut_short { 0 } else { 1 },
     @mildness(measure),
     @mildness(:alarm),
     @mildness(:surge),
@@ -104,7 +111,11 @@ spec fn is_above(a: Int?, b: Int?) -> Bool { a is some(x) and b is some(y) and x
 spec fn Score.is_worse_by(self, other: Score, measure: Measure) -> Bool {
   match measure {
     :alarm => is_above(@overdue_s?.units, other.overdue_s?.units)
-    :surge => is_above(@surge_ul?.units, other.surge_ul?.units)
+    :surge => if @is_surge_cut_short == other.is_surge_cut_short {
+      is_above(@surge_ul?.units, other.surge_ul?.units)
+    } else {
+      @is_surge_cut_short
+    }
     :delivery => is_above(@error_percent?.units.abs(), other.error_percent?.units.abs())
     :startup => other.never_arrived == 0
       and is_above(

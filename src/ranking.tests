@@ -8,6 +8,7 @@ const passing = Score {
   alarm_delay_s: none,
   overdue_s: none,
   surge_ul: none,
+  is_surge_cut_short: false,
   error_percent: none,
   arrival_delay_s: none,
   never_arrived: 0,
@@ -53,6 +54,18 @@ test "each measure puts its own worst first" {
   expect order(scores, :surge) == [2, 4, 3, 1]
   expect order(scores, :delivery) == [4, 2, 3, 1]
   expect order(scores, :startup) == [4, 3, 2, 1]
+}
+
+test "by surge, one that was cut short comes first within its verdict" {
+  cut_short = Score { ..passing, is_surge_cut_short: true }
+  scores: List<Score> = [
+    Score { ..passing, surge_ul: 9 },
+    cut_short,
+    Score { ..cut_short, surge_ul: 1 },
+    Score { ..passing, verdict: :late_alarm },
+  ]
+  expect order(scores, :surge) == [4, 3, 2, 1]
+  expect order(scores, :alarm) == [4, 1, 3, 2]
 }
 
 test "ties go to the larger surge, and then stay in order" {

@@ -80,7 +80,13 @@ fn alarms(blockages: [BlockageResult]) -> Text {
   ]))
 }
 
-fn surge_line(name: Str, surge: Surge) -> Text {
+fn surge_line(blockage: BlockageResult) -> Text? {
+  name = blockage.name
+  if blockage.due_to_clear_s is some(time) {
+    return "Surge after {name}: not measured. It was due to clear after the run, at {seconds(time)} s.\n"
+  }
+
+  surge = try blockage.surge
   released = surge.released_ul.map((fluid, amount) => "{fluid} {volume(amount)}").join(", ")
   warning = if surge.is_cut_short { " The run ended while it was being measured." } else { "" }
   "Surge after {name}: {volume(surge.volume_ul)} uL (released: {released}).{warning}\n"
@@ -100,9 +106,7 @@ fn accounts(fluids: [FluidResult]) -> Text {
 pub fn text(outcome: Outcome) -> Text {
   var sections: List<Text> = [startup(outcome), deliveries(outcome.pumps)]
   if not outcome.blockages.is_empty() { sections.push(alarms(outcome.blockages)) }
-  surges = outcome.blockages.filter_map(
-    blockage => blockage.surge.map(surge => surge_line(blockage.name, surge))
-  )
+  surges = outcome.blockages.filter_map(blockage => surge_line(blockage))
   if not surges.is_empty() { sections.push(surges.join("")) }
   sections.push(accounts(outcome.fluids))
   sections.push("{outcome.verdict().words}\n")

@@ -35,6 +35,7 @@ fn sample() -> Outcome {
     alarm_delay_s: 14,
     alarmed_pump: "red",
     cleared_s: 15,
+    due_to_clear_s: none,
     surge: Surge { volume_ul: 16, released_ul: Map.of_pairs([("red", 17)]), is_cut_short: true },
   }
 
@@ -85,4 +86,11 @@ test "each result is printed under its own heading" {
 
     """
   expect text(sample()) == expected
+}
+
+test "a blockage that was due to clear after the run says so" {
+  var ran = sample()
+  ran.blockages[1].due_to_clear_s = 22
+  expect text(ran)
+    .contains("\nSurge after tap: not measured. It was due to clear after the run, at 22 s.\n")
 }

@@ -96,11 +96,16 @@ fn count(scores: [Score], verdict: Verdict) -> Int {
   scores.count(score => score.verdict == verdict)
 }
 
+fn surge_text(score: Score) -> Text {
+  surge = score.surge_ul else return if score.is_surge_cut_short { "not measured" } else { "-" }
+  if score.is_surge_cut_short { "at least {report.volume(surge)}" } else { report.volume(surge) }
+}
+
 fn Entry.cells(self) -> List<Text> {
   var cells: List<Text> = ["{@score.combination}", @score.verdict.words]
   cells.extend(@choices.values())
   cells.push(if @score.missed > 0 { "never" } else { report.seconds(@score.alarm_delay_s) })
-  cells.push(@score.surge_ul.map(surge => report.volume(surge)) else "-")
+  cells.push(surge_text(@score))
   cells.push(report.percent(@score.error_percent))
   cells.push(
     if @score.never_arrived > 0 { "never" } else { report.seconds(@score.arrival_delay_s) }

@@ -186,6 +186,8 @@ fn Run.surge_result(self, gauge: SurgeGauge) -> Surge {
 
 fn Run.blockage_result(self, at: Size, name: Str) -> BlockageResult {
   episode = @episodes[at]
+  clears_s = episode.clears_at().map(end => Seconds.units(end))
+  has_cleared = clears_s is some(end) and end.units <= @rig.now
   BlockageResult {
     name,
     line: episode.blockage.line,
@@ -194,11 +196,8 @@ fn Run.blockage_result(self, at: Size, name: Str) -> BlockageResult {
     detection: episode.detection(),
     alarm_delay_s: episode.alarm_delay().map(delay => Seconds.units(delay)),
     alarmed_pump: episode.alarm.map(alarm => @setup.pumps.keys()[alarm.pump]),
-    cleared_s: if episode.clears_at() is some(end) and end <= @rig.now {
-      Seconds.units(end)
-    } else {
-      none
-    },
+    cleared_s: if has_cleared { clears_s } else { none },
+    due_to_clear_s: if has_cleared { none } else { clears_s },
     surge: @surges[at].map(gauge => @surge_result(gauge)),
   }
 }
