@@ -88,8 +88,8 @@ Proved of every ranking:
   and `rank` exits with 0 if all passed, or else with 1.
 - The list has the `--top` worst by the `--by` measure, in order and once each. A missed alarm is ahead
   of every other verdict, and is never left out to make room for one.
-- An entry has the score of the bench with its number. No blockage or driven pump of that bench did
-  worse than the score says.
+- An entry has the score of the bench with its number. Its alarm, surge, error and arrival delay are
+  the worst that were measured for that bench's blockages and driven pumps.
 
 The proofs begin with the benches that a file was read as, and end with the results before they're
 printed. They don't show that a run finishes.

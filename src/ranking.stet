@@ -59,6 +59,32 @@ pub fn Score.of(combination: Int, outcome: Outcome) -> Score {
     }
   }
 
+  // Nor does the score overstate them, which would push a worse combination off the list.
+  claim (result.overdue_s is none) == (result.alarm_delay_s is none)
+  claim if result.overdue_s is some(worst) {
+    any blockage in outcome.blockages {
+      blockage.alarm_delay_s is some(delay)
+        and result.alarm_delay_s == delay
+        and worst == delay - blockage.alarm_within_s
+    }
+  }
+
+  claim if result.surge_ul is some(worst) {
+    any blockage in outcome.blockages { blockage.surge?.volume_ul == worst }
+  }
+
+  claim if result.error_percent is some(worst) {
+    any pump in outcome.pumps { pump.set_ul > 0 and pump.error_percent == worst }
+  }
+
+  claim if result.arrival_delay_s is some(worst) {
+    any pump in outcome.pumps { pump.set_ul > 0 and pump.arrival_delay_s == worst }
+  }
+
+  claim if result.never_arrived > 0 {
+    any pump in outcome.pumps { pump.set_ul > 0 and pump.arrival_delay_s is none }
+  }
+
   latest = outcome.blockages
     .filter_map(
       blockage => blockage.alarm_delay_s.map(delay => (delay - blockage.alarm_within_s, delay))
