@@ -77,8 +77,8 @@ Proved of every run that finishes:
   after it. A pump only alarms after its start, and no later than it stops or runs empty.
 - For each fluid, what's in the pumps, in the shared line and past the outlet adds up to what the
   bench loads, to the picoliter, after every tick and in the results.
-- No volume passes a blockage in any tick in which the bench has it in place, and none comes back
-  through a pump's valve or in at the outlet. That's the net volume, and not each fluid's.
+- No fluid passes a blockage in any tick in which the bench has it in place, and none comes back
+  through a pump's valve or in at the outlet.
 - Every blockage has a result. It's "missed" unless a pump that feeds its line alarmed after it began
   and within any `clear_after_s`, and it's "late" exactly when that delay is over `alarm_within_s`.
 - A bench's verdict is the worst that applies, and `run` exits with 0 for a pass and 1 for any other.

@@ -37,6 +37,11 @@ fn Branch.send(edit self, flow: Flow, edit junction: Mix) {
       == (old self).amount(fluid) + (old junction).amount(fluid)
   }
 
+  claim every fluid: Fluid { @amount(fluid) <= (old self).amount(fluid) }
+  claim every fluid: Fluid {
+    if flow.to_junction <= 0 { @amount(fluid) == (old self).amount(fluid) }
+  }
+
   if flow.from_syringe > 0 { @line.fill(:upstream, edit @syringe, flow.from_syringe) }
   if flow.to_junction > 0 { @line.drain(:downstream, edit junction, flow.to_junction) }
 }
@@ -47,6 +52,10 @@ fn Branch.receive(edit self, flow: Flow, edit junction: Mix) {
   claim every fluid: Fluid {
     @amount(fluid) + junction.amount(fluid)
       == (old self).amount(fluid) + (old junction).amount(fluid)
+  }
+
+  claim every fluid: Fluid {
+    if flow.to_junction >= 0 { @amount(fluid) == (old self).amount(fluid) }
   }
 
   if flow.to_junction < 0 { @line.fill(:downstream, edit junction, -flow.to_junction) }
@@ -98,6 +107,19 @@ pub fn Plumbing.carry(edit self, flows: [Flow], outflow: Picoliters) {
   claim @outlet.volume == old @outlet.volume + outflow and @branches.size == old @branches.size
   claim every at in 0..flows.size {
     @branches[at].volume() == (old @branches)[at].volume() - flows[at].to_junction
+  }
+
+  // No fluid goes against the net flow, so none moves where there isn't any.
+  claim every fluid: Fluid {
+    spec gain = @outlet.amount(fluid) - (old @outlet).amount(fluid)
+    gain >= 0 and if outflow == 0 { gain == 0 }
+  }
+
+  claim every at in 0..flows.size {
+    every fluid: Fluid {
+      spec gain = @branches[at].amount(fluid) - (old @branches)[at].amount(fluid)
+      (if flows[at].to_junction >= 0 { gain <= 0 }) and if flows[at].to_junction == 0 { gain == 0 }
+    }
   }
 
   var junction = Mix.empty()

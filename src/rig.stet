@@ -1,5 +1,6 @@
 // The bench in motion: its motors, plungers and fluids, stepped one tick at a time.
 import ./bench { Bench, Line, Pump }
+import ./fluids { Fluid }
 import ./hydraulics { Chamber, Move, SharedLine }
 import ./motor { Milliseconds, Motor }
 import ./plumbing { Flow, Load, Plumbing }
@@ -89,7 +90,7 @@ fn Rig.flow(self, at: Size, move: Move) -> Flow {
   Flow { from_syringe: @plumbing.branches[at].syringe.volume - stays, to_junction: move.flow }
 }
 
-// Nothing passes a blockage, and nothing comes back through a valve or in at the outlet.
+// No fluid passes a blockage, and none comes back through a valve or in at the outlet.
 pub spec fn respects_barriers(
   before: Plumbing,
   after: Plumbing,
@@ -105,6 +106,17 @@ pub spec fn respects_barriers(
       gain = after.branches[at].volume() - before.branches[at].volume()
       (if blocked.has(:pump(at)) { gain == 0 })
         and (if pumps[at].line.valve_mmhg is not none { gain <= 0 })
+    }
+    and every fluid: Fluid {
+      released = after.outlet.amount(fluid) - before.outlet.amount(fluid)
+      released >= 0 and (if blocked.has(:shared) { released == 0 })
+    }
+    and every at in 0..pumps.size {
+      every fluid: Fluid {
+        gain = after.branches[at].amount(fluid) - before.branches[at].amount(fluid)
+        (if blocked.has(:pump(at)) { gain == 0 })
+          and (if pumps[at].line.valve_mmhg is not none { gain <= 0 })
+      }
     }
 }
 

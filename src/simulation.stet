@@ -1,6 +1,7 @@
 // Runs a bench from start to end, and measures what happens.
 import ./bench { Bench, Blockage, Microliters, Seconds }
 import ./controls { Controls }
+import ./fluids { Fluid }
 import ./gauges { PumpGauge, SurgeGauge }
 import ./motor { Milliseconds }
 import ./outcome { BlockageResult, Ending, FluidResult, Outcome, Percent, PumpResult, Surge }
@@ -93,6 +94,19 @@ pub fn Run.step(edit self) {
         :shared => @rig.plumbing.outlet.volume == old @rig.plumbing.outlet.volume
         :pump(at) =>
           @rig.plumbing.branches[at].volume() == (old @rig).plumbing.branches[at].volume()
+      }
+    }
+  }
+
+  // Nor is one fluid exchanged for another across it.
+  claim every episode in old @episodes {
+    if any time in old @rig.now..@rig.now { episode.covers(time) } {
+      spec (before, after) = (old @rig.plumbing, @rig.plumbing)
+      every fluid: Fluid {
+        match episode.site {
+          :shared => after.outlet.amount(fluid) == before.outlet.amount(fluid)
+          :pump(at) => after.branches[at].amount(fluid) == before.branches[at].amount(fluid)
+        }
       }
     }
   }

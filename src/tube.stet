@@ -67,6 +67,11 @@ pub fn Tube.drain(edit self, end: End, edit target: Mix, volume: Picoliters) {
     @amount(fluid) + target.amount(fluid) == (old self).amount(fluid) + (old target).amount(fluid)
   }
 
+  claim every fluid: Fluid { target.amount(fluid) >= (old target).amount(fluid) }
+  claim every fluid: Fluid {
+    if volume == 0 { target.amount(fluid) == (old target).amount(fluid) }
+  }
+
   var wanted: Int = volume
   while wanted > 0 {
     at = @position_of(end)
