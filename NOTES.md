@@ -8,7 +8,22 @@
 - Does a pump sense the force on its plunger or the pressure in its line? Here it's the force, so
   friction brings an alarm sooner.
 - Should a large delivery error or surge fail a bench? SPEC.md gives no limit, so they only affect
-  the ranking.
+  the ranking, and a bench passes even if none of a pump's fluid arrives.
+- Should a surge be followed until it's over? It's measured for `surge_window_s`, with no warning if
+  it's still growing. In examples/two-pumps.json with a shared resistance of 20, the default window
+  sees 238 uL of a surge that reaches 888 uL in ten minutes.
+- Should a surge be measured against the motors? A neighbor that starts just then takes steps that
+  deliver nothing yet, and those come off the surge. The alternative is to compare the outlet with a
+  run in which the blockage stays.
+- Does a pump sense the peak in force just before its plunger slips? Here it reads the force after
+  the slip. So a pump whose static friction is above its limit can pass, if one tick or one motor
+  step takes it past both.
+- Can back pressure push a plunger back through the drive's slack? Here it can't. If it can, an idle
+  neighbor takes up to `slack_ul` more backflow, and the alarm comes that much later.
+- Should a blockage share an alarm with an earlier one in the same place? It does, so one that begins
+  a second before that alarm is on time, with a delay of a second.
+- Should a bench fail if it would alarm falsely without its blockages? Only the run as scripted is
+  judged. A `vary` choice of `{"blockages": null}` tries the other.
 
 ## Rules that must always hold
 1. A motor takes whole steps, and never runs ahead of its set rate.

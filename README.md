@@ -62,7 +62,7 @@ those of every other factor.
 | error | A pump's own fluid past the outlet, against the volume that it was set to deliver |
 | backflow | The furthest that the fluid in a pump's line was pushed back |
 | foreign | The most of other fluids that a pump's line and syringe held |
-| surge | The furthest that the outlet got ahead of the motors, within `surge_window_s` of a clearing |
+| surge | The furthest that the outlet got ahead of the motors, within `surge_window_s` of a clearing. A narrow outlet may need a longer window |
 
 Missed alarms rank first, then late alarms, false alarms and passes. Within each of those, more
 missed blockages come first, and then `--by` decides. By default that's how overdue the alarm was.
@@ -81,6 +81,7 @@ Proved of every run that finishes:
   through a pump's valve or in at the outlet.
 - Every blockage has a result. It's "missed" unless a pump that feeds its line alarmed after it began
   and within any `clear_after_s`, and it's "late" exactly when that delay is over `alarm_within_s`.
+  Whether the blockage caused that alarm is only tested.
 - A bench's verdict is the worst that applies, and `run` exits with 0 for a pass and 1 for any other.
 
 Proved of every ranking:
@@ -102,11 +103,13 @@ Only tested:
   bench.
 - Which alarms count for a blockage and which are false, and measuring the delays, errors, backflow
   and surge. On generated benches, each has to equal what a plain log of the run gives
-  (src/logbook.tests).
+  (src/logbook.tests). Alarms are also checked by running a bench with and without a blockage, and
+  surges by running it for longer.
 - Reading the file and the options, forming and numbering the combinations, which results break a tie
   in the ranking, and printing.
 
 That a place is never drained of more than it holds is checked at run time.
 
 Rerun a close call with a smaller `tick_s`. It moves each slip of a plunger a little, which can decide
-whether an alarm comes just before a blockage clears.
+whether an alarm comes just before a blockage clears. It also lets a pump see more of the peak in
+force before a slip, which can turn a pass into a false alarm.
