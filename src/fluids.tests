@@ -19,7 +19,7 @@ test "shares that don't divide evenly still add up" {
   expect (source.volume, target.volume) == (1, 2)
 }
 
-test "a share is within rounding of its exact value" (amounts: [Amount; 3], asked: Amount) {
+fn check_shares(amounts: [Amount; 3], asked: Amount) {
   before = mix_of([amounts[0], amounts[1], amounts[2]])
   if before.volume == 0 { return }
   volume = min(asked, before.volume)
@@ -27,8 +27,18 @@ test "a share is within rounding of its exact value" (amounts: [Amount; 3], aske
   source.pour(edit target, volume)
 
   for fluid in 0..3 {
-    exact = F64(volume) * F64(amounts[fluid]) / F64(before.volume)
-    expect (F64(target.amount(fluid)) - exact).abs() <= 2.0
+    // It's within 2 pL. Both sides are multiplied by the whole, since floats would round.
+    whole = i128(before.volume)
+    expect (i128(target.amount(fluid)) * whole - i128(volume) * i128(amounts[fluid])).abs()
+      <= 2 * whole
     expect source.amount(fluid) + target.amount(fluid) == amounts[fluid]
   }
+}
+
+test "a share is within rounding of its exact value" (amounts: [Amount; 3], asked: Amount) {
+  check_shares(amounts, asked)
+}
+
+test "so is a large share that takes up the rounding of two tiny ones" {
+  check_shares([1, 1, 57_289_087_887], 57_289_087_887)
 }
