@@ -260,3 +260,77 @@ test "a reader that goes away ends the tool with 141" with scenarios {
     expect process.wait_for_exit(1m) == 141
   })
 }
+
+fn expect_report(setup: Bench, exit_code: Int, stdout: Str) {
+  with_tool(() => {
+    expect run_command("run -", input: json.encode(setup)) == CommandResult { exit_code, stdout }
+  })
+}
+
+test "a slow surge is followed until it's over" with scenarios {
+  expected = """
+    First drop at the outlet: 200.8 s
+
+    pump  flow delay s  arrival delay s  backflow uL  foreign uL  peak mmHg
+    red          200.1            243.7          0.0         0.0      100.0
+
+    pump  at end  alarm s  steps  set uL  pumped uL  delivered uL  error %
+    red   alarm       200    200  1200.0      199.8         149.8    -87.5
+
+    blockage  line  alarm    from  at s  alarm delay s  limit s  cleared s
+    clamp     red   on time  red      0            200      300        200
+
+    Surge after clamp: 198.4 uL (released: red 148.4, priming 50.0).
+
+    fluid    loaded uL  in pumps uL  in shared line uL  delivered uL
+    red        10100.0       9900.2               50.0         149.8
+    priming       50.0          0.0                0.0          50.0
+
+    pass
+
+    """
+  expect_report(samples.released_at_alarm(20.0), 0, expected)
+}
+
+test "a surge that's still growing when the run ends says so" with scenarios {
+  expected = """
+    First drop at the outlet: 200.8 s
+
+    pump  flow delay s  arrival delay s  backflow uL  foreign uL  peak mmHg
+    red          200.1            243.7          0.0         0.0      100.0
+
+    pump  at end  alarm s  steps  set uL  pumped uL  delivered uL  error %
+    red   alarm       200    200   500.0      174.2         123.5    -75.3
+
+    blockage  line  alarm    from  at s  alarm delay s  limit s  cleared s
+    clamp     red   on time  red      0            200      300        200
+
+    Surge after clamp: 173.5 uL (released: red 123.5, priming 50.0). The run ended while it was being measured.
+
+    fluid    loaded uL  in pumps uL  in shared line uL  delivered uL
+    red        10100.0       9925.8               50.6         123.5
+    priming       50.0          0.0                0.0          50.0
+
+    pass
+
+    """
+  expect_report(Bench { ..samples.released_at_alarm(20.0), duration_s: 500 }, 0, expected)
+}
+
+test "rank --by surge puts a large, slow surge ahead of a small, quick one" with scenarios {
+  expected = """
+    Of 2 combinations, 0 missed an alarm, 0 alarmed late, 0 alarmed falsely and 2 passed.
+
+    number  verdict  bench   alarm delay s  surge uL  error %  arrival delay s
+    2       pass     narrow            200     198.4    -87.5            243.7
+    1       pass     wide              120     120.0    -94.2            122.5
+
+    """
+  wide =
+    `{"shared_line": {"resistance_mmhg_per_ml_h": 0.5}, "pumps": {"red": {"alarm_mmhg": 59.9}}}`
+  vary = "\{\"vary\": \{\"bench\": \{\"wide\": {wide}, \"narrow\": \{}}}, "
+  input = vary + json.encode(samples.released_at_alarm(20.0))[1..]
+  with_tool(() => {
+    expect run_command("rank - --by surge", input: input) == CommandResult { stdout: expected }
+  })
+}

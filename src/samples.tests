@@ -1,6 +1,6 @@
 // Benches that the tests of several modules start from. Their numbers are round, so that answers
 // can be worked out by hand.
-import ./bench { Bench, Drive, Line, Pump, Rate, Syringe }
+import ./bench { Bench, Blockage, Drive, Line, Pump, Rate, Syringe }
 
 pub fn line() -> Line {
   Line {
@@ -31,4 +31,24 @@ pub fn pump(rate_ml_h: Rate) -> Pump {
 // The pump moves 1 uL a second.
 pub fn one_pump() -> Bench {
   Bench { duration_s: 600, pumps: Map.of_pairs([("red", pump(3.6))]), shared_line: line() }
+}
+
+// Red stores 200 uL behind a clamp on its line, alarms at 200 s, and is let go at once.
+pub fn released_at_alarm(outlet_resistance: bench.Resistance) -> Bench {
+  var red = Pump { ..pump(3.6), alarm_mmhg: 99.9 }
+  red.drive = Drive { step_ul: 1, compliance_ul_per_mmhg: 1.0 }
+  red.syringe.volume_ml = 10
+  red.syringe.compliance_ul_per_mmhg = 0.9
+  clamp = Blockage { line: "red", at_s: 0, alarm_within_s: 300, clear_after_alarm_s: 0 }
+  Bench {
+    duration_s: 1200,
+    pumps: Map.of_pairs([("red", red)]),
+    shared_line: Line {
+      volume_ul: 50,
+      compliance_ul_per_mmhg: 0.05,
+      resistance_mmhg_per_ml_h: outlet_resistance,
+      valve_mmhg: none,
+    },
+    blockages: Map.of_pairs([("clamp", clamp)]),
+  }
 }
