@@ -7,7 +7,13 @@ import ./outcome { BlockageResult, Ending, PumpResult, Surge }
 import ./rig { Rig, Site }
 import ./simulation
 
-type Clamp { script: Blockage, site: Site, alarmed_pump: Int? = none, alarmed_at: Int? = none }
+type Clamp {
+  script: Blockage,
+  site: Site,
+  alarmed_pump: Int? = none,
+  alarmed_at: Int? = none,
+  opened_on: Size? = none,  // The number of that page.
+}
 
 fn Clamp.is_closed(self, now: Int) -> Bool {
   age = now - @script.at_s.units
@@ -69,8 +75,7 @@ fn Logbook.of(setup: Bench) -> Logbook {
   for now in 1..=setup.duration_s.units {
     is_regular = now % setup.tick_s.units == 0 or rig.pumps.any(pump => stops_at(pump, now))
     is_scripted = book.clamps.any(
-      clamp => clamp.is_closed(now) != clamp.is_closed(now - 1)
-        or clamp.opens_at(now - setup.surge_window_s.units)
+      clamp => clamp.is_closed(now) != clamp.is_closed(now - 1) or book.closes_a_window(clamp, now)
     )
     if not (is_regular or is_scripted or now == setup.duration_s.units) { continue }
 
@@ -80,6 +85,10 @@ fn Logbook.of(setup: Bench) -> Logbook {
     book.closed.push(blocked)
     for pump, motor in rig.motors {
       if motor.alarm?.at == now { book.note_alarm(pump, now, blocked) }
+    }
+
+    for edit clamp in book.clamps {
+      if clamp.opens_at(now) { clamp.opened_on = book.pages.size - 1 }
     }
   }
 
@@ -185,13 +194,38 @@ fn lead(page: Rig) -> Int {
   ahead
 }
 
-fn Logbook.surge(self, opening: Rig) -> Surge {
-  closes_at = opening.now + @setup.surge_window_s.units
-  var peak = copy opening
-  for page in @pages {
-    if opening.now < page.now <= closes_at and lead(page) > lead(peak) { peak = page }
+// The first page on which the surge was at its largest, up to the given time.
+fn Logbook.peak(self, opening: Rig, until: Int) -> read Rig {
+  var best = @pages.find_where(page => page.now == opening.now) else panic("it's one of the pages")
+  for number, page in @pages {
+    if opening.now < page.now <= until and lead(page) > lead(@pages[best]) { best = number }
   }
 
+  @pages[best]
+}
+
+// When the surge's last window closes, as far as the pages so far can tell.
+fn Logbook.surge_end(self, opening: Rig) -> Int {
+  window = @setup.surge_window_s.units
+  var end = opening.now + window
+  while end <= @pages[@pages.size - 1].now {
+    gain = lead(@peak(opening, end)) - lead(@peak(opening, end - window))
+    if gain <= @setup.drop_ul.units { break }
+    end += window
+  }
+
+  end
+}
+
+fn Logbook.closes_a_window(self, clamp: Clamp, now: Int) -> Bool {
+  opening = clamp.opened_on else return false
+  (now - @pages[opening].now) % @setup.surge_window_s.units == 0
+    and @surge_end(@pages[opening]) == now
+}
+
+fn Logbook.surge(self, opening: Rig) -> Surge {
+  closes_at = @surge_end(opening)
+  peak = @peak(opening, closes_at)
   var released_ul = Map<Text, Microliters>()
   for fluid, name in @setup.pumps.keys() + ["priming"] {
     released = peak.plumbing.outlet.amount(fluid) - opening.plumbing.outlet.amount(fluid)
@@ -208,7 +242,6 @@ fn Logbook.surge(self, opening: Rig) -> Surge {
 fn Logbook.blockage_result(self, at: Size) -> BlockageResult {
   clamp = @clamps[at]
   delay = clamp.alarmed_at.map(time => Seconds.units(time) - clamp.script.at_s)
-  opening = @pages.find_where(page => clamp.opens_at(page.now))
   BlockageResult {
     name: @setup.blockages.keys()[at],
     line: clamp.script.line,
@@ -220,10 +253,17 @@ fn Logbook.blockage_result(self, at: Size) -> BlockageResult {
     },
     alarm_delay_s: delay,
     alarmed_pump: clamp.alarmed_pump.map(pump => @setup.pumps.keys()[pump]),
-    cleared_s: opening.map(number => Seconds.units(@pages[number].now)),
+    cleared_s: clamp.opened_on.map(number => Seconds.units(@pages[number].now)),
     due_to_clear_s: clamp.opening_after(@setup.duration_s.units),
-    surge: opening.map(number => @surge(@pages[number])),
+    surge: clamp.opened_on.map(number => @surge(@pages[number])),
   }
+}
+
+// When each surge is over, for the blockages that clear in this run.
+pub fn surge_ends(setup: Bench) -> List<Seconds> {
+  book = Logbook.of(setup)
+  openings = book.clamps.filter_map(clamp => clamp.opened_on)
+  openings.map(number => Seconds.units(book.surge_end(book.pages[number])))
 }
 
 fn pick<T: Copy>(edit rng: random.Rng, choices: [T]) -> T { choices[rng.below(choices.size)] }

@@ -14,9 +14,8 @@ fn checked_trial(seed: u32) -> Trial? {
   if score.missed > 0 { return none }
 
   longer = simulation.simulate(Bench { ..setup, duration_s: 9 })
-  needs_longer = longer.blockages.any(
-    blockage => blockage.cleared_s is some(time) and time + setup.surge_window_s > setup.duration_s
-  )
+  needs_longer = longer.blockages.any(blockage => (blockage.cleared_s else 0) > setup.duration_s)
+    or logbook.surge_ends(setup).any(end => end > setup.duration_s)
   cell = score.surge_cell()
   is_marked = cell != "-" and cell.to_float() is none
   full_surge = Score.of(1, longer).surge_ul
