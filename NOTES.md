@@ -9,9 +9,6 @@
   friction brings an alarm sooner.
 - Should a large delivery error or surge fail a bench? SPEC.md gives no limit, so they only affect
   the ranking, and a bench passes even if none of a pump's fluid arrives.
-- Should a surge be followed until it's over? It's measured for `surge_window_s`, with no warning if
-  it's still growing. In examples/two-pumps.json with a shared resistance of 20, the default window
-  sees 238 uL of a surge that reaches 888 uL in ten minutes.
 - Should a surge be measured against the motors? A neighbor that starts just then takes steps that
   deliver nothing yet, and those come off the surge. The alternative is to compare the outlet with a
   run in which the blockage stays.
@@ -33,13 +30,15 @@
 5. A blockage that never raises an alarm is a failure.
 6. A combination with such a blockage ranks ahead of every late alarm, and no combination is
    selected while a worse one is left out.
+7. A surge is never more than what really passed the outlet, and one that's shown without a warning
+   is the same in any longer run.
 
 ## Other rules
 - A run starts at rest, at the air's pressure. Nothing is drawn back in at the outlet.
 - A pump reads its force at the end of each tick, and only while it's running. An alarm stops that
   pump alone, for the rest of the run. An empty syringe stops it too, but isn't an alarm.
-- A tick ends early where a pump is due to stop or run empty, a blockage begins or clears, or a
-  surge's window closes.
+- A tick ends early where a pump is due to stop or run empty, a blockage begins or clears, or one
+  of a surge's windows closes.
 - A blockage raises an alarm only if it's in place, it holds that pump back, and the pump's force
   would be below its limit at that moment had its way to the outlet stayed open since that place was
   blocked. That's with the same motor steps, and the same blockages on other pumps' lines. Any other

@@ -18,8 +18,8 @@ The second prints:
 
     number  verdict             red rate  tubing  blue valve  clamp on  alarm delay s  surge uL  error %  arrival delay s
     5       FAIL: missed alarm  0.5 mL/h  soft    none        shared            never         -    -69.2           2780.4
-    7       FAIL: late alarm    0.5 mL/h  soft    fitted      shared           5144.4     935.6    -37.8           3346.4
-    8       FAIL: late alarm    0.5 mL/h  soft    fitted      red              5011.2     690.4    -27.7           3346.4
+    7       FAIL: late alarm    0.5 mL/h  soft    fitted      shared           5144.4    1007.3    -37.8           3346.4
+    8       FAIL: late alarm    0.5 mL/h  soft    fitted      red              5011.2     697.8    -27.7           3346.4
 
 `run` and `rank` exit with 1 if any bench fails. Every command exits with 2 for bad input, and 3 if
 its output was lost. A file named `-` is standard input. JSON output has exact volumes, and leaves
@@ -62,13 +62,18 @@ those of every other factor.
 | error | A pump's own fluid past the outlet, against the volume that it was set to deliver |
 | backflow | The furthest that the fluid in a pump's line was pushed back |
 | foreign | The most of other fluids that a pump's line and syringe held |
-| surge | The furthest that the outlet got ahead of the motors, within `surge_window_s` of a clearing. A narrow outlet may need a longer window |
+| surge | The furthest that the outlet got ahead of the motors, from a clearing until the surge is over |
+
+A surge is watched in windows of `surge_window_s`, back to back from the clearing. If a window adds
+more than `drop_ul` to it, another follows. Otherwise it's over as that window closes. So a surge that
+gains no more than a drop in a window is followed no further, and has no warning. A very narrow
+outlet may need a longer window or a smaller drop.
 
 Missed alarms rank first, then late alarms, false alarms and passes. Within each of those, more
 missed blockages come first, and then `--by` decides. By default that's how overdue the alarm was.
 
-If a run ends before a surge has been measured in full, `rank` shows "at least" or "not measured",
-and `--by surge` puts it ahead of the complete ones. Lengthen `duration_s` to see its true size.
+If a run ends before a surge is over, `run` says so, `rank` shows "at least" or "not measured", and
+`--by surge` puts it ahead of the complete ones. Lengthen `duration_s` to see its true size.
 
 ## What's proved, and what's only tested
 

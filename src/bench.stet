@@ -69,7 +69,7 @@ pub data Bench {
   duration_s: Period,
   tick_s: Period = 0.1,
   drop_ul: SmallVolume = 1,     // A startup delay ends once this much has flowed.
-  surge_window_s: Period = 60,  // How long the outlet is watched after a blockage clears.
+  surge_window_s: Period = 60,  // A surge is over once it gains no more than a drop in this long.
   pumps: Map<Text, Pump>,       // A pump's name is also that of its fluid.
   shared_line: Line,
   blockages: Map<Text, Blockage> = Map(),

@@ -35,8 +35,10 @@ pub fn PumpGauge.watch(edit self, rig: Rig, pump: Size, drop: Int) {
 
 // Watches the outlet after a blockage has cleared. The surge is the furthest that the outlet gets
 // ahead of the motors, so it leaves out the flow that running pumps would have delivered anyway.
+// It's followed in windows, back to back, until one adds no more than a drop to it.
 pub type SurgeGauge {
-  pub readonly closes_at: Int,
+  pub readonly closes_at: Int,  // When the latest window closes.
+  peak_before_window: Int = 0,
   outlet_at_start: Mix,
   travel_at_start: Int,
   pub readonly peak: Int = 0,
@@ -52,13 +54,19 @@ pub fn SurgeGauge.new(rig: Rig, window_ms: Int) -> SurgeGauge {
   }
 }
 
-pub fn SurgeGauge.watch(edit self, rig: Rig) {
+// A tick has to end at `closes_at`.
+pub fn SurgeGauge.watch(edit self, rig: Rig, window_ms: Int, drop: Int) {
   if rig.now > @closes_at { return }
   released = rig.plumbing.outlet.volume - @outlet_at_start.volume
   excess = released - (rig.total_travel() - @travel_at_start)
   if excess > @peak {
     @peak = excess
     @outlet_at_peak = rig.plumbing.outlet
+  }
+
+  if rig.now == @closes_at and @peak - @peak_before_window > drop {
+    @closes_at += window_ms
+    @peak_before_window = @peak
   }
 }
 

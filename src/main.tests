@@ -146,6 +146,7 @@ test "rank --by surge doesn't pass over a surge that the run's end hid" with sce
   }
 
   setup.shared_line.resistance_mmhg_per_ml_h = 5.0
+  setup.drop_ul = 300  // So the lower limit's surge is over in one window.
   limits = `{"vary": {"limit": {"low": {}, "high": {"pumps": {"red": {"alarm_mmhg": 350}}}}}, `
   with_tool(() => {
     ranked = run_command("rank - --by surge --top 1", input: limits + json.encode(setup)[1..])

@@ -31,7 +31,7 @@ pub data PumpResult {
 pub data Surge {
   volume_ul: Microliters,
   released_ul: Map<Text, Microliters>,  // All that came out until the surge's peak, by fluid.
-  is_cut_short: Bool,                   // The run ended before the surge's window did.
+  is_cut_short: Bool,                   // The run ended before the surge was over.
 }
 
 pub data BlockageResult {

@@ -126,14 +126,14 @@ pub fn Run.step(edit self) {
 }
 
 fn Run.watch(edit self) {
-  drop = @setup.drop_ul.units
+  (drop, window_ms) = (@setup.drop_ul.units, @setup.surge_window_s.units)
   if @first_drop_at is none and @rig.plumbing.outlet.volume >= drop { @first_drop_at = @rig.now }
   for pump in 0..@gauges.size { @gauges[pump].watch(@rig, pump, drop) }
   for at, episode in @episodes {
     if edit @surges[at] is some(gauge) {
-      gauge.watch(@rig)
+      gauge.watch(@rig, window_ms, drop)
     } else if episode.clears_at() == @rig.now {
-      @surges[at] = SurgeGauge.new(@rig, @setup.surge_window_s.units)
+      @surges[at] = SurgeGauge.new(@rig, window_ms)
     }
   }
 }

@@ -202,15 +202,25 @@ test "friction holds back part of a surge" {
   expect (surge_of(setup).volume_ul - 250).abs() < 0.01
 }
 
-test "a surge is measured only within its window, and says if the run ended first" {
+test "a surge is over when a window adds no more than a drop, and says if the run ended first" {
   var setup = with_blockage(Blockage { ..clamp, at_s: 0, clear_after_alarm_s: 0 })
   setup.shared_line.resistance_mmhg_per_ml_h = 25.0
   setup.pumps["red"].line.resistance_mmhg_per_ml_h = 0.0001
 
-  // The window is one time constant, in which 63.2% of the 330 uL come out.
+  // A window is one time constant, in which 63.2% of what's left of the 330 uL comes out.
   setup.surge_window_s = 99
-  expect (surge_of(setup).volume_ul - 208.6).abs() < 0.1
+  setup.drop_ul = 300
+  first = surge_of(setup).volume_ul
+  expect (first - 208.6).abs() < 0.1
   expect surge_of(Bench { ..setup, duration_s: 400 }).is_cut_short
+
+  // Exactly a drop isn't more than a drop, and a run may end just as the last window closes.
+  closes_s = (simulate(setup).blockages[0].cleared_s else 0) + 99
+  expect surge_of(Bench { ..setup, drop_ul: first, duration_s: closes_s }) == surge_of(setup)
+
+  setup.drop_ul = first - 0.000001
+  expect (surge_of(setup).volume_ul - 285.3).abs() < 0.1 and not surge_of(setup).is_cut_short
+  expect surge_of(Bench { ..setup, duration_s: closes_s }).is_cut_short
 }
 
 expect simulate(with_blockage(clamp)).blockages[0].surge is none
