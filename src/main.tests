@@ -1,7 +1,7 @@
 // These tests run the real main on a simulated machine.
 import json
 import server/scenarios { CommandResult, run_command, start_command }
-import ./bench { Bench, Blockage }
+import ./bench { Bench, Blockage, Pump }
 import ./samples
 
 fn clamped(alarm_within_s: bench.Time) -> Bench {
@@ -334,4 +334,77 @@ test "rank --by surge puts a large, slow surge ahead of a small, quick one" with
   with_tool(() => {
     expect run_command("rank - --by surge", input: input) == CommandResult { stdout: expected }
   })
+}
+
+// Blue starts at twice red's rate, just as red's clamp clears.
+fn with_late_neighbor(duration_s: bench.Period) -> Bench {
+  var setup = Bench { ..samples.released_at_alarm(1.0), duration_s }
+  setup.pumps["blue"] = Pump { ..setup.pumps["red"], rate_ml_h: 7.2, start_s: 200 }
+  setup
+}
+
+test "a neighbor that has only just started doesn't shrink a surge" with scenarios {
+  expected = """
+    First drop at the outlet: 200.1 s
+
+    pump  flow delay s  arrival delay s  backflow uL  foreign uL  peak mmHg
+    red          200.1            202.5          0.0         0.0      100.0
+    blue             -                -          0.0         0.0        0.0
+
+    pump  at end   alarm s  steps  set uL  pumped uL  delivered uL  error %
+    red   alarm        200    200   340.0      200.0         150.0    -55.9
+    blue  running        -    280   280.0        0.0           0.0   -100.0
+
+    blockage  line  alarm    from  at s  alarm delay s  limit s  cleared s
+    clamp     red   on time  red      0            200      300        200
+
+    Surge after clamp: 200.0 uL (released: red 150.0, blue 0.0, priming 50.0).
+
+    fluid    loaded uL  in pumps uL  in shared line uL  delivered uL
+    red        10100.0       9900.0               50.0         150.0
+    blue       10100.0      10100.0                0.0           0.0
+    priming       50.0          0.0                0.0          50.0
+
+    pass
+
+    """
+  var setup = with_late_neighbor(340)
+  edit blue = setup.pumps["blue"]
+  blue.alarm_mmhg = 500.0
+  blue.syringe.static_friction_mmhg = 300.0
+  blue.syringe.sliding_friction_mmhg = 300.0
+  blue.line.valve_mmhg = 0.0
+  expect_report(setup, 0, expected)
+}
+
+test "nor does a neighbor that's blocked itself" with scenarios {
+  expected = """
+    First drop at the outlet: 200.1 s
+
+    pump  flow delay s  arrival delay s  backflow uL  foreign uL  peak mmHg
+    red          200.1            202.5          0.0         0.0      100.0
+    blue             -                -          0.0         0.0      200.0
+
+    pump  at end  alarm s  steps  set uL  pumped uL  delivered uL  error %
+    red   alarm       200    200   420.0      200.0         150.0    -64.3
+    blue  alarm       400    400   440.0        0.0           0.0   -100.0
+
+    blockage  line  alarm    from  at s  alarm delay s  limit s  cleared s
+    clamp     red   on time  red      0            200      300        200
+    kink      blue  on time  blue     0            400      500          -
+
+    Surge after clamp: 200.0 uL (released: red 150.0, blue 0.0, priming 50.0).
+
+    fluid    loaded uL  in pumps uL  in shared line uL  delivered uL
+    red        10100.0       9900.0               50.0         150.0
+    blue       10100.0      10100.0                0.0           0.0
+    priming       50.0          0.0                0.0          50.0
+
+    pass
+
+    """
+  var setup = with_late_neighbor(420)
+  setup.pumps["blue"].alarm_mmhg = 199.7
+  setup.blockages["kink"] = Blockage { line: "blue", at_s: 0, alarm_within_s: 500 }
+  expect_report(setup, 0, expected)
 }
