@@ -184,11 +184,20 @@ fn Logbook.pump_result(self, at: Size) -> PumpResult {
   }
 }
 
-// How far the outlet is ahead of the motors.
-fn lead(page: Rig) -> Int {
-  var ahead: Int = page.plumbing.outlet.volume
-  for at, pump in page.pumps {
-    ahead -= max(page.motors[at].steps * pump.drive.step_ul.units - pump.drive.slack_ul.units, 0)
+fn travel(page: Rig, at: Size) -> Int {
+  drive = page.pumps[at].drive
+  max(page.motors[at].steps * drive.step_ul.units - drive.slack_ul.units, 0)
+}
+
+// What has passed the outlet since the opening, less each pump's share.
+fn lead(opening: Rig, page: Rig) -> Int {
+  var ahead = page.plumbing.outlet.volume - opening.plumbing.outlet.volume
+  for at in 0..page.pumps.size {
+    driven = travel(page, at) - travel(opening, at)
+    left = page.pumped(at) - opening.pumped(at)
+    if left > 0 {
+      ahead -= if driven < left { driven } else { left }
+    }
   }
 
   ahead
@@ -198,7 +207,9 @@ fn lead(page: Rig) -> Int {
 fn Logbook.peak(self, opening: Rig, until: Int) -> read Rig {
   var best = @pages.find_where(page => page.now == opening.now) else panic("it's one of the pages")
   for number, page in @pages {
-    if opening.now < page.now <= until and lead(page) > lead(@pages[best]) { best = number }
+    if opening.now < page.now <= until and lead(opening, page) > lead(opening, @pages[best]) {
+      best = number
+    }
   }
 
   @pages[best]
@@ -209,7 +220,7 @@ fn Logbook.surge_end(self, opening: Rig) -> Int {
   window = @setup.surge_window_s.units
   var end = opening.now + window
   while end <= @pages[@pages.size - 1].now {
-    gain = lead(@peak(opening, end)) - lead(@peak(opening, end - window))
+    gain = lead(opening, @peak(opening, end)) - lead(opening, @peak(opening, end - window))
     if gain <= @setup.drop_ul.units { break }
     end += window
   }
@@ -233,7 +244,7 @@ fn Logbook.surge(self, opening: Rig) -> Surge {
   }
 
   Surge {
-    volume_ul: Microliters.units(lead(peak) - lead(opening)),
+    volume_ul: Microliters.units(lead(opening, peak)),
     released_ul,
     is_cut_short: closes_at > @setup.duration_s.units,
   }

@@ -1,5 +1,6 @@
 // Checks the reported surges without using the program's rule for measuring them.
-import ./bench { Bench, Microliters, Seconds }
+import random
+import ./bench { Bench, Blockage, Microliters, Pump, Seconds }
 import ./logbook
 import ./samples
 import ./simulation
@@ -49,4 +50,39 @@ test "a surge with no warning is the same in any longer run" {
   }
 
   expect complete > 100 and grown > 10
+}
+
+// It steps at any rate and from any time, behind a blockage or a valve that never opens.
+fn with_shut_in_neighbor(take setup: Bench, edit rng: random.Rng) -> Bench {
+  var neighbor = Pump {
+    ..samples.pump(bench.MillilitersPerHour(1 + rng.below(2000))),
+    start_s: Seconds.units(rng.below(2000)),
+  }
+
+  if rng.below(2) == 0 {
+    neighbor.line.valve_mmhg = 100_000.0
+  } else {
+    setup.blockages["shut"] = Blockage { line: "neighbor", at_s: 0, alarm_within_s: 1 }
+  }
+
+  setup.pumps["neighbor"] = neighbor
+  setup
+}
+
+test "a pump that delivers nothing changes no surge" {
+  set_time_limit(120s)
+  var large = 0
+  for seed in 0..2000 {
+    setup = logbook.some_bench(u32(seed))
+    var rng = random.new(u32(seed) ^ 1)
+    joined = simulation.simulate(with_shut_in_neighbor(setup, edit rng))
+    for at, blockage in simulation.simulate(setup).blockages {
+      var expected = copy (blockage.surge else continue)
+      expected.released_ul["neighbor"] = 0
+      expect joined.blockages[at].surge == expected
+      if expected.volume_ul > 10 { large += 1 }
+    }
+  }
+
+  expect large > 100
 }
