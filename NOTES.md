@@ -9,9 +9,6 @@
   friction brings an alarm sooner.
 - Should a large delivery error or surge fail a bench? SPEC.md gives no limit, so they only affect
   the ranking, and a bench passes even if none of a pump's fluid arrives.
-- Should a surge be measured against the motors? A neighbor that starts just then takes steps that
-  deliver nothing yet, and those come off the surge. The alternative is to compare the outlet with a
-  run in which the blockage stays.
 - Does a pump sense the peak in force just before its plunger slips? Here it reads the force after
   the slip. So a pump whose static friction is above its limit can pass, if one tick or one motor
   step takes it past both.

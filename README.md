@@ -19,7 +19,7 @@ The second prints:
     number  verdict             red rate  tubing  blue valve  clamp on  alarm delay s  surge uL  error %  arrival delay s
     5       FAIL: missed alarm  0.5 mL/h  soft    none        shared            never         -    -69.2           2780.4
     7       FAIL: late alarm    0.5 mL/h  soft    fitted      shared           5144.4    1007.3    -37.8           3346.4
-    8       FAIL: late alarm    0.5 mL/h  soft    fitted      red              5011.2     697.8    -27.7           3346.4
+    8       FAIL: late alarm    0.5 mL/h  soft    fitted      red              5011.2     697.7    -27.7           3346.4
 
 `run` and `rank` exit with 1 if any bench fails. Every command exits with 2 for bad input, and 3 if
 its output was lost. A file named `-` is standard input. JSON output has exact volumes, and leaves
@@ -62,7 +62,11 @@ those of every other factor.
 | error | A pump's own fluid past the outlet, against the volume that it was set to deliver |
 | backflow | The furthest that the fluid in a pump's line was pushed back |
 | foreign | The most of other fluids that a pump's line and syringe held |
-| surge | The furthest that the outlet got ahead of the motors, from a clearing until the surge is over |
+| surge | The most by which what passed the outlet since a clearing exceeded the pumps' shares, at any tick's end, or zero |
+| released | Each fluid that passed the outlet from the clearing to the first moment of that peak |
+
+A pump's share is the lesser of its motor's travel since the clearing, slack aside, and the net volume
+that has left its line since then. It's never below zero.
 
 A surge is watched in windows of `surge_window_s`, back to back from the clearing. If a window adds
 more than `drop_ul` to it, another follows. Otherwise it's over as that window closes. So a surge that

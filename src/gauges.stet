@@ -33,14 +33,27 @@ pub fn PumpGauge.watch(edit self, rig: Rig, pump: Size, drop: Int) {
   @most_pumped = max(@most_pumped, pumped)
 }
 
+// How far a pump's motor has pushed, and the net volume that has left its line.
+type Progress { travel: Int, pumped: Int }
+
+fn Progress.of(rig: Rig, pump: Size) -> Progress {
+  Progress { travel: rig.travel(pump), pumped: rig.pumped(pump) }
+}
+
+// The pump's ordinary delivery, which is no part of a surge. Steps only count as far as fluid has
+// left its line, and backflow counts as none.
+fn Progress.share_since(self, start: Progress) -> Int {
+  max(min(@travel - start.travel, @pumped - start.pumped), 0)
+}
+
 // Watches the outlet after a blockage has cleared. The surge is the furthest that the outlet gets
-// ahead of the motors, so it leaves out the flow that running pumps would have delivered anyway.
-// It's followed in windows, back to back, until one adds no more than a drop to it.
+// ahead of the pumps' shares. It's followed in windows, back to back, until one adds no more than a
+// drop to it.
 pub type SurgeGauge {
   pub readonly closes_at: Int,  // When the latest window closes.
   peak_before_window: Int = 0,
   outlet_at_start: Mix,
-  travel_at_start: Int,
+  pumps_at_start: List<Progress>,
   pub readonly peak: Int = 0,
   outlet_at_peak: Mix,
 }
@@ -49,7 +62,7 @@ pub fn SurgeGauge.new(rig: Rig, window_ms: Int) -> SurgeGauge {
   SurgeGauge {
     closes_at: rig.now + window_ms,
     outlet_at_start: rig.plumbing.outlet,
-    travel_at_start: rig.total_travel(),
+    pumps_at_start: List.filled_by(rig.pumps.size, pump => Progress.of(rig, pump)),
     outlet_at_peak: rig.plumbing.outlet,
   }
 }
@@ -57,8 +70,8 @@ pub fn SurgeGauge.new(rig: Rig, window_ms: Int) -> SurgeGauge {
 // A tick has to end at `closes_at`.
 pub fn SurgeGauge.watch(edit self, rig: Rig, window_ms: Int, drop: Int) {
   if rig.now > @closes_at { return }
-  released = rig.plumbing.outlet.volume - @outlet_at_start.volume
-  excess = released - (rig.total_travel() - @travel_at_start)
+  var excess = rig.plumbing.outlet.volume - @outlet_at_start.volume
+  for pump, start in @pumps_at_start { excess -= Progress.of(rig, pump).share_since(start) }
   if excess > @peak {
     @peak = excess
     @outlet_at_peak = rig.plumbing.outlet

@@ -59,17 +59,13 @@ pub fn Rig.pumped(self, at: Size) -> Int {
   @plumbing.loaded[at] - branch.syringe.volume - branch.line.volume
 }
 
-pub fn Rig.total_travel(self) -> Int {
-  var total = 0
-  for at, pump in @pumps { total += @motors[at].travel(pump) }
-  total
-}
+pub fn Rig.travel(self, at: Size) -> Int { @motors[at].travel(@pumps[at]) }
 
 // Pressures aren't stored. They follow from the fluid that each place holds.
 pub fn Rig.chamber(self, at: Size, is_blocked: Bool = false) -> Chamber {
   Chamber {
     pump: @pumps[at],
-    compression: @motors[at].travel(@pumps[at]) - @plungers[at],
+    compression: @travel(at) - @plungers[at],
     stretch: @plungers[at] - @pumped(at),
     is_blocked,
   }
