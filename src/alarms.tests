@@ -65,3 +65,25 @@ test "that holds on thousands of benches, with many alarms of each kind" {
   effects = List.filled_by(5000, seed => checked_effects(u32(seed))).flat_map(found => found)
   for kind in Effect.all { expect effects.count(effect => effect == kind) > 100 }
 }
+
+test "a pump whose plunger sticks harder than its limit delivers nothing without a false alarm" {
+  set_time_limit(120s)
+  var delivering = 0
+  for seed in 0..2000 {
+    // A valve keeps the neighbors from pushing on the plunger.
+    var setup = logbook.some_bench(u32(seed)), rng = random.new(u32(seed) ^ 1)
+    edit red = setup.pumps["red"]
+    red.syringe.static_friction_mmhg = red.alarm_mmhg + [0.001, 1.0, 30.0][rng.below(3)]
+    red.line.valve_mmhg = 0.0
+    result = simulation.simulate(setup).pumps[0]
+
+    // No blockage can be the cause, since the plunger hadn't moved until then.
+    if result.pumped_ul > 0.001 or result.alarm_s is not none {
+      expect result.ending == :false_alarm
+    }
+
+    if result.pumped_ul > 0.001 { delivering += 1 }
+  }
+
+  expect delivering > 100
+}

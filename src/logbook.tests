@@ -56,6 +56,15 @@ fn stops_at(pump: Pump, now: Int) -> Bool {
   (now == pump.start_s.units or is_due(pump, now)) and not is_due(pump, now + 1)
 }
 
+// What a pump reads in the tick between two pages, if it's running.
+fn reading(before: Rig, after: Rig, at: Size) -> F64 {
+  start = before.chamber(at)
+  compression = start.compression + travel(after, at) - travel(before, at)
+  stepped = F64(compression) / (start.pump.drive.compliance_ul_per_mmhg * 1e6)
+  hold = start.pump.syringe.static_friction_mmhg + start.pressure()
+  max(after.chamber(at).force(), if stepped > hold { hold } else { stepped })
+}
+
 type Logbook {
   setup: Bench,
   pages: List<Rig>,
@@ -81,6 +90,13 @@ fn Logbook.of(setup: Bench) -> Logbook {
 
     blocked = book.clamps.filter(clamp => clamp.is_closed(now - 1)).map(clamp => clamp.site)
     rig.tick(now, blocked)
+    before = book.pages[book.pages.size - 1]
+    for at, pump in rig.pumps {
+      is_running = is_due(pump, now) and before.motors[at].alarm is none
+      is_at_limit = reading(before, rig, at) >= pump.alarm_mmhg
+      expect (rig.motors[at].alarm?.at == now) == (is_running and is_at_limit)
+    }
+
     book.pages.push(rig)
     book.closed.push(blocked)
     for pump, motor in rig.motors {
@@ -97,7 +113,7 @@ fn Logbook.of(setup: Bench) -> Logbook {
 
 // Works the rig again from the start, but leaves the way from `site` to the outlet open from when
 // that last closed. No pump can alarm, so each is set to stop where it really did.
-fn Logbook.force_if_open(self, pump: Size, site: Site) -> F64 {
+fn Logbook.reading_if_open(self, pump: Size, site: Site) -> F64 {
   var setup = copy @setup
   for at, name in @setup.pumps.keys() {
     setup.pumps[name].alarm_mmhg = 100_000.0
@@ -106,8 +122,9 @@ fn Logbook.force_if_open(self, pump: Size, site: Site) -> F64 {
     }
   }
 
-  var rig = Rig.new(setup)
+  var rig = Rig.new(setup), before = Rig.new(setup)
   for at, sites in @closed {
+    before = rig
     is_opened = @closed[at..].all(later => later.has(site))
     rig.tick(
       @pages[at + 1].now,
@@ -115,13 +132,13 @@ fn Logbook.force_if_open(self, pump: Size, site: Site) -> F64 {
     )
   }
 
-  rig.chamber(pump).force()
+  reading(before, rig, pump)
 }
 
 fn Logbook.note_alarm(edit self, pump: Size, now: Int, blocked: [Site]) {
   nearest: Site = if blocked.has(:pump(pump)) { :pump(pump) } else { :shared }
   limit = @setup.pumps.values()[pump].alarm_mmhg
-  if not blocked.has(nearest) or @force_if_open(pump, nearest) >= limit {
+  if not blocked.has(nearest) or @reading_if_open(pump, nearest) >= limit {
     @false_alarms.push(pump)
     return
   }

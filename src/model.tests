@@ -218,16 +218,22 @@ fn sticks(pump: Pump) -> Bool {
   pump.syringe.static_friction_mmhg > pump.syringe.sliding_friction_mmhg
 }
 
+// What a pump reads in the tick that took it here from `before`.
+fn ModelPump.reading(self, before: ModelPump, pump: Pump) -> F64 {
+  stepped = ModelPump { ..before, motor: @motor }.force(pump)
+  max(@force(pump), min(stepped, pump.syringe.static_friction_mmhg + before.pressure(pump)))
+}
+
 // An alarm is all or nothing, so two runs that agree closely can part ways if a force only touches
 // its limit. So the model's force has to bear out each of the rig's readings, and its motor then
 // stops when the rig's does.
-fn Model.follow_alarms(edit self, rig: Rig) {
+fn Model.follow_alarms(edit self, before: Model, rig: Rig) {
   for at, pump in rig.pumps {
     edit state = @pumps[at]
     if state.is_stopped { continue }
     state.is_stopped = rig.motors[at].alarm is not none
     if model_is_running(pump, F64(rig.now - tick_ms) / 1000.0) {
-      over = state.force(pump) - pump.alarm_mmhg
+      over = state.reading(before.pumps[at], pump) - pump.alarm_mmhg
       if state.is_stopped { expect over > -0.5 } else { expect over < 0.5 }
     } else {
       expect not state.is_stopped
@@ -247,10 +253,10 @@ fn compare(choices: [PumpChoice], shared: LineChoice, phases: [Level?]) {
       were_at = plungers(rig)
       rig.tick(rig.now + tick_ms, blocked)
       check_friction(rig, were_at)
-      next = model.follow_slips(setup, rig, were_at, blocked)
+      var next = model.follow_slips(setup, rig, were_at, blocked)
       marked.carry(next.shifts_since(model, pumps), next.delivered - model.delivered)
+      next.follow_alarms(model, rig)
       model = next
-      model.follow_alarms(rig)
       stirred = max(stirred, stirred_volume(rig))
       for fluid in 0..=3 {
         expect gap(rig.plumbing.outlet.amount(fluid), marked.outlet[fluid]) < 0.25 + stirred
