@@ -9,9 +9,6 @@
   friction brings an alarm sooner.
 - Should a large delivery error or surge fail a bench? SPEC.md gives no limit, so they only affect
   the ranking, and a bench passes even if none of a pump's fluid arrives.
-- Does a pump sense the peak in force just before its plunger slips? Here it reads the force after
-  the slip. So a pump whose static friction is above its limit can pass, if one tick or one motor
-  step takes it past both.
 - Can back pressure push a plunger back through the drive's slack? Here it can't. If it can, an idle
   neighbor takes up to `slack_ul` more backflow, and the alarm comes that much later.
 - Should a blockage share an alarm with an earlier one in the same place? It does, so one that begins
@@ -29,15 +26,17 @@
    selected while a worse one is left out.
 7. A surge is never more than what really passed the outlet, and one that's shown without a warning
    is the same in any longer run.
+8. No plunger slips forward against static friction above its running pump's limit without that pump
+   alarming.
 
 ## Other rules
 - A run starts at rest, at the air's pressure. Nothing is drawn back in at the outlet.
-- A pump reads its force at the end of each tick, and only while it's running. An alarm stops that
-  pump alone, for the rest of the run. An empty syringe stops it too, but isn't an alarm.
+- A pump only reads its force while it's running. An alarm stops that pump alone, for the rest of the
+  run. An empty syringe stops it too, but isn't an alarm.
 - A tick ends early where a pump is due to stop or run empty, a blockage begins or clears, or one
   of a surge's windows closes.
-- A blockage raises an alarm only if it's in place, it holds that pump back, and the pump's force
-  would be below its limit at that moment had its way to the outlet stayed open since that place was
+- A blockage raises an alarm only if it's in place, it holds that pump back, and the pump's reading
+  would be below its limit in that tick had its way to the outlet stayed open since that place was
   blocked. That's with the same motor steps, and the same blockages on other pumps' lines. Any other
   alarm is a false alarm.
 - A blockage of the shared line doesn't hold back a pump whose own line is blocked. Two blockages in

@@ -18,7 +18,7 @@ The second prints:
 
     number  verdict             red rate  tubing  blue valve  clamp on  alarm delay s  surge uL  error %  arrival delay s
     5       FAIL: missed alarm  0.5 mL/h  soft    none        shared            never         -    -69.2           2780.4
-    7       FAIL: late alarm    0.5 mL/h  soft    fitted      shared           5144.4    1007.3    -37.8           3346.4
+    7       FAIL: late alarm    0.5 mL/h  soft    fitted      shared           5122.8    1002.4    -37.8           3346.4
     8       FAIL: late alarm    0.5 mL/h  soft    fitted      red              5011.2     697.7    -27.7           3346.4
 
 `run` and `rank` exit with 1 if any bench fails. Every command exits with 2 for bad input, and 3 if
@@ -35,6 +35,12 @@ Each pump is primed with its own marked fluid, which has the pump's name. The sh
 of `priming` fluid. A plunger sticks until the force on it passes static friction, and then slips
 until it's down to sliding friction. Fluid moves along a line as a plug. Forces are given as the
 pressure that would push the plunger as hard.
+
+In each tick, a running pump reads the greater of two forces. One is the force at the tick's end. The
+other is the force that the tick's steps put on the plunger before anything moves, but no more than
+its static friction plus its syringe's pressure as the tick begins. If that reading reaches
+`alarm_mmhg`, the pump alarms at the tick's end. `trace` prints the force at the tick's end, so it
+may never show the limit that raised an alarm.
 
 A bench is a JSON file like [examples/two-pumps.json](examples/two-pumps.json), whose numbers are only
 illustrative. A field in brackets is optional, with its default if it has one.
@@ -120,5 +126,4 @@ Only tested:
 That a place is never drained of more than it holds is checked at run time.
 
 Rerun a close call with a smaller `tick_s`. It moves each slip of a plunger a little, which can decide
-whether an alarm comes just before a blockage clears. It also lets a pump see more of the peak in
-force before a slip, which can turn a pass into a false alarm.
+whether an alarm comes just before a blockage clears.

@@ -33,8 +33,8 @@ pub fn Controls.follow(edit self, rig: Rig, blocked: [Site]) {
   }
 }
 
-// Whether a blockage is in the pump's way, and its force would be below its limit otherwise.
+// Whether a blockage is in the pump's way, and its reading would be below its limit otherwise.
 pub fn Controls.explain_alarm(self, pump: Size) -> Bool {
   control = @by_site.get(:pump(pump)) else @by_site.get(:shared) else return false
-  control.chamber(pump).force() < control.pumps[pump].alarm_mmhg
+  control.readings[pump] < control.pumps[pump].alarm_mmhg
 }

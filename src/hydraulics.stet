@@ -43,6 +43,12 @@ pub fn Chamber.pressure(self) -> F64 { F64(@stretch) / chamber_compliance(@pump)
 // The force that the drive puts on the plunger.
 pub fn Chamber.force(self) -> F64 { F64(@compression) / drive_compliance(@pump) }
 
+// The force that the tick's steps put on the plunger before anything moves, as far as the plunger
+// can hold it.
+pub fn Chamber.held_force(self) -> F64 {
+  min(@force(), @pump.syringe.static_friction_mmhg + @pressure())
+}
+
 // The volume that flows in a tick, and how much it changes for each mmHg across the line.
 data Rate { volume: F64, per_mmhg: F64 }
 

@@ -16,6 +16,7 @@ pub type Rig {
   pub readonly motors: List<Motor>,
   plungers: List<Int>,  // How far each has moved, in picoliters.
   pub readonly plumbing: Plumbing,
+  pub readonly readings: List<F64>,  // The force that each would read in the last tick, if running.
 }
   // Each motor has kept to its own pump's rate until its alarm, or else until now.
   claim @motors.size == @pumps.size and every at in 0..@pumps.size {
@@ -50,6 +51,7 @@ pub fn Rig.new(bench: Bench) -> Rig {
     motors: List.filled(pumps.size, Motor.new()),
     plungers: List.filled(pumps.size, 0),
     plumbing: Plumbing.new(loads, bench.shared_line.volume_ul.units),
+    readings: List.filled(pumps.size, 0.0),
   }
 }
 
@@ -116,7 +118,8 @@ pub spec fn respects_barriers(
     }
 }
 
-// Moves the plungers and the fluids, in answer to the steps that the motors have just taken.
+// Moves the plungers and the fluids, in answer to the steps that the motors have just taken. Each
+// pump's reading is the greater of its forces before and after that.
 fn Rig.respond(edit self, blocked: [Site], tick_ms: Int) {
   claim respects_barriers(old @plumbing, @plumbing, @pumps, blocked)
 
@@ -124,10 +127,14 @@ fn Rig.respond(edit self, blocked: [Site], tick_ms: Int) {
   solution = hydraulics.solve(chambers, @shared(blocked.has(:shared)), tick_ms)
   flows = List.filled_by(@pumps.size, at => @flow(at, solution.moves[at]))
   @plumbing.carry(flows, solution.outflow)
-  for at, move in solution.moves { @plungers[at] += move.slip }
+  for at, move in solution.moves {
+    @plungers[at] += move.slip
+    @readings[at] = max(chambers[at].held_force(), @chamber(at).force())
+  }
 }
 
-// Runs one tick, which ends at `until`. A pump reads its force at the end, after that tick's steps.
+// Runs one tick, which ends at `until`. An alarm comes at the end, after that tick's steps and
+// flows.
 pub fn Rig.tick(edit self, until: Milliseconds, blocked: [Site]) {
   require until > @now
 
@@ -146,7 +153,7 @@ pub fn Rig.tick(edit self, until: Milliseconds, blocked: [Site]) {
   for at, pump in @pumps { @motors[at].advance(pump, until) }
   @respond(blocked, tick_ms)
   for at, pump in @pumps {
-    if was_running[at] { @motors[at].sense(pump, @chamber(at).force(), until) }
+    if was_running[at] { @motors[at].sense(pump, @readings[at], until) }
   }
 }
 
@@ -155,7 +162,13 @@ pub fn Rig.following(take self, leader: Rig, blocked: [Site]) -> Rig {
   require @now < leader.now and @plumbing.loaded == leader.plumbing.loaded
 
   tick_ms = leader.now - @now
-  var next = Rig { ..leader, plungers: take @plungers, plumbing: take @plumbing }
+  var next = Rig {
+    ..leader,
+    plungers: take @plungers,
+    plumbing: take @plumbing,
+    readings: take @readings,
+  }
+
   next.respond(blocked, tick_ms)
   next
 }
