@@ -1,4 +1,4 @@
-import ./bench { Pump }
+import ./bench { Line, Pump }
 import ./plan
 import ./samples
 
@@ -66,6 +66,30 @@ test "friction above the alarm's limit raises a false alarm" {
   result = simulate(setup)
   expect (result.pumps[0].ending, result.pumps[0].alarm_s) == (:false_alarm, 120)
   expect result.verdict() == :false_alarm
+}
+
+test "it does even if a surge shakes the plunger loose, and it slips forward under less force" {
+  var setup = Bench { ..samples.released_at_alarm(20.0), duration_s: 210, tick_s: 10 }
+  plain = Pump {
+    ..setup.pumps["red"],
+    line: Line { ..samples.line(), resistance_mmhg_per_ml_h: 0.01 },
+  }
+
+  // Blue's one step comes to 50 mmHg. In that tick red's surge breaks it loose, and green soaks the
+  // surge up.
+  var blue = Pump { ..plain, rate_ml_h: 0.36, start_s: 200, alarm_mmhg: 110.0 }
+  blue.drive.compliance_ul_per_mmhg = 0.02
+  blue.syringe.static_friction_mmhg = 120.0
+  blue.syringe.sliding_friction_mmhg = 5.0
+  var green = Pump { ..plain, rate_ml_h: 0 }
+  green.drive.compliance_ul_per_mmhg = 100.0
+  red = Pump { ..plain, rate_ml_h: 36, alarm_mmhg: 999.0 }
+  setup.pumps = Map.of_pairs([("red", red), ("blue", blue), ("green", green)])
+
+  var run = Run.new(setup)
+  while not run.is_over() { run.step() }
+  expect run.rig.chamber(1).compression < run.rig.travel(1)
+  expect run.outcome().pumps[1].alarm_s == 210 and run.outcome().verdict() == :false_alarm
 }
 
 test "an alarm that would have sounded anyway doesn't count for a blockage" {
