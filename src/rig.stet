@@ -25,6 +25,7 @@ pub type Rig {
   claim every at in 0..@pumps.size {
     if @motors[at].alarm is some(alarm) { @pumps[at].start_s.units < alarm.at <= @now }
   }
+  claim @plungers.size == @pumps.size and @readings.size == @pumps.size
   claim @plumbing.loaded
     == @pumps.map(pump => pump.syringe.volume_ml.units + pump.line.volume_ul.units)
       + [@shared_line.volume_ul.units]
@@ -145,6 +146,15 @@ pub fn Rig.tick(edit self, until: Milliseconds, blocked: [Site]) {
     @motors[at].alarm == (old @motors)[at].alarm
       or (@motors[at].alarm?.at == until
         and not motor.has_stopped(@pumps[at], max(old @now, @pumps[at].start_s.units)))
+  }
+
+  // No plunger slips forward against static friction above its running pump's limit with no alarm.
+  claim every at, pump in @pumps {
+    if @plungers[at] > (old @plungers)[at]
+        and pump.syringe.static_friction_mmhg > pump.alarm_mmhg
+        and (old @motors)[at].is_running(pump, old @now, until) {
+      @motors[at].alarm?.at == until
+    }
   }
 
   was_running = List.filled_by(@pumps.size, at => @motors[at].is_running(@pumps[at], @now, until))
