@@ -38,9 +38,10 @@ pressure that would push the plunger as hard.
 
 In each tick, a running pump reads the greater of two forces. One is the force at the tick's end. The
 other is the force that the tick's steps put on the plunger before anything moves, but no more than
-its static friction plus its syringe's pressure as the tick begins. If that reading reaches
-`alarm_mmhg`, the pump alarms at the tick's end. `trace` prints the force at the tick's end, so it
-may never show the limit that raised an alarm.
+its static friction plus its syringe's pressure as the tick begins. If the plunger slips forward, the
+reading is at least its static friction, even if a neighbor's surge shook it loose. If the reading
+reaches `alarm_mmhg`, the pump alarms at the tick's end. `trace` prints the force at the tick's end,
+so it may never show the force that raised an alarm.
 
 A bench is a JSON file like [examples/two-pumps.json](examples/two-pumps.json), whose numbers are only
 illustrative. A field in brackets is optional, with its default if it has one.
@@ -90,6 +91,8 @@ If a run ends before a surge is over, `run` says so, `rank` shows "at least" or 
 Proved of every run that finishes:
 - A motor takes exactly the whole steps that its rate and its syringe allow until its alarm, and none
   after it. A pump only alarms after its start, and no later than it stops or runs empty.
+- If a running pump's plunger slips forward in a tick, and its static friction is above the pump's
+  limit, the pump alarms at the end of that tick.
 - For each fluid, what's in the pumps, in the shared line and past the outlet adds up to what the
   bench loads, to the picoliter, after every tick and in the results.
 - No fluid passes a blockage in any tick in which the bench has it in place, and none comes back

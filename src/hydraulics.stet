@@ -43,10 +43,18 @@ pub fn Chamber.pressure(self) -> F64 { F64(@stretch) / chamber_compliance(@pump)
 // The force that the drive puts on the plunger.
 pub fn Chamber.force(self) -> F64 { F64(@compression) / drive_compliance(@pump) }
 
-// The force that the tick's steps put on the plunger before anything moves, as far as the plunger
-// can hold it.
-pub fn Chamber.held_force(self) -> F64 {
-  min(@force(), @pump.syringe.static_friction_mmhg + @pressure())
+// The force that a running pump reads in a tick in which its plunger slips this far. It's the
+// greater of the force at the end and the force before anything moves, as far as the plunger can
+// hold that.
+pub fn Chamber.reading(self, slip: Int) -> F64 {
+  claim if slip > 0 { result >= @pump.syringe.static_friction_mmhg }
+
+  friction = @pump.syringe.static_friction_mmhg
+  at_end = Chamber { ..self, compression: @compression - slip }.force()
+  greater = max(at_end, min(@force(), friction + @pressure()))
+
+  // A plunger that a surge shakes loose can end up further forward under less force than this.
+  if slip > 0 { max(greater, friction) } else { greater }
 }
 
 // The volume that flows in a tick, and how much it changes for each mmHg across the line.

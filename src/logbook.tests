@@ -62,7 +62,10 @@ fn reading(before: Rig, after: Rig, at: Size) -> F64 {
   compression = start.compression + travel(after, at) - travel(before, at)
   stepped = F64(compression) / (start.pump.drive.compliance_ul_per_mmhg * 1e6)
   hold = start.pump.syringe.static_friction_mmhg + start.pressure()
-  max(after.chamber(at).force(), if stepped > hold { hold } else { stepped })
+  var forces: List<F64> = [after.chamber(at).force(), if stepped > hold { hold } else { stepped }]
+  has_slipped_forward = after.chamber(at).compression < compression
+  if has_slipped_forward { forces.push(start.pump.syringe.static_friction_mmhg) }
+  forces.max() else panic("there are two or three")
 }
 
 type Logbook {

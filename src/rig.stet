@@ -119,10 +119,13 @@ pub spec fn respects_barriers(
     }
 }
 
-// Moves the plungers and the fluids, in answer to the steps that the motors have just taken. Each
-// pump's reading is the greater of its forces before and after that.
+// Moves the plungers and the fluids, in answer to the steps that the motors have just taken, and
+// takes each pump's reading.
 fn Rig.respond(edit self, blocked: [Site], tick_ms: Int) {
   claim respects_barriers(old @plumbing, @plumbing, @pumps, blocked)
+  claim every at, pump in @pumps {
+    if @plungers[at] > (old @plungers)[at] { @readings[at] >= pump.syringe.static_friction_mmhg }
+  }
 
   chambers = List.filled_by(@pumps.size, at => @chamber(at, blocked.has(:pump(at))))
   solution = hydraulics.solve(chambers, @shared(blocked.has(:shared)), tick_ms)
@@ -130,7 +133,7 @@ fn Rig.respond(edit self, blocked: [Site], tick_ms: Int) {
   @plumbing.carry(flows, solution.outflow)
   for at, move in solution.moves {
     @plungers[at] += move.slip
-    @readings[at] = max(chambers[at].held_force(), @chamber(at).force())
+    @readings[at] = chambers[at].reading(move.slip)
   }
 }
 
