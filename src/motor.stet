@@ -78,6 +78,10 @@ pub fn Motor.is_running(self, pump: Pump, from: Milliseconds, to: Milliseconds) 
     not has_stopped(pump, max(from, pump.start_s.units))
   }
 
+  claim if @alarm is none and is_on_pace(pump, @steps, from) and pump.start_s.units < to {
+    result or has_stopped(pump, max(from, pump.start_s.units))
+  }
+
   is_past_stop = pump.stop_s is some(stop) and stop.units <= max(from, pump.start_s.units)
   is_scheduled = pump.rate_ml_h > 0 and pump.start_s.units < to and not is_past_stop
   is_scheduled and @alarm is none and not @is_empty(pump)

@@ -155,7 +155,9 @@ pub fn Rig.tick(edit self, until: Milliseconds, blocked: [Site]) {
   claim every at, pump in @pumps {
     if @plungers[at] > (old @plungers)[at]
         and pump.syringe.static_friction_mmhg > pump.alarm_mmhg
-        and (old @motors)[at].is_running(pump, old @now, until) {
+        and (old @motors)[at].alarm is none
+        and pump.start_s.units < until
+        and not motor.has_stopped(pump, max(old @now, pump.start_s.units)) {
       @motors[at].alarm?.at == until
     }
   }
