@@ -100,6 +100,9 @@ Proved of every run that finishes:
 - Every blockage has a result. It's "missed" unless a pump that feeds its line alarmed after it began
   and within any `clear_after_s`, and it's "late" exactly when that delay is over `alarm_within_s`.
   Whether the blockage caused that alarm is only tested.
+- A surge is never negative, and never more than what passed the outlet after its measurement began.
+  Nothing changes it once its last window has closed. That it begins at the clearing, takes off the
+  right shares and ends with the right window is only tested.
 - A bench's verdict is the worst that applies, and `run` exits with 0 for a pass and 1 for any other.
 
 Proved of every ranking:
@@ -114,15 +117,16 @@ The proofs begin with the benches that a file was read as, and end with the resu
 printed. They don't show that a run finishes.
 
 Only tested:
-- The pressures, flows and friction, which fluid arrives when, and that a pump does alarm at its
-  limit. They're compared with cases worked by hand, and with a separate plain model on generated
-  benches (src/model.tests). That model takes the ticks of alarms and of a sticking plunger's jumps
-  from the program, and checks each against its own forces. Nothing has been compared with a physical
-  bench.
+- The pressures, flows and friction, which fluid arrives when, what a pump reads, and that it alarms
+  at its limit in every other case. They're compared with cases worked by hand, and with a separate
+  plain model on generated benches (src/model.tests). That model takes the ticks of alarms and of a
+  sticking plunger's jumps from the program, and checks each against its own forces. Nothing has been
+  compared with a physical bench.
 - Which alarms count for a blockage and which are false, and measuring the delays, errors, backflow
   and surge. On generated benches, each has to equal what a plain log of the run gives
-  (src/logbook.tests). Alarms are also checked by running a bench with and without a blockage, and
-  surges by running it for longer.
+  (src/logbook.tests). Alarms are also checked by running a bench with and without a blockage. Surges
+  are checked by running it for longer, by adding a pump that delivers nothing, and against a known
+  stored volume (src/surges.tests).
 - Reading the file and the options, forming and numbering the combinations, which results break a tie
   in the ranking, and printing.
 

@@ -52,13 +52,19 @@ fn Progress.share_since(self, start: Progress) -> Int {
 pub type SurgeGauge {
   pub readonly closes_at: Int,  // When the latest window closes.
   peak_before_window: Int = 0,
-  outlet_at_start: Mix,
+  pub readonly outlet_at_start: Mix,
   pumps_at_start: List<Progress>,
   pub readonly peak: Int = 0,
-  outlet_at_peak: Mix,
+  pub readonly outlet_at_peak: Mix,
 }
+  // A surge is never more than what passed the outlet until its peak.
+  claim 0 <= @peak <= @outlet_at_peak.volume - @outlet_at_start.volume
+  claim every method { @outlet_at_start == old @outlet_at_start }
 
 pub fn SurgeGauge.new(rig: Rig, window_ms: Int) -> SurgeGauge {
+  claim result.outlet_at_start == rig.plumbing.outlet
+    and result.outlet_at_peak == rig.plumbing.outlet
+
   SurgeGauge {
     closes_at: rig.now + window_ms,
     outlet_at_start: rig.plumbing.outlet,
@@ -69,6 +75,9 @@ pub fn SurgeGauge.new(rig: Rig, window_ms: Int) -> SurgeGauge {
 
 // A tick has to end at `closes_at`.
 pub fn SurgeGauge.watch(edit self, rig: Rig, window_ms: Int, drop: Int) {
+  claim @outlet_at_peak.volume <= max(old @outlet_at_peak.volume, rig.plumbing.outlet.volume)
+  claim if rig.now > old @closes_at { self == old self }
+
   if rig.now > @closes_at { return }
   var excess = rig.plumbing.outlet.volume - @outlet_at_start.volume
   for pump, start in @pumps_at_start { excess -= Progress.of(rig, pump).share_since(start) }

@@ -34,6 +34,9 @@ pub type Run {
   claim every episode in @episodes {
     if episode.alarm is some(raised) { has_sounded(@rig, raised) }
   }
+  claim every surge in @surges {
+    if surge is some(gauge) { gauge.outlet_at_peak.volume <= @rig.plumbing.outlet.volume }
+  }
 
 spec fn has_sounded(rig: Rig, raised: Raised) -> Bool {
   raised.pump < rig.motors.size
@@ -109,6 +112,11 @@ pub fn Run.step(edit self) {
         }
       }
     }
+  }
+
+  // Once a surge is over, nothing changes it.
+  claim every at, surge in old @surges {
+    if surge is some(gauge) and gauge.closes_at <= old @rig.now { @surges[at] == surge }
   }
 
   from = @rig.now
@@ -199,6 +207,12 @@ fn Run.surge_result(self, gauge: SurgeGauge) -> Surge {
 }
 
 fn Run.blockage_result(self, at: Size, name: Str) -> BlockageResult {
+  // A surge is never more than what has passed the outlet since its gauge was set.
+  claim if result.surge is some(surge) {
+    @surges[at] is some(gauge)
+      and 0 <= surge.volume_ul.units <= @rig.plumbing.outlet.volume - gauge.outlet_at_start.volume
+  }
+
   episode = @episodes[at]
   clears_s = episode.clears_at().map(end => Seconds.units(end))
   has_cleared = clears_s is some(end) and end.units <= @rig.now
