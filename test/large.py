@@ -27,6 +27,10 @@ def run(bench):
     delivered = sum(fluid["delivered_ul"] for fluid in outcome["fluids"])
     ordered = sum(pump["set_ul"] + Decimal("0.000001") for pump in outcome["pumps"])
     assert delivered <= ordered, bench
+
+    for blockage in outcome["blockages"]:
+        if surge := blockage.get("surge"):
+            assert 0 <= surge["volume_ul"] <= sum(surge["released_ul"].values()) <= delivered, bench
     return outcome
 
 
@@ -58,6 +62,17 @@ def many_pumps():
     clamp = {"line": "shared", "at_s": 10, "alarm_within_s": 60, "clear_after_s": 30}
     outcome = run({"duration_s": 60, "pumps": pumps, "shared_line": line(1000, 0.1, 0.001), "blockages": {"clamp": clamp}})
     assert all(each["foreign_ul"] > 0 for each in outcome["pumps"][1:])
+
+
+def longest_surge():
+    # The 330 uL drain with a time constant of 396,000 s, through more than a million windows.
+    clamp = {"line": "shared", "at_s": 0, "alarm_within_s": 400, "clear_after_alarm_s": 0}
+    outcome = run({
+        "duration_s": 10_000_000, "tick_s": 10, "surge_window_s": 2, "drop_ul": 0.000001,
+        "pumps": {"red": pump(3.6)}, "shared_line": line(resistance=100_000), "blockages": {"clamp": clamp},
+    })
+    surge = outcome["blockages"][0]["surge"]
+    assert not surge["is_cut_short"] and 0 <= outcome["pumps"][0]["steps"] / Decimal(100) - surge["volume_ul"] < 1
 
 
 def many_combinations():
@@ -114,6 +129,7 @@ def extreme_bench(rng):
 
 longest_run()
 many_pumps()
+longest_surge()
 many_combinations()
 for seed in range(500):
     run(extreme_bench(random.Random(seed)))
