@@ -1,20 +1,12 @@
 # Notes
 
 ## Open questions
-- SPEC.md gives no equations. Is the model in README.md enough? It has no partial blockages, leaks,
-  gravity, or mixing along a line, and a pump keeps one rate and never backs off after an alarm.
-- Does a blockage count as missed if no pump could have noticed it, because it was brief, the run
-  ended or every pump behind it had stopped? SPEC.md makes no exception, so it does.
-- Does a pump sense the force on its plunger or the pressure in its line? Here it's the force, so
-  friction brings an alarm sooner.
-- Should a large delivery error or surge fail a bench? SPEC.md gives no limit, so they only affect
-  the ranking, and a bench passes even if none of a pump's fluid arrives.
-- Can back pressure push a plunger back through the drive's slack? Here it can't. If it can, an idle
-  neighbor takes up to `slack_ul` more backflow, and the alarm comes that much later.
-- Should a blockage share an alarm with an earlier one in the same place? It does, so one that begins
-  a second before that alarm is on time, with a delay of a second.
-- Should a bench fail if it would alarm falsely without its blockages? Only the run as scripted is
-  judged. A `vary` choice of `{"blockages": null}` tries the other.
+- Should `rank` put a warning on a row's surge if a missed blockage is still waiting for its alarm to
+  clear it? It doesn't. Each surge that was measured is the same in a longer run, but that blockage
+  may then alarm and add a larger one. Such a row already fails, as a missed alarm.
+- Should a plunger that a neighbor's surge shakes loose be able to end that tick further forward,
+  under less force than its static friction? It can. To keep rule 8, its pump then reads its static
+  friction, which is more than either of the two usual forces.
 
 ## Rules that must always hold
 1. A motor takes whole steps, and never runs ahead of its set rate.
@@ -30,9 +22,20 @@
    alarming.
 
 ## Other rules
+- The model has no partial blockages, leaks, gravity, or mixing along a line. A pump keeps one rate,
+  and never backs off after an alarm.
+- Only the run as scripted is judged, so a bench can pass though it would alarm falsely without its
+  blockages. A `vary` choice of `{"blockages": null}` tries that.
+- Delivery errors and surges affect the ranking, and never the verdict. A bench can pass even if none
+  of a pump's fluid arrives.
+- A blockage is missed even if no pump could have noticed it, because it was brief, the run ended or
+  every pump behind it had stopped.
+- Back pressure doesn't push a plunger back through the drive's slack.
 - A run starts at rest, at the air's pressure. Nothing is drawn back in at the outlet.
-- A pump only reads its force while it's running. An alarm stops that pump alone, for the rest of the
-  run. An empty syringe stops it too, but isn't an alarm.
+- A pump senses the force on its plunger, and not the pressure in its line, so friction brings an
+  alarm sooner. It only does so while it's running.
+- An alarm stops that pump alone, for the rest of the run. An empty syringe stops it too, but isn't
+  an alarm.
 - A tick ends early where a pump is due to stop or run empty, a blockage begins or clears, or one
   of a surge's windows closes.
 - A blockage raises an alarm only if it's in place, it holds that pump back, and the pump's reading
@@ -40,7 +43,7 @@
   blocked. That's with the same motor steps, and the same blockages on other pumps' lines. Any other
   alarm is a false alarm.
 - A blockage of the shared line doesn't hold back a pump whose own line is blocked. Two blockages in
-  the same place both raise the same alarm.
+  the same place both raise the same alarm, and each one's delay runs from its own start.
 - An alarm exactly at `alarm_within_s` is on time.
 - A blockage clears at the earlier of its two times, and stays if it has neither. It has to begin
   before the run ends.
