@@ -12,7 +12,7 @@ type Draining {
   duration_s: Int where 201 <= it <= 3000,
 }
 
-test "a surge with no warning has all that was stored, but for its last trickle" (drawn: Draining) {
+fn check_draining(drawn: Draining) {
   setup = Bench {
     ..samples.released_at_alarm(F64(drawn.resistance)),
     duration_s: Seconds(drawn.duration_s),
@@ -23,11 +23,22 @@ test "a surge with no warning has all that was stored, but for its last trickle"
 
   surge = simulation.simulate(setup).blockages[0].surge else panic("it never cleared")
 
-  // The 200 uL drain exponentially, so what's left is the flow times the time constant.
+  // The 200 uL drain exponentially, so what's left is the flow times the time constant. The flow
+  // takes 0.02 s to build up through red's line, which the first window loses.
   time_constant = (F64(drawn.resistance) + 0.1) * 3.6 * 2.05
-  trickle = F64(setup.drop_ul) / F64(drawn.window_s) * time_constant
+  trickle = F64(setup.drop_ul) / (F64(drawn.window_s) - 0.02) * time_constant
   expect surge.volume_ul <= 200
   if not surge.is_cut_short { expect 200.0 - F64(surge.volume_ul) <= trickle }
+}
+
+test "a surge with no warning has all that was stored, but for its last trickle" (drawn: Draining) {
+  check_draining(drawn)
+}
+
+test "that holds if the first window falls just short of a drop" {
+  for drop_nl in 3200..3300 {
+    check_draining(Draining { resistance: 8, window_s: 1, drop_nl, duration_s: 201 })
+  }
 }
 
 test "a surge with no warning is the same in any longer run" {
