@@ -1,12 +1,7 @@
 # Notes
 
 ## Open questions
-- Should `rank` put a warning on a row's surge if a missed blockage is still waiting for its alarm to
-  clear it? It doesn't. Each surge that was measured is the same in a longer run, but that blockage
-  may then alarm and add a larger one. Such a row already fails, as a missed alarm.
-- Should a plunger that a neighbor's surge shakes loose be able to end that tick further forward,
-  under less force than its static friction? It can. To keep rule 8, its pump then reads its static
-  friction, which is more than either of the two usual forces.
+None.
 
 ## Rules that must always hold
 1. A motor takes whole steps, and never runs ahead of its set rate.
@@ -20,17 +15,27 @@
    is the same in any longer run.
 8. No plunger slips forward against static friction above its running pump's limit without that pump
    alarming.
+9. No bench passes while a dose check's window that counts is out, and no such window is worse than
+   the lowest and highest errors reported.
+10. A dose check only watches. Adding one changes no other figure of the run, and no verdict but a
+    pass.
 
 ## Other rules
 - The model has no partial blockages, leaks, gravity, or mixing along a line. A pump keeps one rate,
   and never backs off after an alarm.
 - Only the run as scripted is judged, so a bench can pass though it would alarm falsely without its
   blockages. A `vary` choice of `{"blockages": null}` tries that.
-- Delivery errors and surges affect the ranking, and never the verdict. A bench can pass even if none
-  of a pump's fluid arrives.
+- The whole run's error and the surge affect the ranking, and never the verdict. A bench can pass even
+  if none of a pump's fluid arrives, unless a dose check limits that.
+- A window's set volume is exactly its pump's rate times `window_s`, and isn't rounded to a picoliter.
+- An error is rounded to a thousandth of a percent, with a half going to the even one. An excess is
+  worked out from that, so a window can be out though its limit's excess is 0. Tables round it again,
+  to a tenth.
 - A blockage is missed even if no pump could have noticed it, because it was brief, the run ended or
   every pump behind it had stopped.
 - Back pressure doesn't push a plunger back through the drive's slack.
+- A plunger that a neighbor's surge shakes loose may slip forward under less force than its static
+  friction.
 - A run starts at rest, at the air's pressure. Nothing is drawn back in at the outlet.
 - A pump senses the force on its plunger, and not the pressure in its line, so friction brings an
   alarm sooner. It only does so while it's running.
@@ -54,10 +59,15 @@
 - A flow of under a picoliter in a tick waits until the pressure has risen.
 - A combination's row has its most overdue alarm, largest surge, largest error and longest arrival
   delay. Ties in the ranking go to the alarm, the surge, the error and then the lower number.
+- A row's surge has no warning for a missed blockage that's still waiting for its alarm to clear it,
+  though a longer run may add a larger one. The missed alarm is warning enough.
+- Of two limits with the same excess, a row shows the error of the earlier check, and under before
+  over.
 - Combinations are numbered from 1, and the last factor changes fastest. If two factors set the same
   field, the later one wins. One invalid combination stops `rank` before anything is simulated.
-- A `null` in a choice has to name a field, or a pump or blockage that the bench or some choice has.
-  It does nothing in a combination that lacks it.
+- A `null` in a choice has to name a field, or a pump, blockage or dose check that the bench or some
+  choice has. It does nothing in a combination that lacks it.
+- `run --json` has no `dose_checks` for a combination without any, even if others have some.
 - `run` and `trace` need `--combination` if there's more than one.
 - A pump can't be named `shared` or `priming`. Unknown fields are refused, and so are numbers outside
   the ranges in src/bench.stet. Times go to the millisecond and up to 10,000,000 s, rates to
