@@ -8,6 +8,7 @@ pub type Seconds = Decimal(3)      // Its units are milliseconds.
 pub type Microliters = Decimal(6)  // Its units are picoliters.
 pub type Milliliters = Decimal(9)  // So are these.
 pub type MillilitersPerHour = Decimal(3)
+pub type Percent = Decimal(3)
 
 pub type Time = Seconds where 0 <= it <= 10_000_000
 pub type Period = Seconds where 0.001 <= it <= 10_000_000
@@ -16,6 +17,8 @@ pub type Slack = Microliters where 0 <= it <= 1_000_000
 pub type SmallVolume = Microliters where 0.000001 <= it <= 1_000_000
 pub type LineVolume = Microliters where 1 <= it <= 1_000_000
 pub type SyringeVolume = Milliliters where 0.001 <= it <= 1000
+pub type UnderLimit = Percent where 0 <= it <= 100
+pub type OverLimit = Percent where 0 <= it <= 1_000_000
 pub type Pressure = F64 where 0.0 <= it <= 100_000.0, "must be 0 to 100000"
 pub type Compliance = F64 where 0.0001 <= it <= 1000.0, "must be 0.0001 to 1000"
 pub type Resistance = F64 where 0.0001 <= it <= 100_000.0, "must be 0.0001 to 100000"
@@ -65,6 +68,16 @@ pub data Blockage {
   clear_after_alarm_s: Time? = none,
 }
 
+// Limits on how far a pump's dose may be from its rate, in any window of the given length.
+pub data DoseCheck {
+  pump: Text,
+  window_s: Period,
+  from_s: Time = 0,
+  to_s: Time? = none,  // Without it, the check lasts until the run's end.
+  under_percent: UnderLimit? = none,
+  over_percent: OverLimit? = none,
+} where under_percent is not none or over_percent is not none, "needs under_percent or over_percent"
+
 pub data Bench {
   duration_s: Period,
   tick_s: Period = 0.1,
@@ -73,6 +86,7 @@ pub data Bench {
   pumps: Map<Text, Pump>,       // A pump's name is also that of its fluid.
   shared_line: Line,
   blockages: Map<Text, Blockage> = Map(),
+  dose_checks: Map<Text, DoseCheck> = Map(),
 }
 
 pub Bench is Json
@@ -82,6 +96,21 @@ pub fn Bench.fluid_names(self) -> List<Text> {
   var names = @pumps.keys()
   names.push(priming_name)
   names
+}
+
+// The windows that count for a check. They begin at `first` to `last` times the tick, and each is
+// `length` ticks long.
+pub data Windows { first: Int, last: Int, length: Int }
+
+pub fn Bench.windows(self, check: DoseCheck, pump: Pump) -> Windows {
+  tick = @tick_s.units
+  to = check.to_s else @duration_s
+  length = check.window_s.units / tick
+  Windows {
+    first: max(check.from_s, pump.start_s).units.ceil_div(tick),
+    last: min(to, pump.stop_s else to).units / tick - length,
+    length,
+  }
 }
 
 // The file isn't a bench. The message says where and why.
@@ -99,6 +128,31 @@ pub fn Invalid.of(error: json.Error) -> Invalid {
 
 pub fn is_name(name: Str) -> Bool {
   not name.is_blank() and not name.char_list().any(char => char.is_unsafe_to_print())
+}
+
+fn Bench.check_dose_check(self, name: Str, check: DoseCheck) {
+  if not is_name(name) {
+    fail Invalid { message: "dose_checks: {json.quote(name)} can't be a check's name" }
+  }
+
+  path = "dose_checks.{name}"
+  pump = @pumps.get(check.pump) else fail Invalid { message: "{path}.pump: must be a pump's name" }
+  if pump.rate_ml_h == 0 {
+    fail Invalid { message: "{path}.pump: must have a rate above zero" }
+  }
+
+  if check.window_s.units % @tick_s.units != 0 {
+    fail Invalid { message: "{path}.window_s: must be a multiple of tick_s" }
+  }
+
+  if check.to_s is some(to) and to > @duration_s {
+    fail Invalid { message: "{path}.to_s: must not be after the end of the run" }
+  }
+
+  windows = @windows(check, pump)
+  if windows.first > windows.last {
+    fail Invalid { message: "{path}: no window fits within both its own times and its pump's" }
+  }
 }
 
 fn Bench.check(self) {
@@ -125,6 +179,8 @@ fn Bench.check(self) {
       fail Invalid { message: "blockages.{name}.at_s: must be before the end of the run" }
     }
   }
+
+  for name, check in @dose_checks { @check_dose_check(name, check) }
 }
 
 pub fn read(tree: json.Tree) -> Bench {

@@ -64,3 +64,58 @@ test "a blockage has to be on a line of the bench, and within the run" {
   expect blockage_refusal("kink", "red", "600")
     == "blockages.kink.at_s: must be before the end of the run"
 }
+
+// The check is on red, which runs from 10.05 to 500.05 s.
+fn check_refusal(fields: Str, name: Str = "steady", rate: Str = "3.6") -> Text {
+  source = text
+    .replace("3.6,", "{rate}, \"start_s\": 10.05, \"stop_s\": 500.05,")
+    .replace("600,", "600, \"dose_checks\": \{ \"{name}\": \{ {fields} } },")
+  _ = read(tree_of(source)) catch e { return e.message }
+  "accepted"
+}
+
+test "a dose check needs a name, and a pump with a rate" {
+  fields = `"pump": "red", "window_s": 60, "over_percent": 5`
+  expect check_refusal(fields) == "accepted"
+  expect check_refusal(fields, name: " ") == `dose_checks: " " can't be a check's name`
+  expect check_refusal(fields.replace("red", each("blue", "shared", "priming")))
+    == "dose_checks.steady.pump: must be a pump's name"
+  expect check_refusal(fields, rate: "0") == "dose_checks.steady.pump: must have a rate above zero"
+}
+
+test "a dose check needs a limit, within its range and to a thousandth" {
+  (limits, expected) = each(
+    (`, "under_percent": 0, "over_percent": 0`, "accepted"),
+    (`, "under_percent": 100`, "accepted"),
+    (`, "over_percent": 1000000`, "accepted"),
+    ("", "dose_checks.steady: needs under_percent or over_percent"),
+    (`, "under_percent": -0.001`, "dose_checks.steady.under_percent: must be 0 to 100"),
+    (`, "under_percent": 100.001`, "dose_checks.steady.under_percent: must be 0 to 100"),
+    (`, "over_percent": 1000000.001`, "dose_checks.steady.over_percent: must be 0 to 1000000"),
+    (
+      `, "over_percent": 0.0001`,
+      "dose_checks.steady.over_percent: must have at most 3 digits after the point",
+    ),
+  )
+  expect check_refusal(`"pump": "red", "window_s": 60` + limits) == expected
+}
+
+test "a dose check needs a window of whole ticks that counts" {
+  no_window = "dose_checks.steady: no window fits within both its own times and its pump's"
+  (times, expected) = each(
+    (`"window_s": 0.1, "to_s": 600`, "accepted"),
+    (`"window_s": 0.15`, "dose_checks.steady.window_s: must be a multiple of tick_s"),
+    (
+      `"window_s": 1, "to_s": 600.001`,
+      "dose_checks.steady.to_s: must not be after the end of the run",
+    ),
+    (`"window_s": 489.9`, "accepted"),
+    (`"window_s": 490`, no_window),
+    (`"window_s": 30, "from_s": 69.95, "to_s": 100`, "accepted"),
+    (`"window_s": 30, "from_s": 69.95, "to_s": 99.95`, no_window),
+    (`"window_s": 1, "from_s": 200, "to_s": 100`, no_window),
+    (`"window_s": 1, "from_s": 500`, no_window),
+    (`"window_s": 1, "to_s": 11`, no_window),
+  )
+  expect check_refusal(`"pump": "red", "under_percent": 5, ` + times) == expected
+}

@@ -194,7 +194,7 @@ fn Logbook.pump_result(self, at: Size) -> PumpResult {
     error_percent: if set == 0 {
       none
     } else {
-      outcome.Percent.from_ratio(100 * (delivered - set), set, :half_even)
+      bench.Percent.from_ratio(100 * (delivered - set), set, :half_even)
     },
     flow_delay_s: @first_time(start, page => page.pumped(at) >= drop),
     arrival_delay_s: @first_time(start, page => page.plumbing.outlet.amount(at) >= drop),

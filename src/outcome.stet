@@ -1,8 +1,6 @@
 // What came of one run of a bench.
-import ./bench { Microliters, Seconds }
+import ./bench { Microliters, Percent, Seconds }
 import ./script { Detection }
-
-pub type Percent = Decimal(3)
 
 pub table Ending | words: Str {
   running        | "running"

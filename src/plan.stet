@@ -65,8 +65,8 @@ fn add_objects(tree: Tree, place: Place, edit objects: Set<Place>) {
   }
 }
 
-// The bench's reader never sees a choice's nulls, so their names are checked here. A pump or a
-// blockage has to be one of the file's `objects`.
+// The bench's reader never sees a choice's nulls, so their names are checked here. A pump, a
+// blockage or a dose check has to be one of the file's `objects`.
 fn check_removals(choice: Str, patch: Tree, place: Place, shape: Shape, objects: Set<Place>) {
   :object(changes) = patch else return
   for at, name in changes.names {

@@ -81,6 +81,15 @@ fn full_bench() -> Tree {
     clear_after_alarm_s: 4,
   }
 
+  setup.dose_checks["steady"] = bench.DoseCheck {
+    pump: "red",
+    window_s: 5,
+    from_s: 6,
+    to_s: 70,
+    under_percent: 8,
+    over_percent: 9,
+  }
+
   json.parse(json.encode(setup)).tree()
 }
 
@@ -111,7 +120,7 @@ test "no name in a choice is ignored, whatever its place and its value" {
   unchanged = bench.read(base)
   for (outer, name, value) in all_members(base) {
     for given in [value.json(), "null", "\{}", `{"inner": null}`] {
-      // Only a whole pump or blockage can have a new name, and then it's added.
+      // Only a whole pump, blockage or check can have a new name, and then it's added.
       changed = chosen(base, choice_of(outer, "{name}x", given)) catch _ { continue }
       expect outer.size == 1 and given == value.json() and changed != unchanged
     }
@@ -130,7 +139,7 @@ test "a null has the effect of leaving its member out, even if it's out already"
     }
 
     expect chosen(base, choice) == expected
-    is_named_by_user = outer == ["pumps"] or outer == ["blockages"]
+    is_named_by_user = outer is ["pumps" | "blockages" | "dose_checks"]
     if not is_named_by_user { expect chosen(without, choice) == expected }
   }
 }

@@ -1,7 +1,7 @@
 // Scores each combination, and selects the worst for physical testing.
 import parallel
-import ./bench { Microliters, Seconds }
-import ./outcome { Outcome, Percent, Verdict }
+import ./bench { Microliters, Percent, Seconds }
+import ./outcome { Outcome, Verdict }
 import ./plan { Plan }
 import ./simulation
 

@@ -2,8 +2,8 @@
 import format
 import json { Json }
 import unicode { Align }
-import ./bench { Microliters, Seconds }
-import ./outcome { BlockageResult, FluidResult, Outcome, Percent, PumpResult, Surge, Verdict }
+import ./bench { Microliters, Percent, Seconds }
+import ./outcome { BlockageResult, FluidResult, Outcome, PumpResult, Surge, Verdict }
 import ./script { Detection }
 
 pub fn seconds(time: Seconds?) -> Text {

@@ -1,10 +1,10 @@
 // Runs a bench from start to end, and measures what happens.
-import ./bench { Bench, Blockage, Microliters, Seconds }
+import ./bench { Bench, Blockage, Microliters, Percent, Seconds }
 import ./controls { Controls }
 import ./fluids { Fluid }
 import ./gauges { PumpGauge, SurgeGauge }
 import ./motor { Milliseconds }
-import ./outcome { BlockageResult, Ending, FluidResult, Outcome, Percent, PumpResult, Surge }
+import ./outcome { BlockageResult, Ending, FluidResult, Outcome, PumpResult, Surge }
 import ./rig { Rig, Site }
 import ./script { Episode, Raised }
 
