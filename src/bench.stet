@@ -102,6 +102,8 @@ pub fn Bench.fluid_names(self) -> List<Text> {
 // `length` ticks long.
 pub data Windows { first: Int, last: Int, length: Int }
 
+pub fn Windows.has(self, start: Int) -> Bool { @first <= start <= @last }
+
 pub fn Bench.windows(self, check: DoseCheck, pump: Pump) -> Windows {
   tick = @tick_s.units
   to = check.to_s else @duration_s

@@ -2,8 +2,10 @@
 // the clock a millisecond at a time, and keeps a copy after each tick. Each result is then read off
 // those pages, as README.md defines it. The rig itself is checked in model.tests.
 import random
-import ./bench { Bench, Blockage, Drive, Line, Microliters, Pump, Seconds, Syringe }
-import ./outcome { BlockageResult, Ending, PumpResult, Surge }
+import ./bench {
+  Bench, Blockage, DoseCheck, Drive, Line, Microliters, Percent, Pump, Seconds, Syringe,
+}
+import ./outcome { BlockageResult, DoseResult, Ending, PumpResult, Surge }
 import ./rig { Rig, Site }
 import ./simulation
 
@@ -194,7 +196,7 @@ fn Logbook.pump_result(self, at: Size) -> PumpResult {
     error_percent: if set == 0 {
       none
     } else {
-      bench.Percent.from_ratio(100 * (delivered - set), set, :half_even)
+      Percent.from_ratio(100 * (delivered - set), set, :half_even)
     },
     flow_delay_s: @first_time(start, page => page.pumped(at) >= drop),
     arrival_delay_s: @first_time(start, page => page.plumbing.outlet.amount(at) >= drop),
@@ -290,6 +292,62 @@ fn Logbook.blockage_result(self, at: Size) -> BlockageResult {
   }
 }
 
+// The start of each window that counts for a check, in milliseconds.
+fn window_starts(setup: Bench, check: DoseCheck) -> List<Int> {
+  pump = setup.pumps[check.pump]
+  var starts = List<Int>()
+  for start in 0..setup.duration_s.units by setup.tick_s.units {
+    (from, to) = (Seconds.units(start), Seconds.units(start) + check.window_s)
+    is_in_check = check.from_s <= from and to <= (check.to_s else setup.duration_s)
+    is_in_schedule = pump.start_s <= from and to <= (pump.stop_s else to)
+    if is_in_check and is_in_schedule { starts.push(start) }
+  }
+
+  starts
+}
+
+fn Logbook.delivered(self, pump: Str, now: Int) -> Int {
+  page = @pages.first_where(page => page.now == now) else panic("a tick ends there")
+  page.plumbing.outlet.amount(@setup.pumps.keys().find(pump) else panic("it's one of the pumps"))
+}
+
+fn Logbook.dose_result(self, name: Str, check: DoseCheck) -> DoseResult {
+  // Volumes are in 3,600ths of a picoliter, and each window's is how far it's above the set one.
+  set = @setup.pumps[check.pump].rate_ml_h.units * 1000 * check.window_s.units
+  windows = window_starts(@setup, check).map(start => {
+    volume = @delivered(check.pump, start + check.window_s.units) - @delivered(check.pump, start)
+    (Seconds.units(start), 3600 * volume - set)
+  })
+
+  under = windows.filter(
+    ((_, extra)) => check.under_percent is some(limit) and 100_000 * extra < -limit.units * set
+  )
+  over = windows.filter(
+    ((_, extra)) => check.over_percent is some(limit) and 100_000 * extra > limit.units * set
+  )
+  lowest = windows.sorted_by(((start, extra)) => (extra, start))[0]
+  highest = windows.sorted_by(((start, extra)) => (-extra, start))[0]
+  DoseResult {
+    name,
+    pump: check.pump,
+    window_s: check.window_s,
+    under_percent: check.under_percent,
+    over_percent: check.over_percent,
+    dose: if under.is_empty() {
+      if over.is_empty() { :within } else { :over }
+    } else {
+      if over.is_empty() { :under } else { :both }
+    },
+    lowest_percent: Percent.from_ratio(100 * lowest.1, set, :half_even) else panic("it's small"),
+    lowest_at_s: lowest.0,
+    highest_percent: Percent.from_ratio(100 * highest.1, set, :half_even) else panic("it's small"),
+    highest_at_s: highest.0,
+    settled_s: windows
+      .map(((start, _)) => start)
+      .first_where(start => (under + over).all(((out, _)) => out < start)),
+  }
+}
+
 // When each surge is over, for the blockages that clear in this run.
 pub fn surge_ends(setup: Bench) -> List<Seconds> {
   book = Logbook.of(setup)
@@ -365,6 +423,28 @@ pub fn some_bench(seed: u32) -> Bench {
   setup
 }
 
+// That bench, with up to three dose checks.
+pub fn some_checked_bench(seed: u32) -> Bench {
+  var setup = some_bench(seed), rng = random.new(~seed)
+  for name in ["early", "steady", "late"][..rng.below(4)] {
+    limits = rng.below(3)
+    check = DoseCheck {
+      pump: pick(edit rng, setup.pumps.keys()),
+      window_s: setup.tick_s * pick(edit rng, [1, 2, 7]),
+      from_s: if rng.below(2) == 0 { some_time(edit rng, 15) } else { Seconds(0) },
+      to_s: if rng.below(2) == 0 { 2 - some_time(edit rng, 10) } else { none },
+      under_percent: if limits == 0 { none } else { Percent(pick(edit rng, [0, 20, 70, 100])) },
+      over_percent: if limits == 1 { none } else { Percent(pick(edit rng, [0, 20, 300])) },
+    }
+
+    if setup.pumps[check.pump].rate_ml_h > 0 and not window_starts(setup, check).is_empty() {
+      setup.dose_checks[name] = check
+    }
+  }
+
+  setup
+}
+
 fn checked_run(setup: Bench) -> outcome.Outcome {
   ran = simulation.simulate(setup)
   book = Logbook.of(setup)
@@ -372,6 +452,7 @@ fn checked_run(setup: Bench) -> outcome.Outcome {
     == book.first_time(0, page => page.plumbing.outlet.volume >= setup.drop_ul.units)
   for at in 0..setup.pumps.size { expect ran.pumps[at] == book.pump_result(at) }
   for at in 0..setup.blockages.size { expect ran.blockages[at] == book.blockage_result(at) }
+  expect ran.dose_checks == setup.dose_checks.map((name, check) => book.dose_result(name, check))
   end = book.pages[book.pages.size - 1].plumbing
   for fluid, account in ran.fluids {
     expect account.in_shared_line_ul.units == end.shared.measure(fluid)
@@ -383,16 +464,20 @@ fn checked_run(setup: Bench) -> outcome.Outcome {
 
 test "a run's results match the logbook's exactly" (seed: u32) {
   set_time_limit(120s)
-  _ = checked_run(some_bench(seed))
+  _ = checked_run(some_checked_bench(seed))
 }
 
 test "they match on benches with every kind of result" {
   set_time_limit(120s)
-  runs = List.filled_by(400, seed => checked_run(some_bench(u32(seed))))
+  runs = List.filled_by(400, seed => checked_run(some_checked_bench(u32(seed))))
   pumps = runs.flat_map(ran => ran.pumps)
   surges = runs.flat_map(ran => ran.blockages).filter_map(blockage => blockage.surge)
+  checks = runs.flat_map(ran => ran.dose_checks)
   for verdict in outcome.Verdict.all { expect runs.any(ran => ran.verdict() == verdict) }
   for ending in Ending.all { expect pumps.any(pump => pump.ending == ending) }
+  for dose in outcome.Dose.all { expect checks.any(check => check.dose == dose) }
+  expect checks.any(check => check.settled_s is none)
+  expect checks.any(check => check.dose != :within and check.settled_s is not none)
   expect pumps.any(pump => pump.arrival_delay_s is some(delay) and delay < 0)
   expect pumps.any(pump => 0 < pump.foreign_ul < pump.backflow_ul)
   expect surges.any(surge => surge.is_cut_short) and surges.any(surge => surge.volume_ul > 10)

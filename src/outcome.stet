@@ -1,4 +1,5 @@
 // What came of one run of a bench.
+import json { Json }
 import ./bench { Microliters, Percent, Seconds }
 import ./script { Detection }
 
@@ -50,6 +51,29 @@ pub fn BlockageResult.is_surge_cut_short(self) -> Bool {
   @due_to_clear_s is not none or (@surge is some(surge) and surge.is_cut_short)
 }
 
+// Which of a check's limits some window was beyond.
+pub table Dose | words: Str {
+  within       | "within"
+  under        | "UNDER"
+  over         | "OVER"
+  both         | "BOTH"
+}
+
+// Each time is the start of a window.
+pub data DoseResult {
+  name: Text,
+  pump: Text,
+  window_s: Seconds,
+  under_percent: Percent?,
+  over_percent: Percent?,
+  dose: Dose,
+  lowest_percent: Percent,
+  lowest_at_s: Seconds,
+  highest_percent: Percent,
+  highest_at_s: Seconds,
+  settled_s: Seconds?,  // No window is out from this one on. There's none if the last is out.
+}
+
 pub data FluidResult {
   name: Text,
   loaded_ul: Microliters,
@@ -70,8 +94,12 @@ pub data Outcome {
   first_drop_s: Seconds?,  // When a drop of anything had passed the outlet.
   pumps: List<PumpResult>,
   blockages: List<BlockageResult>,
+  dose_checks: List<DoseResult> = [],
   fluids: List<FluidResult>,
 }
+
+// A bench with no checks has no `dose_checks` in its JSON.
+pub Outcome is Json { omits_defaults = true }
 
 pub fn Outcome.verdict(self) -> Verdict {
   spec has_missed = any blockage in @blockages { blockage.detection == :missed }

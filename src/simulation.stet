@@ -1,6 +1,7 @@
 // Runs a bench from start to end, and measures what happens.
 import ./bench { Bench, Blockage, Microliters, Percent, Seconds }
 import ./controls { Controls }
+import ./doses { DoseGauge }
 import ./fluids { Fluid }
 import ./gauges { PumpGauge, SurgeGauge }
 import ./motor { Milliseconds }
@@ -17,6 +18,7 @@ pub type Run {
   controls: Controls = Controls.new(),
   gauges: List<PumpGauge>,
   surges: List<SurgeGauge?>,  // One for each episode, from when it clears.
+  doses: List<DoseGauge>,     // One for each check.
   first_drop_at: Milliseconds? = none,
 }
   claim identical(@rig.pumps, @setup.pumps.values()) and @rig.now <= @setup.duration_s.units
@@ -48,9 +50,10 @@ pub fn Run.new(setup: Bench) -> Run {
   episodes = setup.blockages.values().map(blockage => Episode.new(setup, blockage))
   gauges = List.filled(setup.pumps.size, PumpGauge.new())
   surges = List<SurgeGauge?>.filled(episodes.size, none)
+  doses = setup.dose_checks.values().map(check => DoseGauge.new(setup, check))
   rig = Rig.new(setup)
   stop_times = rig.pumps.map(pump => motor.stop_time(pump))
-  Run { setup, rig, stop_times, episodes, false_alarms: [], gauges, surges }
+  Run { setup, rig, stop_times, episodes, false_alarms: [], gauges, surges, doses }
 }
 
 pub fn Run.is_over(self) -> Bool { @rig.now >= @setup.duration_s.units }
@@ -137,6 +140,10 @@ fn Run.watch(edit self) {
   (drop, window_ms) = (@setup.drop_ul.units, @setup.surge_window_s.units)
   if @first_drop_at is none and @rig.plumbing.outlet.volume >= drop { @first_drop_at = @rig.now }
   for pump in 0..@gauges.size { @gauges[pump].watch(@rig, pump, drop) }
+  for edit gauge in @doses {
+    gauge.watch(@rig.now, @rig.plumbing.outlet.amount(gauge.fluid))
+  }
+
   for at, episode in @episodes {
     if edit @surges[at] is some(gauge) {
       gauge.watch(@rig, window_ms, drop)
@@ -246,11 +253,13 @@ fn Run.fluid_result(self, fluid: Size, name: Str) -> FluidResult {
 fn Run.outcome(self) -> Outcome {
   pump_names = @setup.pumps.keys()
   blockage_names = @setup.blockages.keys()
+  check_names = @setup.dose_checks.keys()
   fluid_names = @setup.fluid_names()
   Outcome {
     first_drop_s: @first_drop_at.map(time => Seconds.units(time)),
     pumps: List.filled_by(@rig.motors.size, at => @pump_result(at, pump_names[at])),
     blockages: List.filled_by(blockage_names.size, at => @blockage_result(at, blockage_names[at])),
+    dose_checks: List.filled_by(check_names.size, at => @doses[at].result(check_names[at])),
     fluids: List.filled_by(fluid_names.size, at => @fluid_result(at, fluid_names[at])),
   }
 }
