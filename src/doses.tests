@@ -1,4 +1,7 @@
+import ./logbook
+import ./outcome { Outcome }
 import ./samples
+import ./simulation
 
 // Judges a pump that delivers each of these volumes in turn, in picoliters a tick.
 fn judged(rate: Rate, tick_s: bench.Period, check: DoseCheck, volumes: [Int]) -> DoseResult {
@@ -44,4 +47,27 @@ test "the smallest and the largest set volumes are exact" {
   large =
     judged(10_000, 10_000_000, DoseCheck { ..check, window_s: 10_000_000 }, [2_000_000_000_000])
   expect (large.dose, large.lowest_percent) == (:under, -99.993)
+}
+
+test "adding a check changes no other figure, and no verdict but a pass" {
+  set_time_limit(120s)
+  var newly_failed = 0, still_failed = 0
+  for seed in 0..2000 {
+    setup = logbook.some_checked_bench(u32(seed))
+    name = setup.dose_checks.keys().last() else continue
+    var fewer = copy setup
+    _ = fewer.dose_checks.swap_remove(name)
+    (before, after) = (simulation.simulate(fewer), simulation.simulate(setup))
+    added = after.dose_checks[before.dose_checks.size]
+    expect after == Outcome { ..before, dose_checks: before.dose_checks + [added] }
+    if before.verdict() == :passed and added.dose != :within {
+      expect after.verdict() == :dose_error
+      newly_failed += 1
+    } else {
+      expect after.verdict() == before.verdict()
+      if added.dose != :within { still_failed += 1 }
+    }
+  }
+
+  expect newly_failed > 10 and still_failed > 100
 }

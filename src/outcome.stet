@@ -87,6 +87,7 @@ pub table Verdict | words: Str {
   missed_alarm    | "FAIL: missed alarm"
   late_alarm      | "FAIL: late alarm"
   false_alarm     | "FAIL: false alarm"
+  dose_error      | "FAIL: dose error"
   passed          | "pass"
 }
 
@@ -105,15 +106,19 @@ pub fn Outcome.verdict(self) -> Verdict {
   spec has_missed = any blockage in @blockages { blockage.detection == :missed }
   spec has_late = any blockage in @blockages { blockage.detection == :late }
   spec has_false = any pump in @pumps { pump.ending == :false_alarm }
+  spec has_out = any check in @dose_checks { check.dose != :within }
   claim (result == :missed_alarm) == has_missed
   claim (result == :late_alarm) == (has_late and not has_missed)
   claim (result == :false_alarm) == (has_false and not has_late and not has_missed)
+  claim (result == :dose_error) == (has_out and not has_false and not has_late and not has_missed)
   claim (result == :passed)
     == ((every blockage in @blockages { blockage.detection == :on_time })
-      and every pump in @pumps { pump.ending != :false_alarm })
+      and (every pump in @pumps { pump.ending != :false_alarm })
+      and every check in @dose_checks { check.dose == :within })
 
   if @blockages.any(blockage => blockage.detection == :missed) { return :missed_alarm }
   if @blockages.any(blockage => blockage.detection == :late) { return :late_alarm }
   if @pumps.any(pump => pump.ending == :false_alarm) { return :false_alarm }
+  if @dose_checks.any(check => check.dose != :within) { return :dose_error }
   :passed
 }

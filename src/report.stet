@@ -3,7 +3,7 @@ import format
 import json { Json }
 import unicode { Align }
 import ./bench { Microliters, Percent, Seconds }
-import ./outcome { BlockageResult, FluidResult, Outcome, PumpResult, Surge, Verdict }
+import ./outcome { BlockageResult, DoseResult, FluidResult, Outcome, PumpResult, Surge, Verdict }
 import ./script { Detection }
 
 pub fn seconds(time: Seconds?) -> Text {
@@ -92,6 +92,30 @@ fn surge_line(blockage: BlockageResult) -> Text? {
   "Surge after {name}: {volume(surge.volume_ul)} uL (released: {released}).{warning}\n"
 }
 
+fn limit(share: Percent?) -> Text {
+  if share is some(known) { known.text().without_trailing_zeros() } else { "-" }
+}
+
+fn doses(checks: [DoseResult]) -> Text {
+  headings = [
+    "check", "pump", "dose", "window s", "lowest %", "at s", "highest %", "at s", "under limit %",
+    "over limit %", "settled s",
+  ]
+  grid(headings, 3, checks.map(check => [
+    check.name,
+    check.pump,
+    check.dose.words,
+    seconds(check.window_s),
+    percent(check.lowest_percent),
+    seconds(check.lowest_at_s),
+    percent(check.highest_percent),
+    seconds(check.highest_at_s),
+    limit(check.under_percent),
+    limit(check.over_percent),
+    if check.settled_s is none { "never" } else { seconds(check.settled_s) },
+  ]))
+}
+
 fn accounts(fluids: [FluidResult]) -> Text {
   headings = ["fluid", "loaded uL", "in pumps uL", "in shared line uL", "delivered uL"]
   grid(headings, 1, fluids.map(fluid => [
@@ -108,6 +132,7 @@ pub fn text(outcome: Outcome) -> Text {
   if not outcome.blockages.is_empty() { sections.push(alarms(outcome.blockages)) }
   surges = outcome.blockages.filter_map(blockage => surge_line(blockage))
   if not surges.is_empty() { sections.push(surges.join("")) }
+  if not outcome.dose_checks.is_empty() { sections.push(doses(outcome.dose_checks)) }
   sections.push(accounts(outcome.fluids))
   sections.push("{outcome.verdict().words}\n")
   sections.join("\n")
