@@ -748,3 +748,155 @@ test "trace prints nothing new, even if a dose is out" with scenarios {
       == run_command("trace -", input: json.encode(rigid([])))
   })
 }
+
+// Red has a check on its steady dose, and each factor is given as JSON.
+fn steady_varied(factors: [Str]) -> Text {
+  steady = DoseCheck {
+    pump: "red",
+    window_s: 20,
+    from_s: 120,
+    to_s: 300,
+    under_percent: 10,
+    over_percent: 30,
+  }
+
+  setup = Bench { ..samples.released_at_alarm(1.0), duration_s: 600, tick_s: 1, blockages: Map() }
+  "\{\"vary\": \{{factors.join(", ")}}, {json.encode(with_checks(setup, [("steady", steady)]))[1..]}"
+}
+
+fn step_factor(sizes_ul: [Int]) -> Text {
+  choices = sizes_ul.map(
+    size => "\"{size} uL\": \{\"pumps\": \{\"red\": \{\"drive\": \{\"step_ul\": {size}}}}}"
+  )
+  "\"step\": \{{choices.join(", ")}}"
+}
+
+test "rank --by dose orders each verdict by excess, with the unchecked last" with scenarios {
+  expected = """
+    Of 9 combinations, 0 missed an alarm, 2 alarmed late, 0 alarmed falsely, 2 had a dose error and 5 passed.
+
+    number  verdict           step   test       alarm delay s        surge uL  error %  arrival delay s  dose error %
+    6       FAIL: late alarm  9 uL   release              195  at least 206.5    -25.8               64         243.9
+    3       FAIL: late alarm  1 uL   release              192  at least 199.9    -26.3               60         232.9
+    9       FAIL: dose error  30 uL  release              180           207.0    -28.3               70         -56.4
+    7       FAIL: dose error  30 uL  steady                 -               -    -12.9               70         -56.4
+    4       pass              9 uL   steady                 -               -    -10.4               64          -3.6
+    1       pass              1 uL   steady                 -               -     -9.7               60           0.0
+    8       pass              30 uL  unchecked              -               -    -12.9               70             -
+    5       pass              9 uL   unchecked              -               -    -10.4               64             -
+    2       pass              1 uL   unchecked              -               -     -9.7               60             -
+
+    """
+  tests = """
+    "test": \{
+      "steady": \{},
+      "unchecked": \{"dose_checks": \{"steady": null}},
+      "release": \{
+        "blockages": \{
+          "clamp": \{"line": "red", "at_s": 300, "alarm_within_s": 190, "clear_after_alarm_s": 0}
+        },
+        "dose_checks": \{
+          "release": \{"pump": "red", "window_s": 60, "from_s": 300, "over_percent": 220}
+        }
+      }
+    }
+    """
+  with_tool(() => {
+    expect run_command("rank - --by dose", input: steady_varied([step_factor([1, 9, 30]), tests]))
+      == CommandResult { exit_code: 1, stdout: expected }
+  })
+}
+
+test "rank --json counts dose errors, and has each checked row's error and excess" with scenarios {
+  expected = """
+    \{
+      "combinations": 4,
+      "missed_alarm": 0,
+      "late_alarm": 0,
+      "false_alarm": 0,
+      "dose_error": 1,
+      "passed": 3,
+      "worst": [
+        \{
+          "choices": \{
+            "step": "30 uL",
+            "test": "steady"
+          },
+          "score": \{
+            "combination": 3,
+            "verdict": "dose_error",
+            "missed": 0,
+            "is_surge_cut_short": false,
+            "error_percent": -12.931,
+            "arrival_delay_s": 70.000,
+            "never_arrived": 0,
+            "dose_error_percent": -56.405,
+            "dose_excess_percent": 46.405
+          }
+        },
+        \{
+          "choices": \{
+            "step": "30 uL",
+            "test": "unchecked"
+          },
+          "score": \{
+            "combination": 4,
+            "verdict": "passed",
+            "missed": 0,
+            "is_surge_cut_short": false,
+            "error_percent": -12.931,
+            "arrival_delay_s": 70.000,
+            "never_arrived": 0
+          }
+        },
+        \{
+          "choices": \{
+            "step": "1 uL",
+            "test": "steady"
+          },
+          "score": \{
+            "combination": 1,
+            "verdict": "passed",
+            "missed": 0,
+            "is_surge_cut_short": false,
+            "error_percent": -9.683,
+            "arrival_delay_s": 60.000,
+            "never_arrived": 0,
+            "dose_error_percent": 0.000,
+            "dose_excess_percent": -10.000
+          }
+        }
+      ]
+    }
+
+    """
+  tests = `"test": {"steady": {}, "unchecked": {"dose_checks": null}}`
+  with_tool(() => {
+    expect run_command("rank - --top 3 --json", input: steady_varied([step_factor([1, 30]), tests]))
+      == CommandResult { exit_code: 1, stdout: expected }
+  })
+}
+
+test "rank shows doses if any combination has a check, even one that isn't listed" with scenarios {
+  with_tool(() => {
+    some_checked = steady_varied([`"test": {"unchecked": {"dose_checks": null}, "steady": {}}`])
+    listed = run_command("rank - --top 1", input: some_checked)
+    lines = listed.stdout.lines()
+    expect listed.exit_code == 0 and lines[0].ends_with(", 0 had a dose error and 2 passed.")
+    expect lines[2].ends_with("  dose error %") and lines[3].ends_with("  -")
+
+    none_checked = steady_varied([`"test": {"unchecked": {"dose_checks": null}}`])
+    for command in ["rank - --by dose", "rank - --by dose --json"] {
+      unchecked = run_command(command, input: none_checked)
+      expect unchecked.exit_code == 0 and not unchecked.stdout.contains("dose")
+    }
+  })
+}
+
+test "a tick that doesn't fit a check's window stops rank" with scenarios {
+  input = steady_varied([`"tick": {"1 s": {}, "3 s": {"tick_s": 3}}`])
+  stderr = "pumpbench: combination 2 (tick: 3 s): dose_checks.steady.window_s: must be a multiple of tick_s\n"
+  with_tool(() => {
+    expect run_command("rank -", input: input) == CommandResult { exit_code: 2, stderr }
+  })
+}

@@ -1,12 +1,12 @@
 // Scores each combination, and selects the worst for physical testing.
 import parallel
 import ./bench { Microliters, Percent, Seconds }
-import ./outcome { Outcome, Verdict }
+import ./outcome { DoseResult, Outcome, Verdict }
 import ./plan { Plan }
 import ./simulation
 
 // What decides between two combinations with the same verdict.
-pub type Measure = alarm | surge | delivery | startup
+pub type Measure = alarm | surge | delivery | startup | dose
 
 // The worst of each kind of result in one combination.
 pub data Score {
@@ -20,6 +20,25 @@ pub data Score {
   error_percent: Percent?,
   arrival_delay_s: Seconds?,
   never_arrived: Size,  // Pumps that were set to run, but whose fluid didn't reach the outlet.
+  dose_error_percent: Percent?,  // Of the dose limit with the greatest excess.
+  dose_excess_percent: Percent?,  // It's negative if that error is inside its limit.
+}
+
+// A check's lowest or highest error, and how many percentage points that lies beyond its limit.
+type Excess { error: Percent, points: Percent }
+
+// Under comes before over, and so wins a tie.
+fn excesses(check: DoseResult) -> List<Excess> {
+  var found = List<Excess>()
+  if check.under_percent is some(limit) {
+    found.push(Excess { error: check.lowest_percent, points: -limit - check.lowest_percent })
+  }
+
+  if check.over_percent is some(limit) {
+    found.push(Excess { error: check.highest_percent, points: check.highest_percent - limit })
+  }
+
+  found
 }
 
 pub fn Score.of(combination: Int, outcome: Outcome) -> Score {
@@ -91,6 +110,7 @@ pub fn Score.of(combination: Int, outcome: Outcome) -> Score {
     )
     .max()
   driven = outcome.pumps.filter(pump => pump.set_ul > 0)
+  greatest = outcome.dose_checks.flat_map(check => excesses(check)).max_by(excess => excess.points)
   Score {
     combination,
     verdict: outcome.verdict(),
@@ -102,6 +122,8 @@ pub fn Score.of(combination: Int, outcome: Outcome) -> Score {
     error_percent: driven.filter_map(pump => pump.error_percent).max_by(error => error.abs()),
     arrival_delay_s: driven.filter_map(pump => pump.arrival_delay_s).max(),
     never_arrived: driven.count(pump => pump.arrival_delay_s is none),
+    dose_error_percent: greatest?.error,
+    dose_excess_percent: greatest?.points,
   }
 }
 
@@ -112,6 +134,7 @@ fn Score.mildness(self, measure: Measure) -> Int {
     :surge => @surge_ul?.units
     :delivery => @error_percent.map(error => error.units.abs())
     :startup => if @never_arrived > 0 { Int.max_value() } else { @arrival_delay_s?.units }
+    :dose => @dose_excess_percent?.units
   }
 
   if severity is some(amount) { -amount } else { Int.max_value() }
@@ -148,6 +171,7 @@ spec fn Score.is_worse_by(self, other: Score, measure: Measure) -> Bool {
         if @never_arrived > 0 { Int.max_value() } else { @arrival_delay_s?.units },
         other.arrival_delay_s?.units,
       )
+    :dose => is_above(@dose_excess_percent?.units, other.dose_excess_percent?.units)
   }
 }
 

@@ -12,6 +12,8 @@ const passing = Score {
   error_percent: none,
   arrival_delay_s: none,
   never_arrived: 0,
+  dose_error_percent: none,
+  dose_excess_percent: none,
 }
 
 // Numbers the scores from 1, and returns their numbers with the worst first.
@@ -113,4 +115,60 @@ test "a score has the worst of a run's pumps and blockages" {
   expect score.surge_ul is some(surge) and (surge - 300).abs() < 1
   expect score.error_percent == outcome.pumps[0].error_percent
   expect score.arrival_delay_s == outcome.pumps[1].arrival_delay_s
+}
+
+test "a dose error ranks after a false alarm and ahead of a pass, by every measure" {
+  scores: List<Score> = [
+    Score { ..passing, overdue_s: 0, surge_ul: 9, error_percent: -100, dose_excess_percent: 0 },
+    Score { ..passing, verdict: :dose_error, dose_excess_percent: 0 },
+    Score { ..passing, verdict: :false_alarm },
+  ]
+  expect order(scores, each(Measure.all)) == [3, 2, 1]
+}
+
+test "by dose, the greatest excess comes first, and an unchecked combination last" {
+  scores: List<Score> = [
+    Score { ..passing, surge_ul: 9 },
+    Score { ..passing, dose_error_percent: 90, dose_excess_percent: -999_910 },
+    Score { ..passing, dose_error_percent: -1, dose_excess_percent: -2 },
+    Score { ..passing, dose_error_percent: 1, dose_excess_percent: -2, surge_ul: 1 },
+  ]
+  expect order(scores, :dose) == [4, 3, 2, 1]
+  expect order(scores, :alarm) == [1, 4, 2, 3]
+}
+
+// Its errors run from `lowest` to `highest`.
+fn checked(lowest: Percent, highest: Percent, under: Percent?, over: Percent?) -> DoseResult {
+  DoseResult {
+    name: "steady",
+    pump: "red",
+    window_s: 1,
+    under_percent: under,
+    over_percent: over,
+    dose: :within,
+    lowest_percent: lowest,
+    lowest_at_s: 0,
+    highest_percent: highest,
+    highest_at_s: 0,
+    settled_s: 0,
+  }
+}
+
+fn worst_dose(dose_checks: [DoseResult]) -> (Percent?, Percent?) {
+  ran = Outcome { first_drop_s: none, pumps: [], blockages: [], dose_checks, fluids: [] }
+  score = Score.of(1, ran)
+  (score.dose_error_percent, score.dose_excess_percent)
+}
+
+test "a score has the dose error with the greatest excess, which needn't be the largest" {
+  expect worst_dose([]) == (none, none)
+  expect worst_dose([checked(-100, 3, none, 5)]) == (3, -2)
+  expect worst_dose([checked(4, 900, 5, none)]) == (4, -9)
+  expect worst_dose([checked(-7, 50, 5, 49)]) == (-7, 2)
+  expect worst_dose([checked(-50, 50, 60, 60), checked(-1, 2, 5, 1.999)]) == (2, 0.001)
+}
+
+test "a tie in excess goes to the earlier check, and to under before over" {
+  expect worst_dose([checked(-7, 12, 5, 10)]) == (-7, 2)
+  expect worst_dose([checked(0, 12, 5, 10), checked(-7, 0, 5, 10)]) == (12, 2)
 }

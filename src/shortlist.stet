@@ -12,6 +12,7 @@ pub data Shortlist {
   missed_alarm: Int,
   late_alarm: Int,
   false_alarm: Int,
+  dose_error: Int?,  // There's none if no combination has a dose check.
   passed: Int,
   worst: List<Entry>,
 }
@@ -81,11 +82,13 @@ pub fn Shortlist.of(plan: Plan, measure: Measure, top: Size) -> Shortlist {
   }
 
   scores = ranking.score_all(plan)
+  has_checks = scores.any(score => score.dose_excess_percent is not none)
   Shortlist {
     combinations: scores.size,
     missed_alarm: count(scores, :missed_alarm),
     late_alarm: count(scores, :late_alarm),
     false_alarm: count(scores, :false_alarm),
+    dose_error: if has_checks { count(scores, :dose_error) } else { none },
     passed: count(scores, :passed),
     worst: ranking.select(scores, measure, top)
       .map(score => Entry { choices: plan.choices(score.combination), score }),
@@ -101,7 +104,7 @@ fn surge_text(score: Score) -> Text {
   if score.is_surge_cut_short { "at least {report.volume(surge)}" } else { report.volume(surge) }
 }
 
-fn Entry.cells(self) -> List<Text> {
+fn Entry.cells(self, has_checks: Bool) -> List<Text> {
   var cells: List<Text> = ["{@score.combination}", @score.verdict.words]
   cells.extend(@choices.values())
   cells.push(if @score.missed > 0 { "never" } else { report.seconds(@score.alarm_delay_s) })
@@ -110,6 +113,7 @@ fn Entry.cells(self) -> List<Text> {
   cells.push(
     if @score.never_arrived > 0 { "never" } else { report.seconds(@score.arrival_delay_s) }
   )
+  if has_checks { cells.push(report.percent(@score.dose_error_percent)) }
   cells
 }
 
@@ -118,10 +122,13 @@ pub fn Shortlist.text(self) -> Text {
   var headings: List<Str> = ["number", "verdict"]
   for factor in factors { headings.push(factor) }
   headings.extend(["alarm delay s", "surge uL", "error %", "arrival delay s"])
-  listing = report.grid(headings, 2 + factors.size, @worst.map(entry => entry.cells()))
+  has_checks = @dose_error is not none
+  if has_checks { headings.push("dose error %") }
+  listing = report.grid(headings, 2 + factors.size, @worst.map(entry => entry.cells(has_checks)))
 
-  failures =
+  var failures =
     "{@missed_alarm} missed an alarm, {@late_alarm} alarmed late, {@false_alarm} alarmed falsely"
+  if @dose_error is some(errors) { failures.add(", {errors} had a dose error") }
   "Of {@combinations.with_noun("combination", "combinations")}, {failures} and {@passed} passed.\n\n{listing}"
 }
 

@@ -5,7 +5,7 @@ import ./simulation
 
 data Trial { score: Score, is_marked: Bool, full_surge: Microliters? }
 
-fn Score.surge_cell(self) -> Text { Entry { choices: Map(), score: self }.cells()[3] }
+fn Score.surge_cell(self) -> Text { Entry { choices: Map(), score: self }.cells(false)[3] }
 
 // A blockage that was missed might yet raise an alarm, so those benches are left out.
 fn checked_trial(seed: u32) -> Trial? {
