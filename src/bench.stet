@@ -104,7 +104,24 @@ pub data Windows { first: Int, last: Int, length: Int }
 
 pub fn Windows.has(self, start: Int) -> Bool { @first <= start <= @last }
 
+// Whether the window that begins at that millisecond lies within the check's times and the pump's.
+pub spec fn Bench.counts(self, check: DoseCheck, pump: Pump, begins: Int) -> Bool {
+  ends = begins + check.window_s.units
+  check.from_s.units <= begins
+    and ends <= (check.to_s else @duration_s).units
+    and pump.start_s.units <= begins
+    and ends <= (pump.stop_s?.units else ends)
+}
+
 pub fn Bench.windows(self, check: DoseCheck, pump: Pump) -> Windows {
+  require check.window_s.units % @tick_s.units == 0
+
+  claim result.first >= 0 and result.length >= 1
+  claim result.length * @tick_s.units == check.window_s.units
+  claim every start: Int {
+    (result.first <= start <= result.last) == @counts(check, pump, start * @tick_s.units)
+  }
+
   tick = @tick_s.units
   to = check.to_s else @duration_s
   length = check.window_s.units / tick

@@ -72,7 +72,7 @@ pub data DoseResult {
   highest_percent: Percent,
   highest_at_s: Seconds,
   settled_s: Seconds?,  // No window is out from this one on. There's none if the last is out.
-}
+} where under_percent is not none or over_percent is not none
 
 pub data FluidResult {
   name: Text,

@@ -78,6 +78,18 @@ pub fn Score.of(combination: Int, outcome: Outcome) -> Score {
     }
   }
 
+  claim every check in outcome.dose_checks {
+    if check.under_percent is some(limit) {
+      result.dose_excess_percent is some(worst) and -check.lowest_percent - limit <= worst
+    }
+  }
+
+  claim every check in outcome.dose_checks {
+    if check.over_percent is some(limit) {
+      result.dose_excess_percent is some(worst) and check.highest_percent - limit <= worst
+    }
+  }
+
   // Nor does the score overstate them, which would push a worse combination off the list.
   claim (result.overdue_s is none) == (result.alarm_delay_s is none)
   claim if result.overdue_s is some(worst) {
@@ -102,6 +114,19 @@ pub fn Score.of(combination: Int, outcome: Outcome) -> Score {
 
   claim if result.never_arrived > 0 {
     any pump in outcome.pumps { pump.set_ul > 0 and pump.arrival_delay_s is none }
+  }
+
+  claim (result.dose_excess_percent is none) == outcome.dose_checks.is_empty()
+  claim (result.dose_error_percent is none) == outcome.dose_checks.is_empty()
+  claim if result.dose_excess_percent is some(worst) and result.dose_error_percent is some(error) {
+    any check in outcome.dose_checks {
+      (error == check.lowest_percent
+          and check.under_percent is some(under)
+          and worst == -error - under)
+        or (error == check.highest_percent
+          and check.over_percent is some(over)
+          and worst == error - over)
+    }
   }
 
   latest = outcome.blockages
@@ -171,7 +196,8 @@ spec fn Score.is_worse_by(self, other: Score, measure: Measure) -> Bool {
         if @never_arrived > 0 { Int.max_value() } else { @arrival_delay_s?.units },
         other.arrival_delay_s?.units,
       )
-    :dose => is_above(@dose_excess_percent?.units, other.dose_excess_percent?.units)
+    :dose =>
+      is_above(@dose_excess_percent?.units, other.dose_excess_percent?.units else -Int.max_value())
   }
 }
 
@@ -182,6 +208,7 @@ pub proof fn worse_has_the_lower_key(a: Score, b: Score, measure: Measure) {
   spec is_ahead = a.key(measure) < b.key(measure)
   claim if a.verdict == :missed_alarm and b.verdict != :missed_alarm { is_ahead }
   claim if a.verdict == :late_alarm and b.verdict == :false_alarm { is_ahead }
+  claim if a.verdict is :late_alarm | :false_alarm and b.verdict == :dose_error { is_ahead }
   claim if a.verdict != :passed and b.verdict == :passed { is_ahead }
   claim if a.verdict == b.verdict and a.missed > b.missed { is_ahead }
   claim if a.verdict == b.verdict and a.missed == b.missed and a.is_worse_by(b, measure) {
@@ -225,6 +252,7 @@ pub fn select(scores: [Score], measure: Measure, top: Size) -> List<Score> {
 // Simulates one combination, which has to be valid.
 pub fn score_one(plan: Plan, number: Int) -> Score {
   claim result.combination == number and (result.missed > 0) == (result.verdict == :missed_alarm)
+  claim if result.verdict == :dose_error { result.dose_excess_percent is not none }
   claim result == Score.of(number, simulation.simulate(plan.bench(number)))
 
   setup = plan.bench(number) catch _ { panic("the combination was checked") }
@@ -241,6 +269,12 @@ pub fn score_all(plan: Plan) -> List<Score> {
   claim if succeeds {
     every at, score in result {
       score.combination == at + 1 and (score.missed > 0) == (score.verdict == :missed_alarm)
+    }
+  }
+
+  claim if succeeds {
+    every score in result {
+      if score.verdict == :dose_error { score.dose_excess_percent is not none }
     }
   }
 

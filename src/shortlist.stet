@@ -78,6 +78,7 @@ pub fn Shortlist.of(plan: Plan, measure: Measure, top: Size) -> Shortlist {
     result.missed_alarm == all.count(score => score.verdict == :missed_alarm)
       and result.late_alarm == all.count(score => score.verdict == :late_alarm)
       and result.false_alarm == all.count(score => score.verdict == :false_alarm)
+      and (result.dose_error else 0) == all.count(score => score.verdict == :dose_error)
       and result.passed == all.count(score => score.verdict == :passed)
   }
 

@@ -39,6 +39,11 @@ pub type Run {
   claim every surge in @surges {
     if surge is some(gauge) { gauge.outlet_at_peak.volume <= @rig.plumbing.outlet.volume }
   }
+  // Each check's gauge has seen the outlet at every multiple of the tick.
+  claim @doses.size == @setup.dose_checks.size and every at, gauge in @doses {
+    gauge.follows(@setup, @setup.dose_checks.values()[at])
+      and gauge.is_current(@rig.now, @rig.plumbing.outlet.amount(gauge.fluid))
+  }
 
 spec fn has_sounded(rig: Rig, raised: Raised) -> Bool {
   raised.pump < rig.motors.size
@@ -50,10 +55,11 @@ pub fn Run.new(setup: Bench) -> Run {
   episodes = setup.blockages.values().map(blockage => Episode.new(setup, blockage))
   gauges = List.filled(setup.pumps.size, PumpGauge.new())
   surges = List<SurgeGauge?>.filled(episodes.size, none)
-  doses = setup.dose_checks.values().map(check => DoseGauge.new(setup, check))
+  checks = setup.dose_checks.values()
+  dose_gauges = List.filled_by(checks.size, at => DoseGauge.new(setup, checks[at]))
   rig = Rig.new(setup)
   stop_times = rig.pumps.map(pump => motor.stop_time(pump))
-  Run { setup, rig, stop_times, episodes, false_alarms: [], gauges, surges, doses }
+  Run { setup, rig, stop_times, episodes, false_alarms: [], gauges, surges, doses: dose_gauges }
 }
 
 pub fn Run.is_over(self) -> Bool { @rig.now >= @setup.duration_s.units }
@@ -77,6 +83,7 @@ fn Run.end_of_tick(self) -> Milliseconds {
   claim @rig.now < result <= @setup.duration_s.units
   claim every episode in @episodes { episode.is_steady(@rig.now, result) }
   claim every stop in @stop_times { not (@rig.now < stop < result) }
+  claim result <= (@rig.now / @setup.tick_s.units + 1) * @setup.tick_s.units
 
   var until = min(next_tick(@setup, @stop_times, @rig.now), @setup.duration_s.units)
   for episode in @episodes {
@@ -122,6 +129,9 @@ pub fn Run.step(edit self) {
     if surge is some(gauge) and gauge.closes_at <= old @rig.now { @surges[at] == surge }
   }
 
+  // Nor does anything change what a check's gauge has seen.
+  claim every at, gauge in old @doses { gauge.totals.is_prefix_of(@doses[at].totals) }
+
   from = @rig.now
   until = @end_of_tick()
   blocked =
@@ -129,6 +139,10 @@ pub fn Run.step(edit self) {
   @controls.prepare(@rig, blocked)
   @rig.tick(until, blocked)
   @controls.follow(@rig, blocked)
+  for edit gauge in @doses {
+    gauge.watch(@rig.now, @rig.plumbing.outlet.amount(gauge.fluid))
+  }
+
   for pump in 0..@rig.motors.size {
     if @rig.motors[pump].alarm?.at == until { @credit(Raised { pump, at: until }, from, blocked) }
   }
@@ -140,10 +154,6 @@ fn Run.watch(edit self) {
   (drop, window_ms) = (@setup.drop_ul.units, @setup.surge_window_s.units)
   if @first_drop_at is none and @rig.plumbing.outlet.volume >= drop { @first_drop_at = @rig.now }
   for pump in 0..@gauges.size { @gauges[pump].watch(@rig, pump, drop) }
-  for edit gauge in @doses {
-    gauge.watch(@rig.now, @rig.plumbing.outlet.amount(gauge.fluid))
-  }
-
   for at, episode in @episodes {
     if edit @surges[at] is some(gauge) {
       gauge.watch(@rig, window_ms, drop)
@@ -251,6 +261,14 @@ fn Run.fluid_result(self, fluid: Size, name: Str) -> FluidResult {
 }
 
 fn Run.outcome(self) -> Outcome {
+  proved require @is_over()
+
+  // No window that counts is out unreported, or beyond its check's lowest and highest errors.
+  claim result.dose_checks.size == @doses.size and every at, gauge in @doses {
+    spec (check, pump) = (@setup.dose_checks.values()[at], @setup.pumps.values()[gauge.fluid])
+    doses.is_true_of(result.dose_checks[at], @setup, check, pump, gauge.totals)
+  }
+
   pump_names = @setup.pumps.keys()
   blockage_names = @setup.blockages.keys()
   check_names = @setup.dose_checks.keys()
@@ -304,6 +322,16 @@ pub fn simulate(setup: Bench) -> Outcome {
   claim every at, scripted in setup.blockages.values() {
     result.blockages[at].name == setup.blockages.keys()[at]
       and is_borne_out(result.blockages[at], scripted, result.pumps)
+  }
+
+  // Every check is reported as the run's gauges found it, with its own limits.
+  claim last Run.outcome returned measured and result.dose_checks == measured.dose_checks
+  claim result.dose_checks.size == setup.dose_checks.size
+  claim every at, check in setup.dose_checks.values() {
+    spec reported = result.dose_checks[at]
+    reported.name == setup.dose_checks.keys()[at]
+      and reported.under_percent == check.under_percent
+      and reported.over_percent == check.over_percent
   }
 
   claim result.fluids.size == setup.pumps.size + 1
