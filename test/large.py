@@ -1,11 +1,13 @@
 #!/usr/bin/env python3
 """Runs large and extreme benches through the built program, $PROGRAM."""
+import csv
 import json
 import math
 import os
 import random
 import subprocess
 from decimal import Decimal
+from fractions import Fraction
 
 
 def call(command, bench):
@@ -75,6 +77,18 @@ def longest_surge():
     assert not surge["is_cut_short"] and 0 <= outcome["pumps"][0]["steps"] / Decimal(100) - surge["volume_ul"] < 1
 
 
+def longest_windows():
+    # Adding up each of a million windows of a million ticks would never finish.
+    checks = {str(window): {"pump": "red", "window_s": window, "under_percent": 1} for window in [5, 5_000_000, 10_000_000]}
+    outcome = run({
+        "duration_s": 10_000_000, "tick_s": 5, "pumps": {"red": pump(0.18, 1000)}, "shared_line": line(), "dose_checks": checks,
+    })
+    short, half, whole = outcome["dose_checks"]
+    assert (short["dose"], short["lowest_percent"]) == ("under", -100)
+    assert (half["dose"], half["lowest_percent"], half["highest_percent"]) == ("within", Decimal("-0.04"), 0)
+    assert whole["lowest_percent"] == whole["highest_percent"] == outcome["pumps"][0]["error_percent"]
+
+
 def many_combinations():
     rates = {str(n): {"pumps": {"red": {"rate_ml_h": n}}} for n in range(100, 0, -1)}
     limits = {str(n): {"pumps": {"red": {"alarm_mmhg": n}}} for n in range(201, 301)}
@@ -127,9 +141,35 @@ def extreme_bench(rng):
     return {"duration_s": duration, "tick_s": tick, "pumps": pumps, "shared_line": any_line(), "blockages": blockages}
 
 
+def check_dose_by_trace(bench, rng):
+    """Adds a check to the bench, and works out its result from a trace of the bench without it."""
+    tick_ms = round(bench["tick_s"] * 1000)
+    trace = subprocess.run(
+        [os.environ["PROGRAM"], "trace", "-", "--every", str(bench["tick_s"])],
+        input=json.dumps(bench), capture_output=True, text=True, check=True,
+    )
+    rows = csv.DictReader(trace.stdout.splitlines())
+    totals = [Fraction(row["delivered_ul_pump 0"]) for row in rows if Fraction(row["time_s"]) * 1000 % tick_ms == 0]
+    length = rng.choice([1, rng.randrange(1, len(totals))])
+    set_ul = Fraction(str(bench["pumps"]["pump 0"]["rate_ml_h"])) * length * tick_ms / 3600
+    errors = [100 * ((end - start) / set_ul - 1) for start, end in zip(totals, totals[length:])]
+
+    under, over = rng.choice([0, 50, 100]), rng.choice([0, 50, 1_000_000])
+    check = {"pump": "pump 0", "window_s": length * tick_ms / 1000, "under_percent": under, "over_percent": over}
+    [result] = run({**bench, "dose_checks": {"drawn": check}})["dose_checks"]
+    assert (result["dose"] == "within") == all(-under <= error <= over for error in errors), (check, bench)
+    for end, error in [("lowest", min(errors)), ("highest", max(errors))]:
+        reported = (Fraction(result[f"{end}_percent"]), result[f"{end}_at_s"] * 1000)
+        assert reported == (round(error, 3), errors.index(error) * tick_ms), (check, bench)
+
+
 longest_run()
 many_pumps()
 longest_surge()
+longest_windows()
 many_combinations()
 for seed in range(500):
-    run(extreme_bench(random.Random(seed)))
+    rng = random.Random(seed)
+    bench = extreme_bench(rng)
+    run(bench)
+    check_dose_by_trace(bench, rng)
