@@ -16,7 +16,7 @@ None.
 8. No plunger slips forward against static friction above its running pump's limit without that pump
    alarming.
 9. No bench passes while a dose check's window that counts is out, and no such window is worse than
-   the lowest and highest errors reported.
+   the lowest and highest errors reported, apart from their rounding.
 10. A dose check only watches. Adding one changes no other figure of the run, and no verdict but a
     pass.
 

@@ -1,14 +1,14 @@
 # pumpbench
 
-Simulates syringe pumps that share elastic tubing. It predicts startup delays, delivery errors,
-blockage alarm times, backflow into neighboring pumps and the surge when a blockage clears. Then it
-selects the worst combinations for physical testing.
+Simulates syringe pumps that share elastic tubing. It predicts startup delays, delivery errors, each
+fluid's dose over time, blockage alarm times, backflow into neighboring pumps and the surge when a
+blockage clears. Then it selects the worst combinations for physical testing.
 
 Build it with `stet build`, which writes tmp/main.
 
     tmp/main run examples/two-pumps.json                 # report on one bench
     tmp/main rank examples/sweep.json --top 3            # list the worst combinations
-    tmp/main rank examples/sweep.json --by surge --json  # or by alarm, delivery or startup
+    tmp/main rank examples/sweep.json --by surge --json  # or by alarm, delivery, startup or dose
     tmp/main run examples/sweep.json --combination 5     # look into one of them
     tmp/main trace examples/two-pumps.json --every 600   # pressures and volumes over time, as CSV
 
@@ -48,12 +48,13 @@ illustrative. A field in brackets is optional, with its default if it has one.
 
 | Part | Fields |
 |-|-|
-| The file | `duration_s`, `pumps` by name, `shared_line`, [`blockages` by name], [`vary`], [`tick_s` 0.1], [`drop_ul` 1], [`surge_window_s` 60] |
+| The file | `duration_s`, `pumps` by name, `shared_line`, [`blockages` by name], [`dose_checks` by name], [`vary`], [`tick_s` 0.1], [`drop_ul` 1], [`surge_window_s` 60] |
 | A pump | `rate_ml_h`, `alarm_mmhg` (the force that stops it), `drive`, `syringe`, `line`, [`start_s` 0], [`stop_s`] |
 | A drive | `step_ul`, `compliance_ul_per_mmhg`, [`slack_ul` 0, the play that the first steps take up] |
 | A syringe | `volume_ml`, `compliance_ul_per_mmhg`, `static_friction_mmhg`, `sliding_friction_mmhg` |
 | A line | `volume_ul`, `compliance_ul_per_mmhg`, `resistance_mmhg_per_ml_h`, [`valve_mmhg`, which fits a one-way valve that opens at that pressure] |
 | A blockage | `line` (a pump's name, or `shared`), `at_s`, `alarm_within_s`, [`clear_after_s`], [`clear_after_alarm_s`] |
+| A dose check | `pump`, `window_s`, [`from_s` 0], [`to_s` the run's end], and `under_percent` (0 to 100), `over_percent` (0 to 1,000,000) or both |
 
 `vary` lists factors, each with named choices, as in [examples/sweep.json](examples/sweep.json). A
 choice holds just the fields that it changes, and `null` removes one. Every choice is combined with
@@ -80,11 +81,58 @@ more than `drop_ul` to it, another follows. Otherwise it's over as that window c
 gains no more than a drop in a window is followed no further, and has no warning. A very narrow
 outlet may need a longer window or a smaller drop.
 
-Missed alarms rank first, then late alarms, false alarms and passes. Within each of those, more
-missed blockages come first, and then `--by` decides. By default that's how overdue the alarm was.
+Missed alarms rank first, then late alarms, false alarms, dose errors and passes. Within each of
+those, more missed blockages come first, and then `--by` decides. By default that's how overdue the
+alarm was.
 
 If a run ends before a surge is over, `run` says so, `rank` shows "at least" or "not measured", and
 `--by surge` puts it ahead of the complete ones. Lengthen `duration_s` to see its true size.
+
+## Dose checks
+
+One error for a whole run can hide a burst or a gap. A dose check limits the error in every window of
+`window_s`, which has to be a multiple of `tick_s`. A window begins at every multiple of `tick_s`. It
+counts if it lies wholly within `from_s` to `to_s`, and within the pump's `start_s` to any `stop_s`.
+A check is refused if no window counts, `to_s` is after the run's end, or its pump's rate is zero.
+
+A window's error compares the pump's own fluid that passed the outlet in it with its rate times
+`window_s`, even after an alarm or an empty syringe. It's out if, before rounding, it's below minus
+`under_percent` or above `over_percent`. Exactly at a limit is within it. A window that's out fails a
+bench that would otherwise pass, as a dose error.
+
+Checks with longer and longer windows make a trumpet curve. Add these to examples/two-pumps.json for
+red's second hour, and plot the lowest and highest errors against the window:
+
+    "dose_checks": {
+      "2 min":  { "pump": "red", "window_s": 120,  "from_s": 3600, "to_s": 7200, "under_percent": 8, "over_percent": 8 },
+      "5 min":  { "pump": "red", "window_s": 300,  "from_s": 3600, "to_s": 7200, "under_percent": 5, "over_percent": 5 },
+      "11 min": { "pump": "red", "window_s": 660,  "from_s": 3600, "to_s": 7200, "under_percent": 4, "over_percent": 4 },
+      "19 min": { "pump": "red", "window_s": 1140, "from_s": 3600, "to_s": 7200, "under_percent": 3, "over_percent": 3 },
+      "31 min": { "pump": "red", "window_s": 1860, "from_s": 3600, "to_s": 7200, "under_percent": 2, "over_percent": 2 }
+    }
+
+`run` then also prints:
+
+    check   pump  dose    window s  lowest %    at s  highest %    at s  under limit %  over limit %  settled s
+    2 min   red   within       120      -4.3  5135.9        4.0  6415.3              8             8       3600
+    5 min   red   within       300      -1.5  6809.3        1.3  5344.1              5             5       3600
+    11 min  red   within       660      -0.7  6535.7        0.7  6149.4              4             4       3600
+    19 min  red   within      1140      -0.4  5140.6        0.3  5623.3              3             3       3600
+    31 min  red   within      1860      -0.2  5136.5        0.3  4674.5              2             2       3600
+
+The dose is within, UNDER, OVER or BOTH. Each error has the start of the earliest window with exactly
+that error. A check settled at the start of the first window after the last one that's out, or of its
+first window if none is. If the last is out, it never settled.
+
+**A long tick smooths the dose.** At a `tick_s` of 0.02, the 2 min check peaks at 5.2%, not 4.0%. So
+rerun a check that's near its limit with a smaller tick.
+
+A limit's excess is how many percentage points the lowest or highest error lies beyond it, and is
+negative inside it. If any combination has a check, `rank` counts the dose errors, and each row shows
+its error with the greatest excess. `--by dose` orders by that excess, with unchecked combinations last.
+
+A long window takes about as long to run as a short one. Each check holds up to about 24 bytes for
+every tick of its window.
 
 ## What's proved, and what's only tested
 
@@ -103,6 +151,10 @@ Proved of every run that finishes:
 - A surge is never negative, and never more than what passed the outlet after its measurement began.
   Nothing changes it once its last window has closed. That it begins at the clearing, takes off the
   right shares and ends with the right window is only tested.
+- A check is reported as under, over or both exactly if a window that counts is out that way, by its
+  exact error, and then the bench doesn't pass. The lowest and highest errors are those of windows that
+  count and begin at the reported times, and no such window is beyond them by more than their rounding
+  to a thousandth. Which of several equal windows is reported, and when a check settled, is only tested.
 - A bench's verdict is the worst that applies, and `run` exits with 0 for a pass and 1 for any other.
 
 Proved of every ranking:
@@ -111,7 +163,8 @@ Proved of every ranking:
 - The list has the `--top` worst by the `--by` measure, in order and once each. A missed alarm is ahead
   of every other verdict, and is never left out to make room for one.
 - An entry has the score of the bench with its number. Its alarm, surge, error and arrival delay are
-  the worst that were measured for that bench's blockages and driven pumps.
+  the worst that were measured for that bench's blockages and driven pumps. Its dose error is one
+  with the greatest excess. Which of two equal ones it shows is only tested.
 
 The proofs begin with the benches that a file was read as, and end with the results before they're
 printed. They don't show that a run finishes.
@@ -127,6 +180,8 @@ Only tested:
   (src/logbook.tests). Alarms are also checked by running a bench with and without a blockage. Surges
   are checked by running it for longer, by adding a pump that delivers nothing, and against a known
   stored volume (src/surges.tests).
+- That adding a dose check changes no other figure of the run. Generated benches are run with and
+  without one (src/doses.tests). Each check's whole result also has to equal the plain log's.
 - Reading the file and the options, forming and numbering the combinations, which results break a tie
   in the ranking, and printing.
 
