@@ -66,7 +66,8 @@ None.
 - Combinations are numbered from 1, and the last factor changes fastest. If two factors set the same
   field, the later one wins. One invalid combination stops `rank` before anything is simulated.
 - A `null` in a choice has to name a field, or a pump, blockage or dose check that the bench or some
-  choice has. It does nothing in a combination that lacks it.
+  choice has. It does nothing in a combination that lacks it. But a `null` for a field of a pump,
+  blockage or check that a combination lacks adds an incomplete one, which is refused.
 - `run --json` has no `dose_checks` for a combination without any, even if others have some.
 - `run` and `trace` need `--combination` if there's more than one.
 - A pump can't be named `shared` or `priming`. Unknown fields are refused, and so are numbers outside
