@@ -4,7 +4,8 @@
 None.
 
 ## Rules that must always hold
-1. A motor takes whole steps, and never runs ahead of its set rate.
+1. A motor takes whole steps. It's never ahead of its set volume, nor of where its own rate would have
+   taken it with no `stop_s`.
 2. Once an alarm stops a pump, its motor takes no further step.
 3. No test fluid is lost, made or turned into another. Each is accounted for separately.
 4. Nothing passes a blockage, and nothing goes backward through a one-way valve.
@@ -19,10 +20,11 @@ None.
    the lowest and highest errors reported, apart from their rounding.
 10. A dose check only watches. Adding one changes no other figure of the run, and no verdict but a
     pass.
+11. Giving a pump a keep-open rate changes nothing that happens up to its `stop_s`.
 
 ## Other rules
-- The model has no partial blockages, leaks, gravity, or mixing along a line. A pump keeps one rate,
-  and never backs off after an alarm.
+- The model has no partial blockages, leaks, gravity, or mixing along a line. A pump's rate only
+  changes at `stop_s`, and it never backs off after an alarm.
 - Only the run as scripted is judged, so a bench can pass though it would alarm falsely without its
   blockages. A `vary` choice of `{"blockages": null}` tries that.
 - The whole run's error and the surge affect the ranking, and never the verdict. A bench can pass even
@@ -39,10 +41,13 @@ None.
 - A run starts at rest, at the air's pressure. Nothing is drawn back in at the outlet.
 - A pump senses the force on its plunger, and not the pressure in its line, so friction brings an
   alarm sooner. It only does so while it's running.
-- An alarm stops that pump alone, for the rest of the run. An empty syringe stops it too, but isn't
-  an alarm.
-- A tick ends early where a pump is due to stop or run empty, a blockage begins or clears, or one
-  of a surge's windows closes.
+- An alarm stops that pump alone, for the rest of the run, so it doesn't keep its line open either.
+  An empty syringe stops it too, but isn't an alarm.
+- A tick ends early where a pump is due to stop, change to its keep-open rate or run empty, a blockage
+  begins or clears, or one of a surge's windows closes. A `stop_s` ends no tick if that pump's rate is
+  zero or it's due to run empty sooner, with or without a keep-open rate.
+- A pump that's still going when the run ends exactly at its `stop_s` is "running", not "keep open".
+- A keep-open rate above zero needs a `stop_s` even if the pump's own rate is zero.
 - A blockage raises an alarm only if it's in place, it holds that pump back, and the pump's reading
   would be below its limit in that tick had its way to the outlet stayed open since that place was
   blocked. That's with the same motor steps, and the same blockages on other pumps' lines. Any other
@@ -52,8 +57,8 @@ None.
 - An alarm exactly at `alarm_within_s` is on time.
 - A blockage clears at the earlier of its two times, and stays if it has neither. It has to begin
   before the run ends.
-- A pump's set volume goes on growing after an alarm or an empty syringe, so those count as error.
-  So does fluid that's still in the shared line at the end.
+- A pump's set volume goes on growing after an alarm or an empty syringe, in its keep-open stretch too,
+  so those count as error. So does fluid that's still in the shared line at the end.
 - An arrival delay is negative if backflow washed a pump's fluid out before the pump started.
 - Fluid that enters a line is stirred with at most 1% of its contents. A syringe is well stirred.
 - A flow of under a picoliter in a tick waits until the pressure has risen.
