@@ -52,11 +52,15 @@ pub data Pump {
   rate_ml_h: Rate,
   start_s: Time = 0,
   stop_s: Time?,
+  // From stop_s on, it goes on at this rate, or at its own if that's less.
+  keep_open_ml_h: Rate = 0,
   alarm_mmhg: Pressure,
   drive: Drive,
   syringe: Syringe,
   line: Line,
-} where (stop_s else start_s) >= start_s, "stop_s is before start_s"
+}
+  where (stop_s else start_s) >= start_s, "stop_s is before start_s",
+    keep_open_ml_h == 0 or stop_s is not none, "keep_open_ml_h needs a stop_s"
 
 // It closes the downstream end of a line, until the earlier of its two times to clear, if it has
 // any.

@@ -42,6 +42,22 @@ test "a mistake is refused, with its place" {
   expect refusal("3.6,", `3.6, "start_s": 2, "stop_s": 1,`) == "pumps.red: stop_s is before start_s"
 }
 
+test "a keep-open rate has a rate's range, and needs a stop unless it's zero" {
+  (fields, expected) = each(
+    (`"stop_s": 0, "keep_open_ml_h": 0.001`, "accepted"),
+    (`"stop_s": 9, "keep_open_ml_h": 10000`, "accepted"),
+    (`"keep_open_ml_h": 0`, "accepted"),
+    (`"keep_open_ml_h": 0.001`, "pumps.red: keep_open_ml_h needs a stop_s"),
+    (`"stop_s": 9, "keep_open_ml_h": -1`, "pumps.red.keep_open_ml_h: must be 0 to 10000"),
+    (`"stop_s": 9, "keep_open_ml_h": 10000.001`, "pumps.red.keep_open_ml_h: must be 0 to 10000"),
+    (
+      `"stop_s": 9, "keep_open_ml_h": 0.0005`,
+      "pumps.red.keep_open_ml_h: must have at most 3 digits after the point",
+    ),
+  )
+  expect refusal("3.6,", "{each("3.6", "0")}, {fields},") == expected
+}
+
 test "a pump's name can't be mistaken for something else" {
   name = each(`"shared"`, `"priming"`, `" "`, `"a\nb"`)
   expect refusal(`"red"`, name) == "pumps: {name} can't be a pump's name"

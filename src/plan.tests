@@ -70,6 +70,7 @@ test "a null with a misspelled name is refused" {
 fn full_bench() -> Tree {
   var setup = samples.one_pump()
   setup.pumps["red"].stop_s = 500
+  setup.pumps["red"].keep_open_ml_h = 0.1
   setup.pumps["red"].line.valve_mmhg = 1.0
   setup.pumps["blue"] = samples.pump(1)
   setup.shared_line.valve_mmhg = 2.0
