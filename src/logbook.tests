@@ -6,7 +6,7 @@ import ./bench {
   Bench, Blockage, DoseCheck, Drive, Line, Microliters, Percent, Pump, Seconds, Syringe,
 }
 import ./outcome { BlockageResult, DoseResult, Ending, PumpResult, Surge }
-import ./rig { Rig, Site }
+import ./rig { Rig, Site, halt }
 import ./simulation
 
 type Clamp {
@@ -44,18 +44,22 @@ fn is_used_up(pump: Pump, steps: Int) -> Bool {
 
 fn set_picoliters(pump: Pump, now: Int) -> Int {
   until = min(now, pump.stop_s?.units else now)
-  pump.rate_ml_h.units * 1_000_000 * max(until - pump.start_s.units, 0) / 3_600_000
+  own = pump.rate_ml_h.units * max(until - pump.start_s.units, 0)
+  kept_open = min(pump.rate_ml_h, pump.keep_open_ml_h).units * (now - until)
+  (own + kept_open) * 1_000_000 / 3_600_000
 }
 
 // Whether it's driven in the millisecond before `now`, if it raises no alarm.
 fn is_due(pump: Pump, now: Int) -> Bool {
   pump.rate_ml_h > 0
-    and pump.start_s.units < now <= (pump.stop_s?.units else now)
+    and pump.start_s.units < now
+    and (now <= (pump.stop_s?.units else now) or pump.keep_open_ml_h > 0)
     and not is_used_up(pump, set_picoliters(pump, now - 1) / pump.drive.step_ul.units)
 }
 
-fn stops_at(pump: Pump, now: Int) -> Bool {
-  (now == pump.start_s.units or is_due(pump, now)) and not is_due(pump, now + 1)
+fn ends_a_stretch(pump: Pump, now: Int) -> Bool {
+  (now == pump.start_s.units or is_due(pump, now))
+    and (now == pump.stop_s?.units or not is_due(pump, now + 1))
 }
 
 // What a pump reads in the tick between two pages, if it's running.
@@ -87,7 +91,7 @@ fn Logbook.of(setup: Bench) -> Logbook {
   var rig = Rig.new(setup)
   var book = Logbook { setup, pages: [rig], clamps }
   for now in 1..=setup.duration_s.units {
-    is_regular = now % setup.tick_s.units == 0 or rig.pumps.any(pump => stops_at(pump, now))
+    is_regular = now % setup.tick_s.units == 0 or rig.pumps.any(pump => ends_a_stretch(pump, now))
     is_scripted = book.clamps.any(
       clamp => clamp.is_closed(now) != clamp.is_closed(now - 1) or book.closes_a_window(clamp, now)
     )
@@ -117,18 +121,17 @@ fn Logbook.of(setup: Bench) -> Logbook {
 }
 
 // Works the rig again from the start, but leaves the way from `site` to the outlet open from when
-// that last closed. No pump can alarm, so each is set to stop where it really did.
+// that last closed. No pump can alarm, so each is halted where it really did.
 fn Logbook.reading_if_open(self, pump: Size, site: Site) -> F64 {
   var setup = copy @setup
-  for at, name in @setup.pumps.keys() {
-    setup.pumps[name].alarm_mmhg = 100_000.0
-    if @pages[@pages.size - 1].motors[at].alarm is some(alarm) {
-      setup.pumps[name].stop_s = Seconds.units(alarm.at)
-    }
-  }
+  for _, edit unalarmed in setup.pumps { unalarmed.alarm_mmhg = 100_000.0 }
 
   var rig = Rig.new(setup), before = Rig.new(setup)
   for at, sites in @closed {
+    for other, motor in @pages[at].motors {
+      if motor.alarm is not none { halt(edit rig, other) }
+    }
+
     before = rig
     is_opened = @closed[at..].all(later => later.has(site))
     rig.tick(
@@ -417,6 +420,12 @@ pub fn some_bench(seed: u32) -> Bench {
       alarm_within_s: some_time(edit rng, 10),
       clear_after_s: if rng.below(2) == 0 { max(some_time(edit rng, 12), 0.001) } else { none },
       clear_after_alarm_s: if rng.below(2) == 0 { some_time(edit rng, 3) } else { none },
+    }
+  }
+
+  for _, edit pump in setup.pumps {
+    if pump.stop_s is not none {
+      pump.keep_open_ml_h = bench.MillilitersPerHour(pick(edit rng, [0, 0, 7, 100, 360]))
     }
   }
 

@@ -25,7 +25,8 @@ fn model_flow(line: Line, drop: F64) -> F64 {
 fn model_travel(pump: Pump, seconds: F64) -> F64 {
   (step, slack) = (F64(pump.drive.step_ul), F64(pump.drive.slack_ul))
   until = if pump.stop_s is some(stop) { min(seconds, F64(stop)) } else { seconds }
-  due = F64(pump.rate_ml_h) / 3.6 * (until - F64(pump.start_s))
+  creep = F64(min(pump.rate_ml_h, pump.keep_open_ml_h)) / 3.6 * (seconds - until)
+  due = F64(pump.rate_ml_h) / 3.6 * (until - F64(pump.start_s)) + creep
   possible = slack + F64(pump.syringe.volume_ml) * 1000.0
   max((min(due, possible) / step + 1e-9).floor() * step - slack, 0.0)
 }
@@ -34,8 +35,9 @@ fn model_travel(pump: Pump, seconds: F64) -> F64 {
 fn model_is_running(pump: Pump, seconds: F64) -> Bool {
   pump.rate_ml_h > 0
     and seconds >= F64(pump.start_s)
-    and not (pump.stop_s is some(stop) and seconds >= F64(stop))
-    and model_travel(pump, seconds) < model_travel(Pump { ..pump, stop_s: none }, 1e9)
+    and (pump.keep_open_ml_h > 0 or not (pump.stop_s is some(stop) and seconds >= F64(stop)))
+    and model_travel(pump, seconds)
+      < model_travel(Pump { ..pump, stop_s: none, keep_open_ml_h: 0 }, 1e9)
 }
 
 fn ModelPump.force(self, pump: Pump) -> F64 {
@@ -104,6 +106,7 @@ type PumpChoice {
   slack: Level = 0,
   start: Level = 0,
   stop: Level = 0,
+  keep_open: Level = 0,
   is_small: Bool = false,
 }
 
@@ -122,6 +125,7 @@ fn PumpChoice.pump(self) -> Pump {
     rate_ml_h: bench.MillilitersPerHour([0, 2, 7, 18][@rate]),
     start_s: bench.Seconds([0, 0, 4, 17][@start]),
     stop_s: if @stop < 2 { none } else { bench.Seconds(11 * @stop) },
+    keep_open_ml_h: bench.MillilitersPerHour(if @stop < 2 { 0 } else { [0, 0, 1, 9][@keep_open] }),
     alarm_mmhg: 250.0,
     drive: Drive {
       step_ul: 0.05,
@@ -322,6 +326,17 @@ test "they match with slack, sticking plungers, a late start, a stop and an empt
     PumpChoice { ..plain, rate: 2, sticking: 3, slack: 1, start: 2 },
   ]
   compare(pumps, line, [none, 0, none])
+}
+
+test "they match when pumps keep their lines open, until an alarm or an empty syringe" {
+  line = LineChoice { compliance: 0, resistance: 1, valve: none }
+  kept = PumpChoice { rate: 3, friction: 1, stiffness: 0, line, stop: 2, keep_open: 3 }
+  pumps = [
+    kept,
+    PumpChoice { ..kept, slack: 3, start: 2, is_small: true },
+    PumpChoice { ..kept, rate: 2, sticking: 2, stop: 3, keep_open: 2 },
+  ]
+  compare(pumps, line, [none, none, 1])
 }
 
 test "they match when a surge shakes a plunger loose" {

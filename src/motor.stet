@@ -3,18 +3,23 @@ import ./bench { Pump }
 
 pub type Milliseconds = Int where 0 <= it <= 10_000_000_000
 
-// The picoliters that the set rate comes to by `now`, rounded down.
+// The picoliters that the set rates come to by `now`, added exactly and then rounded down.
 pub spec fn due_volume(pump: Pump, now: Int) -> Int {
-  running_ms = max(min(now, pump.stop_s?.units else now) - pump.start_s.units, 0)
-  pump.rate_ml_h.units * 1_000_000 * running_ms / 3_600_000
+  stop = pump.stop_s?.units else now
+  until_stop = pump.rate_ml_h.units * max(min(now, stop) - pump.start_s.units, 0)
+  since_stop = min(pump.keep_open_ml_h.units, pump.rate_ml_h.units) * max(now - stop, 0)
+  (until_stop + since_stop) * 1_000_000 / 3_600_000
 }
 
-// Whether `steps` is the most whole steps that fit both the set rate until `now` and the syringe.
+// Whether `steps` is the most whole steps that fit both the set volume at `now` and the syringe.
 pub spec fn is_on_pace(pump: Pump, steps: Int, now: Int) -> Bool {
   opaque
   allowed = min(due_volume(pump, now), pump.drive.slack_ul.units + pump.syringe.volume_ml.units)
   steps * pump.drive.step_ul.units <= allowed < (steps + 1) * pump.drive.step_ul.units
 }
+
+// The microliters an hour at which the motor goes on from `stop_s`.
+fn keep_open_rate(pump: Pump) -> Int { min(pump.keep_open_ml_h.units, pump.rate_ml_h.units) }
 
 // The picoliters that the pump was set to deliver by `now`, whether or not an alarm stopped it.
 pub fn set_volume(pump: Pump, now: Milliseconds) -> Int {
@@ -24,7 +29,9 @@ pub fn set_volume(pump: Pump, now: Milliseconds) -> Int {
 
   until = if pump.stop_s is some(stop) { min(now, stop.units) } else { now }
   running = max(until - pump.start_s.units, 0)
-  pump.rate_ml_h.units * running * 5 / 18  // A microliter an hour is 5/18 picoliter a millisecond.
+
+  // A microliter an hour is 5/18 picoliter a millisecond.
+  (pump.rate_ml_h.units * running + keep_open_rate(pump) * (now - until)) * 5 / 18
 }
 
 // The steps that take up the slack and then empty the syringe.
@@ -38,7 +45,7 @@ pub spec fn has_stopped(pump: Pump, now: Int) -> Bool {
   step = pump.drive.step_ul.units
   capacity = pump.drive.slack_ul.units + pump.syringe.volume_ml.units
   pump.rate_ml_h == 0
-    or (pump.stop_s is some(stop) and stop.units <= now)
+    or (pump.keep_open_ml_h == 0 and pump.stop_s is some(stop) and stop.units <= now)
     or due_volume(pump, now) >= capacity / step * step
 }
 
@@ -49,15 +56,21 @@ pub spec fn is_stop_time(pump: Pump, time: Int) -> Bool {
   }
 }
 
-// When the pump stops if it raises no alarm: at its set time, or with the step that empties it.
+// When the pump stands still if it raises no alarm: with the step that empties it, or at `stop_s`
+// if it has no keep-open rate.
 pub fn stop_time(pump: Pump) -> Int {
-  claim if pump.stop_s is some(stop) { result <= stop.units }
+  claim if pump.keep_open_ml_h == 0 and pump.stop_s is some(stop) { result <= stop.units }
   claim is_stop_time(pump, result)
 
   if pump.rate_ml_h == 0 { return pump.start_s.units }
   volume = last_step(pump) * pump.drive.step_ul.units
   emptied = pump.start_s.units + (volume * 18).ceil_div(pump.rate_ml_h.units * 5)
-  min(emptied, pump.stop_s?.units else emptied)
+  stop = pump.stop_s?.units else return emptied
+  if emptied <= stop or pump.keep_open_ml_h == 0 { return min(emptied, stop) }
+
+  // What's left at the stop is kept exact, in 18ths of a picoliter.
+  left = volume * 18 - pump.rate_ml_h.units * (stop - pump.start_s.units) * 5
+  stop + left.ceil_div(keep_open_rate(pump) * 5)
 }
 
 pub data Alarm { at: Milliseconds, steps: Int }
@@ -83,8 +96,8 @@ pub fn Motor.is_running(self, pump: Pump, from: Milliseconds, to: Milliseconds) 
   }
 
   is_past_stop = pump.stop_s is some(stop) and stop.units <= max(from, pump.start_s.units)
-  is_scheduled = pump.rate_ml_h > 0 and pump.start_s.units < to and not is_past_stop
-  is_scheduled and @alarm is none and not @is_empty(pump)
+  rate = if is_past_stop { keep_open_rate(pump) } else { pump.rate_ml_h.units }
+  rate > 0 and pump.start_s.units < to and @alarm is none and not @is_empty(pump)
 }
 
 pub fn Motor.is_empty(self, pump: Pump) -> Bool { @steps >= last_step(pump) }
@@ -94,7 +107,7 @@ pub fn Motor.advance(edit self, pump: Pump, now: Milliseconds) {
   spec step = pump.drive.step_ul.units
   claim @alarm == old @alarm
 
-  // It's never ahead of the set rate. It's less than a step behind, unless something stopped it.
+  // It's never ahead of the set volume. It's less than a step behind, unless something stopped it.
   claim if @alarm is none { @steps * step <= set_volume(pump, now) }
   claim if @alarm is none and not @is_empty(pump) { set_volume(pump, now) < (@steps + 1) * step }
   claim if @alarm is none { @travel(pump) <= pump.syringe.volume_ml.units }

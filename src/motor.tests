@@ -1,3 +1,4 @@
+import ./bench { Rate }
 import ./samples
 
 fn steps_by(pump: Pump, now: Milliseconds) -> Int {
@@ -27,6 +28,24 @@ test "it runs only from its start to its stop" {
     == [false, true, true, false]
   expect not motor.is_running(Pump { ..pump, stop_s: 10 }, 9000, 11_000)
   expect not motor.is_running(Pump { ..pump, rate_ml_h: 0 }, 10_000, 11_000)
+}
+
+test "it goes on from its stop at the lesser of its two rates" {
+  (rate, keep_open_ml_h, steps): (Rate, Rate, [Int; 3]) =
+    each((3.6, 0.36, [200, 210, 300]), (3.6, 36, [200, 300, 1200]), (0, 0.36, [0, 0, 0]))
+  pump = Pump { ..samples.pump(rate), start_s: 10, stop_s: 12, keep_open_ml_h }
+  expect [12_000, 13_000, 22_000].map(now => steps_by(pump, now)) == steps
+  expect Motor.new().is_running(pump, 12_000, 13_000) == (rate > 0)
+}
+
+test "a part of a picoliter or of a step that's left at the stop counts toward the next" {
+  // That's 10/18 of a picoliter until the stop, and then 5/18 a millisecond.
+  slow = Pump { ..samples.pump(0.002), stop_s: 0.001, keep_open_ml_h: 0.001 }
+  expect [1, 2, 3].map(now => set_volume(slow, now)) == [0, 0, 1]
+
+  // Half a step is left, and the other half takes 50 ms.
+  pump = Pump { ..samples.pump(3.6), stop_s: 0.015, keep_open_ml_h: 0.36 }
+  expect [15, 64, 65].map(now => steps_by(pump, now)) == [1, 1, 2]
 }
 
 test "it takes up the slack, and stops when the syringe is empty" {
@@ -64,7 +83,11 @@ fn runs_on(pump: Pump, now: Milliseconds) -> Bool {
 
 test "it runs until its stop time, and no longer" {
   var pump = Pump { ..samples.pump(each(0.007, 3.6, 9999)), start_s: 2 }
-  if each(false, true) { pump.stop_s = 7 }
+  if each(false, true) {
+    pump.stop_s = 7
+    pump.keep_open_ml_h = each(0, 0.001, 0.36, 10_000)
+  }
+
   pump.drive.step_ul = each(0.000001, 0.7)
   pump.drive.slack_ul = each(0, 3)
   pump.syringe.volume_ml = 0.004

@@ -18,7 +18,7 @@ pub type Rig {
   pub readonly plumbing: Plumbing,
   pub readonly readings: List<F64>,  // The force that each would read in the last tick, if running.
 }
-  // Each motor has kept to its own pump's rate until its alarm, or else until now.
+  // Each motor has kept to its own pump's set volume until its alarm, or else until now.
   claim @motors.size == @pumps.size and every at in 0..@pumps.size {
     motor.is_on_pace(@pumps[at], @motors[at].steps, @motors[at].alarm?.at else @now)
   }

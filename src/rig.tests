@@ -4,6 +4,11 @@ fn Rig.run_to(edit self, seconds: Int, blocked: [Site] = []) {
   while @now < seconds * 1000 { @tick(@now + 100, blocked) }
 }
 
+// Stops a pump now, whatever it reads.
+pub fn halt(edit rig: Rig, at: Size) {
+  rig.motors[at].sense(rig.pumps[at], F64.infinity(), rig.now)
+}
+
 fn Rig.delivered_ul(self) -> F64 { F64(@plumbing.outlet.volume) / 1e6 }
 
 fn is_within(value: F64, expected: F64, margin: F64) -> Bool { (value - expected).abs() <= margin }

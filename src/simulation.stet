@@ -1,5 +1,5 @@
 // Runs a bench from start to end, and measures what happens.
-import ./bench { Bench, Blockage, Microliters, Percent, Seconds }
+import ./bench { Bench, Blockage, Microliters, Percent, Pump, Seconds }
 import ./controls { Controls }
 import ./doses { DoseGauge }
 import ./fluids { Fluid }
@@ -65,11 +65,15 @@ pub fn Run.new(setup: Bench) -> Run {
 pub fn Run.is_over(self) -> Bool { @rig.now >= @setup.duration_s.units }
 
 // A pump reads its force at the end of a tick, so a tick ends where a pump stops. Otherwise it
-// could alarm at a pressure that only came afterward.
-fn next_tick(setup: Bench, stop_times: [Int], now: Milliseconds) -> Int {
-  var until = (now / setup.tick_s.units + 1) * setup.tick_s.units
-  for stop in stop_times {
+// could alarm at a pressure that only came afterward. One also ends where a pump goes on to keep
+// its line open, so that the ticks until then are those that it would have had anyway.
+fn next_tick(tick_ms: Int, pumps: [Pump], stop_times: [Int], now: Milliseconds) -> Int {
+  var until = (now / tick_ms + 1) * tick_ms
+  for at, stop in stop_times {
     if stop > now { until = min(until, stop) }
+    if pumps[at].stop_s is some(slows) and now < slows.units < stop {
+      until = min(until, slows.units)
+    }
   }
 
   until
@@ -85,7 +89,8 @@ fn Run.end_of_tick(self) -> Milliseconds {
   claim every stop in @stop_times { not (@rig.now < stop < result) }
   claim result <= (@rig.now / @setup.tick_s.units + 1) * @setup.tick_s.units
 
-  var until = min(next_tick(@setup, @stop_times, @rig.now), @setup.duration_s.units)
+  regular = next_tick(@setup.tick_s.units, @rig.pumps, @stop_times, @rig.now)
+  var until = min(regular, @setup.duration_s.units)
   for episode in @episodes {
     if episode.next_change(@rig.now) is some(change) { until = min(until, change) }
   }
