@@ -168,7 +168,12 @@ fn Logbook.ending(self, at: Size, end: Rig) -> Ending {
   if @false_alarms.has(at) { return :false_alarm }
   if end.motors[at].alarm is not none { return :alarm }
   if is_used_up(end.pumps[at], end.motors[at].steps) { return :empty }
-  if is_due(end.pumps[at], end.now) { :running } else { :idle }
+  is_going = is_due(end.pumps[at], end.now)
+  if is_going and @setup.duration_s > (end.pumps[at].stop_s else @setup.duration_s) {
+    return :keep_open
+  }
+
+  if is_going { :running } else { :idle }
 }
 
 fn Logbook.pump_result(self, at: Size) -> PumpResult {

@@ -5,6 +5,7 @@ import ./script { Detection }
 
 pub table Ending | words: Str {
   running        | "running"
+  keep_open      | "keep open"
   idle           | "idle"
   empty          | "empty"
   alarm          | "alarm"

@@ -182,11 +182,12 @@ fn Run.credit(edit self, alarm: Raised, from: Milliseconds, blocked: [Site]) {
 }
 
 fn Run.ending(self, at: Size) -> Ending {
-  motor = @rig.motors[at]
+  (motor, pump) = (@rig.motors[at], @rig.pumps[at])
   if @false_alarms.has(at) { return :false_alarm }
   if motor.alarm is not none { return :alarm }
-  if motor.is_empty(@rig.pumps[at]) { return :empty }
-  if motor.is_running(@rig.pumps[at], @rig.now - 1, @rig.now) { :running } else { :idle }
+  if motor.is_empty(pump) { return :empty }
+  if not motor.is_running(pump, @rig.now - 1, @rig.now) { return :idle }
+  if pump.stop_s is some(stop) and stop.units < @rig.now { :keep_open } else { :running }
 }
 
 fn percent(part: Int, whole: Int) -> Percent {

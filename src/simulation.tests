@@ -161,6 +161,26 @@ test "a pump that stops partway through a tick can't alarm at the end of it" {
   expect result.pumps[1].alarm_s is none and result.verdict() == :missed_alarm
 }
 
+test "a pump keeps its line open only after its stop, and until its syringe is empty" {
+  (duration_s, ending): (bench.Period, Ending) =
+    each((10, :running), (10.001, :keep_open), (19.999, :keep_open), (20, :empty))
+  var red = Pump { ..samples.pump(3.6), stop_s: 10, keep_open_ml_h: 0.36 }
+  red.syringe.volume_ml = 0.011
+  setup = Bench { ..samples.one_pump(), duration_s, pumps: Map.of_pairs([("red", red)]) }
+  expect simulate(setup).pumps[0].ending == ending
+}
+
+test "a pump that's keeping its line open alarms as a running one does, and then stands still" {
+  var setup = with_blockage(Blockage { ..clamp, line: "red", at_s: 0, alarm_within_s: 500 })
+  setup.pumps["red"] = Pump { ..samples.pump(3.6), stop_s: 100, keep_open_ml_h: 1.8 }
+
+  // It takes 300 uL to reach the limit, of which 200 come at half a microliter a second.
+  result = simulate(setup)
+  red = result.pumps[0]
+  expect (red.ending, red.alarm_s, red.steps, red.set_ul) == (:alarm, 500, 30_000, 350)
+  expect result.verdict() == :passed
+}
+
 test "startup waits for the slack, the friction, the valve and the shared line" {
   var setup = samples.one_pump()
   edit red = setup.pumps["red"]
