@@ -18,6 +18,15 @@ pub spec fn is_on_pace(pump: Pump, steps: Int, now: Int) -> Bool {
   steps * pump.drive.step_ul.units <= allowed < (steps + 1) * pump.drive.step_ul.units
 }
 
+// A motor that was on pace is never ahead of its set volume, or of its own rate with no stop.
+pub proof fn is_never_ahead(pump: Pump, steps: Int, then: Int, now: Int) {
+  require is_on_pace(pump, steps, then) and then <= now
+
+  spec driven = steps * pump.drive.step_ul.units
+  claim driven <= due_volume(pump, now)
+  claim driven * 3_600_000 <= pump.rate_ml_h.units * 1_000_000 * max(now - pump.start_s.units, 0)
+}
+
 // The microliters an hour at which the motor goes on from `stop_s`.
 fn keep_open_rate(pump: Pump) -> Int { min(pump.keep_open_ml_h.units, pump.rate_ml_h.units) }
 
@@ -71,6 +80,21 @@ pub fn stop_time(pump: Pump) -> Int {
   // What's left at the stop is kept exact, in 18ths of a picoliter.
   left = volume * 18 - pump.rate_ml_h.units * (stop - pump.start_s.units) * 5
   stop + left.ceil_div(keep_open_rate(pump) * 5)
+}
+
+// Until its stop, a pump is set to deliver as much, and runs for as long, whatever its keep-open
+// rate.
+pub proof fn keeping_open_changes_nothing_sooner(kept: Pump, plain: Pump, now: Milliseconds) {
+  require identical(plain, Pump { ..kept, keep_open_ml_h: 0 })
+  require kept.stop_s is some(stop) and now <= stop.units
+
+  claim set_volume(kept, now) == set_volume(plain, now)
+  claim every steps: Int {
+    is_on_pace(kept, steps, now) == is_on_pace(plain, steps, now)
+  }
+
+  claim has_stopped(kept, now - 1) == has_stopped(plain, now - 1)
+  claim min(stop_time(kept), now) == min(stop_time(plain), now)
 }
 
 pub data Alarm { at: Milliseconds, steps: Int }

@@ -87,6 +87,12 @@ fn Run.end_of_tick(self) -> Milliseconds {
   claim @rig.now < result <= @setup.duration_s.units
   claim every episode in @episodes { episode.is_steady(@rig.now, result) }
   claim every stop in @stop_times { not (@rig.now < stop < result) }
+  claim every pump in @rig.pumps {
+    if pump.stop_s is some(stop) and not motor.has_stopped(pump, stop.units) {
+      not (@rig.now < stop.units < result)
+    }
+  }
+
   claim result <= (@rig.now / @setup.tick_s.units + 1) * @setup.tick_s.units
 
   regular = next_tick(@setup.tick_s.units, @rig.pumps, @stop_times, @rig.now)
@@ -311,6 +317,14 @@ pub fn simulate(setup: Bench) -> Outcome {
       and motor.is_on_pace(pump, ran.steps, (ran.alarm_s else setup.duration_s).units)
   }
 
+  // No motor is ahead of its set volume, or of its own rate with no stop.
+  claim every at, pump in setup.pumps.values() {
+    spec driven = result.pumps[at].steps * pump.drive.step_ul.units
+    spec since_start = max(setup.duration_s.units - pump.start_s.units, 0)
+    driven <= result.pumps[at].set_ul.units
+      and driven * 3_600_000 <= pump.rate_ml_h.units * 1_000_000 * since_start
+  }
+
   // A pump only alarms while it's running.
   claim every at, pump in setup.pumps.values() {
     if result.pumps[at].alarm_s is some(time) {
@@ -356,5 +370,19 @@ pub fn simulate(setup: Bench) -> Outcome {
 
   var run = Run.new(setup)
   while not run.is_over() { run.step() }
+  prove every at, pump in run.rig.pumps {
+    spec driven = run.rig.motors[at].steps * pump.drive.step_ul.units
+    driven <= motor.due_volume(pump, run.rig.now)
+      and driven * 3_600_000
+        <= pump.rate_ml_h.units * 1_000_000 * max(run.rig.now - pump.start_s.units, 0)
+  } by {
+    motor.is_never_ahead(
+      pump,
+      run.rig.motors[at].steps,
+      run.rig.motors[at].alarm?.at else run.rig.now,
+      run.rig.now,
+    )
+  }
+
   run.outcome()
 }
