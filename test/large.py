@@ -59,6 +59,16 @@ def longest_run():
     assert slow["steps"] == 27_777_777 and emptied["ending"] == "empty"
 
 
+def longest_keep_open():
+    def kept(rate, stop, keep_open):
+        return {**pump(rate, 1000), "alarm_mmhg": 100_000, "stop_s": stop, "keep_open_ml_h": keep_open}
+
+    pumps = {"slow": kept(100, 3600, 0.001), "emptied": kept(10_000, 0.001, 10_000)}
+    slow, emptied = run({"duration_s": 10_000_000, "tick_s": 5, "pumps": pumps, "shared_line": line()})["pumps"]
+    assert (slow["ending"], slow["steps"], slow["set_ul"]) == ("keep_open", 10_277_677, Decimal("102776.777777"))
+    assert (emptied["ending"], emptied["set_ul"]) == ("empty", Decimal("27777777777.777777"))
+
+
 def many_pumps():
     pumps = {f"pump {n}": pump(0.36 if n else 360) for n in range(300)}
     clamp = {"line": "shared", "at_s": 10, "alarm_within_s": 60, "clear_after_s": 30}
@@ -163,7 +173,26 @@ def check_dose_by_trace(bench, rng):
         assert reported == (round(error, 3), errors.index(error) * tick_ms), (check, bench)
 
 
+def check_keep_open(bench, rng):
+    """Gives a pump a stop and a keep-open rate, and works out its set volume and its steps."""
+    stop_s = round(bench["duration_s"] * rng.choice([0, rng.random(), 1]), 3)
+    kept = {**bench["pumps"]["pump 0"], "stop_s": stop_s, "keep_open_ml_h": rng.choice([0.001, 0.7, 10_000])}
+    result = run({**bench, "pumps": {**bench["pumps"], "pump 0": kept}})["pumps"][0]
+
+    def exact(number):
+        return Fraction(str(number))
+
+    def set_pl(seconds):
+        rate, first = exact(kept["rate_ml_h"]), min(seconds, exact(stop_s))
+        return math.floor((rate * first + min(rate, exact(kept["keep_open_ml_h"])) * (seconds - first)) * 10**9 / 3600)
+
+    allowed_pl = min(set_pl(exact(result.get("alarm_s", bench["duration_s"]))), exact(kept["syringe"]["volume_ml"]) * 10**9)
+    assert result["set_ul"] * 10**6 == set_pl(exact(bench["duration_s"])), (kept, bench)
+    assert result["steps"] == allowed_pl // (exact(kept["drive"]["step_ul"]) * 10**6), (kept, bench)
+
+
 longest_run()
+longest_keep_open()
 many_pumps()
 longest_surge()
 longest_windows()
@@ -173,3 +202,4 @@ for seed in range(500):
     bench = extreme_bench(rng)
     run(bench)
     check_dose_by_trace(bench, rng)
+    check_keep_open(bench, rng)
