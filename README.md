@@ -49,7 +49,7 @@ illustrative. A field in brackets is optional, with its default if it has one.
 | Part | Fields |
 |-|-|
 | The file | `duration_s`, `pumps` by name, `shared_line`, [`blockages` by name], [`dose_checks` by name], [`vary`], [`tick_s` 0.1], [`drop_ul` 1], [`surge_window_s` 60] |
-| A pump | `rate_ml_h`, `alarm_mmhg` (the force that stops it), `drive`, `syringe`, `line`, [`start_s` 0], [`stop_s`] |
+| A pump | `rate_ml_h`, `alarm_mmhg` (the force that stops it), `drive`, `syringe`, `line`, [`start_s` 0], [`stop_s`], [`keep_open_ml_h` 0] |
 | A drive | `step_ul`, `compliance_ul_per_mmhg`, [`slack_ul` 0, the play that the first steps take up] |
 | A syringe | `volume_ml`, `compliance_ul_per_mmhg`, `static_friction_mmhg`, `sliding_friction_mmhg` |
 | A line | `volume_ul`, `compliance_ul_per_mmhg`, `resistance_mmhg_per_ml_h`, [`valve_mmhg`, which fits a one-way valve that opens at that pressure] |
@@ -87,6 +87,25 @@ alarm was.
 
 If a run ends before a surge is over, `run` says so, `rank` shows "at least" or "not measured", and
 `--by surge` puts it ahead of the complete ones. Lengthen `duration_s` to see its true size.
+
+## Keeping the line open
+
+A pump with `keep_open_ml_h` creeps on after its `stop_s`, and goes on washing fluid out of the shared
+line. Until the run ends or its syringe is empty, its motor runs at the lesser of that rate and
+`rate_ml_h`, so a pump whose rate is zero stays still. In all else it's a running pump: it reads its
+force, and an alarm stops it. A keep-open rate above 0 is refused if the pump has no `stop_s`.
+
+The set volume is the pump's rate from `start_s` to `stop_s`, plus that lesser rate from then on, added
+exactly and then rounded down to a picoliter. The whole run's error is against that total. The steps
+follow it too, so a part of a step that's left at `stop_s` counts toward the next. Dose checks only
+count windows that end by `stop_s`.
+
+Take the blockage out of examples/two-pumps.json, and give red `"stop_s": 7200, "keep_open_ml_h": 0.1`.
+Red is then still going when the run ends, which JSON calls `keep_open`:
+
+    pump  at end     alarm s  steps  set uL  pumped uL  delivered uL  error %
+    red   keep open        -   4400  2200.0     2132.3        2033.4     -7.6
+    blue  running          -   1600   800.0      732.9         531.8    -33.5
 
 ## Dose checks
 
@@ -137,8 +156,12 @@ every tick of its window.
 ## What's proved, and what's only tested
 
 Proved of every run that finishes:
-- A motor takes exactly the whole steps that its rate and its syringe allow until its alarm, and none
-  after it. A pump only alarms after its start, and no later than it stops or runs empty.
+- A motor takes exactly the whole steps that its set volume and its syringe allow until its alarm, and
+  none after it. It's never ahead of its set volume, or of its own rate with no `stop_s`.
+- A pump only alarms after its start, and no later than it runs empty, or than its `stop_s` if it has no
+  keep-open rate.
+- Up to `stop_s`, a keep-open rate changes neither a pump's set volume, nor the steps that are due, nor
+  whether it's due to be running. A tick ends at `stop_s` if the pump is due to go on from there.
 - If a running pump's plunger slips forward in a tick, and its static friction is above the pump's
   limit, the pump alarms at the end of that tick.
 - For each fluid, what's in the pumps, in the shared line and past the outlet adds up to what the
@@ -182,6 +205,9 @@ Only tested:
   stored volume (src/surges.tests).
 - That adding a dose check changes no other figure of the run. Generated benches are run with and
   without one (src/doses.tests). Each check's whole result also has to equal the plain log's.
+- That a keep-open rate changes nothing else up to its `stop_s`. Generated benches are run tick by tick
+  with and without one (src/keep_open.tests). What a pump shows under "at end" has to equal the plain
+  log's.
 - Reading the file and the options, forming and numbering the combinations, which results break a tie
   in the ranking, and printing.
 
