@@ -160,37 +160,42 @@ Proved of every run that finishes:
   none after it. It's never ahead of its set volume, or of its own rate with no `stop_s`.
 - A pump only alarms after its start, and no later than it runs empty, or than its `stop_s` if it has no
   keep-open rate.
-- Up to `stop_s`, a keep-open rate changes neither a pump's set volume, nor the steps that are due, nor
-  whether it's due to be running. A tick ends at `stop_s` if the pump is due to go on from there.
+- Up to `stop_s`, a pump is set to deliver the same volume, in the same steps and for as long, with or
+  without a keep-open rate. If it's set to go on from `stop_s`, a tick ends there.
 - If a running pump's plunger slips forward in a tick, and its static friction is above the pump's
   limit, the pump alarms at the end of that tick.
 - For each fluid, what's in the pumps, in the shared line and past the outlet adds up to what the
   bench loads, to the picoliter, after every tick and in the results.
 - No fluid passes a blockage in any tick in which the bench has it in place, and none comes back
   through a pump's valve or in at the outlet.
-- Every blockage has a result. It's "missed" unless a pump that feeds its line alarmed after it began
-  and within any `clear_after_s`, and it's "late" exactly when that delay is over `alarm_within_s`.
-  Whether the blockage caused that alarm is only tested.
-- A surge is never negative, and never more than what passed the outlet after its measurement began.
-  Nothing changes it once its last window has closed. That it begins at the clearing, takes off the
-  right shares and ends with the right window is only tested.
-- A check is reported as under, over or both exactly if a window that counts is out that way, by its
-  exact error, and then the bench doesn't pass. The lowest and highest errors are those of windows that
-  count and begin at the reported times, and no such window is beyond them by more than their rounding
-  to a thousandth. Which of several equal windows is reported, and when a check settled, is only tested.
-- A bench's verdict is the worst that applies, and `run` exits with 0 for a pass and 1 for any other.
+- Every blockage is reported as missed, late or on time. If it isn't missed, a pump that feeds its line
+  really alarmed at the reported delay, which is within any `clear_after_s`. It's late exactly when that
+  delay is over `alarm_within_s`. That it gets the first alarm that it caused, and no other, is only
+  tested.
+- A surge is never negative, and never more than all that passed the outlet from the start of its
+  measurement to the run's end. Nothing changes it once its last window has closed. That it's the right
+  size, and has a warning if it was cut short, is only tested.
+- A dose check is under, over or both exactly when a window that counts is out that way, before
+  rounding. Its lowest and highest errors, to a thousandth, are the true ones among those windows, and
+  each is that of the window at the reported time. Which of several equal windows is reported, and when
+  a check settled, is only tested.
+- A bench's verdict is the worst of its reported missed, late and false alarms and dose errors, and it
+  only passes if it has none. `run` exits with 0 for a pass, or else with 1.
 
 Proved of every ranking:
-- It's refused exactly when a combination is invalid. Otherwise each is counted under its verdict,
-  and `rank` exits with 0 if all passed, or else with 1.
-- The list has the `--top` worst by the `--by` measure, in order and once each. A missed alarm is ahead
-  of every other verdict, and is never left out to make room for one.
-- An entry has the score of the bench with its number. Its alarm, surge, error and arrival delay are
-  the worst that were measured for that bench's blockages and driven pumps. Its dose error is one
-  with the greatest excess. Which of two equal ones it shows is only tested.
+- It's refused if any combination is invalid. Otherwise each is counted under its verdict, and `rank`
+  exits with 0 if all passed, or else with 1.
+- The list has the `--top` worst combinations, in order and once each. The verdict comes first, then the
+  number of missed blockages, and only then the `--by` measure. So a missed alarm is never left out to
+  make room for another verdict, but the largest surge may be, even with `--by surge`. Where a
+  combination goes if it has no result for that measure is only tested.
+- A row has the results of the combination with its number: its most overdue alarm, its largest surge
+  and its dose error with the greatest excess. Its error and arrival delay are the worst among the pumps
+  that were set to deliver anything. Which of two equal results it shows is only tested.
 
-The proofs begin with the benches that a file was read as, and end with the results before they're
-printed. They don't show that a run finishes.
+These rules take the simulated flows and forces as given. So a dose is proved to be judged rightly, but
+not to be what a real bench would deliver. The proofs don't cover reading the file or printing the
+results, and don't show that a run finishes.
 
 Only tested:
 - The pressures, flows and friction, which fluid arrives when, what a pump reads, and that it alarms
