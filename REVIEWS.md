@@ -78,3 +78,56 @@ examples/two-pumps.json.
    a limit of 1 s, is on time with a delay of 0.6 s.
 6. **A bench that delivers nothing passes.** With no blockage and both rates at 0.001, both errors are
    -100%, and `run` exits with 0.
+
+## 2027-01-09, at 45afff0
+
+No new bug was found. The code is as it was at cfd0fee, so the bug above is still open. This review
+looked at what that one didn't: the physics, which blockage an alarm counts for, and what `vary` builds.
+
+### What was tried
+- 5,000 drawn benches of 1 to 4 pumps, with friction, valves, late starts, stops and blockages, against
+  a separate model written for the review (explicit steps of 2 ms or less, and 50 times less stirring).
+  Alarm times, delays, volumes, backflow, peak pressures and surges were compared, to 10% plus 10 s, uL
+  or mmHg. 132 benches differed at the default tick, and 27 still did at 0.002 s. Those 27 are close
+  calls, or false alarms, which that model doesn't tell from true ones.
+- 3,000 drawn benches, each also run 1,234.5 s later, with its blockages reversed or doubled, and with
+  an idle pump added behind a valve. No result changed that shouldn't have. Where there was one
+  blockage, the first alarm after it was also checked against a run without it.
+- 1,068 combinations of up to 70 pumps and 70 blockages with odd names, against the same benches merged
+  by another program. Every result was identical. `rank` prints the same on one core as on four.
+- Files with a byte order mark and CRLF, in UTF-16 or Latin-1, and through a link or a pipe. Each was
+  read or refused plainly. Three days of 8 pumps and 9 blockages took 1.5 s.
+
+### Known gaps, for the owner to decide
+These go on from the six above. Each starts from examples/two-pumps.json.
+
+7. **A later factor can undo an earlier one, and the rows keep its labels.** Vary red's rate over 0.2
+   and 5, and `rank` finds a missed alarm at 0.2. Add a later factor whose choice is a whole copy of
+   red, as one might write for a pump model. Both rows then run at 1 mL/h and pass, still labeled with
+   their own rates, and `rank` exits with 0. NOTES.md says that the later factor wins, but README.md
+   doesn't. Should a choice that's wholly overridden be refused?
+8. **The default tick can hide a false alarm, and nothing shows that it was close.** Remove blue and the
+   clamp. Give red `alarm_mmhg` 85, `step_ul` 2, and compliances of 0.02 (drive), 0.03 (syringe) and
+   0.02 (line). It passes at ticks of 0.1 and 0.01. At 0.001 it alarms falsely at 158.4 s, as it does
+   in the separate model. At the default tick, `trace` shows no force above 76.4, and `run` shows no
+   force at all. Should `run` report each pump's highest reading, so that a user knows to rerun it?
+9. **The stirring in a line moves a dose by a few points, even at a small tick.** Remove the clamp, set
+   `tick_s` to 0.002, and check blue with `window_s` 120, `from_s` 10800 and `over_percent` 16. It passes
+   at 14.6%. The separate model gives 14.4% if it stirs 1% of a line as NOTES.md says, and 17.0% with
+   50 or 250 times less. It goes the other way too: with a shared line of 2,000 uL, red's lowest is -4.9%,
+   against -3.0%. README.md only says that fluid moves as a plug. Should it give this margin?
+10. **Backflow can hide the slowest startup from `--by startup`.** Give blue `start_s` 12000 and a line of
+    100 uL, and run for 21,600 s. The surge washes some of blue's fluid out before it starts, so its arrival
+    delay is -1426.5 s, and the row shows red's 1335.7 s. It ranks as milder than the same bench with no
+    clamp (2141.4 s), though its worst error is -57.6% against -22.3%. Should only fluid that arrives
+    after a pump's start count?
+
+### Two places where the words and the program differ
+Neither is counted as a bug, since the program's answer is the more useful one.
+- **A flow delay counts the net volume**, which README.md doesn't say. Remove the clamp, give the shared
+  line `valve_mmhg` 80, and start blue at 3600 s. Its flow delay is 3258.6 s, which includes returning
+  88 uL of backflow. By README.md's words it would be 7.3 s, when a drop has first left its line.
+- **An alarm just after a pump's own line clears.** Remove blue. Block red at 3600 s with `clear_after_s`
+  1668.5, and the shared line at 3601 s. Red's alarm at 5268.6 s is called false, and both are missed.
+  By NOTES.md it counts for the shared line, since it wouldn't have sounded had red's whole way stayed
+  open. But it sounds at the same time without that blockage, and the verdict is the same either way.
