@@ -21,6 +21,8 @@ None.
 10. A dose check only watches. Adding one changes no other figure of the run, and no verdict but a
     pass.
 11. Giving a pump a keep-open rate changes nothing that happens up to its `stop_s`.
+12. What leaves a syringe has that syringe's mix, however slow the pump and however the pumps are
+    ordered, apart from rounding that doesn't build up from tick to tick.
 
 ## Other rules
 - The model has no partial blockages, leaks, gravity, or mixing along a line. A pump's rate only
@@ -61,6 +63,8 @@ None.
   so those count as error. So does fluid that's still in the shared line at the end.
 - An arrival delay is negative if backflow washed a pump's fluid out before the pump started.
 - Fluid that enters a line is stirred with at most 1% of its contents. A syringe is well stirred.
+- Each fluid moves in whole picoliters. What rounding holds back at either end of a line is made up
+  there in later ticks, so the pumps' order can still move a figure by some picoliters.
 - A flow of under a picoliter in a tick waits until the pressure has risen.
 - A combination's row has its most overdue alarm, largest surge, largest error and longest arrival
   delay. Ties in the ranking go to the alarm, the surge, the error and then the lower number.

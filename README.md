@@ -166,6 +166,8 @@ Proved of every run that finishes:
   limit, the pump alarms at the end of that tick.
 - For each fluid, what's in the pumps, in the shared line and past the outlet adds up to what the
   bench loads, to the picoliter, after every tick and in the results.
+- Each time that fluid is drawn from a syringe, every fluid in it gives its exact share, rounded up or
+  down to a picoliter. That this rounding doesn't build up is only tested.
 - No fluid passes a blockage in any tick in which the bench has it in place, and none comes back
   through a pump's valve or in at the outlet.
 - Every blockage is reported as missed, late or on time. If it isn't missed, a pump that feeds its line
@@ -203,6 +205,9 @@ Only tested:
   plain model on generated benches (src/model.tests). That model takes the ticks of alarms and of a
   sticking plunger's jumps from the program, and checks each against its own forces. Nothing has been
   compared with a physical bench.
+- That a slow flow keeps its mix, whatever the pumps' order. Generated flows of a few picoliters a tick
+  are followed out of a syringe, through the junction and to the outlet (src/plumbing.tests), and two
+  slow benches are run in both orders (test/slow_pumps.py).
 - Which alarms count for a blockage and which are false, and measuring the delays, errors, backflow
   and surge. On generated benches, each has to equal what a plain log of the run gives
   (src/logbook.tests). Alarms are also checked by running a bench with and without a blockage. Surges

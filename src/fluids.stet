@@ -46,8 +46,44 @@ fn Mix.add(edit self, fluid: Fluid, volume: Picoliters) {
   @volume += volume
 }
 
+fn Mix.give(edit self, edit target: Mix, fluid: Fluid, volume: Picoliters) {
+  @amounts[fluid] -= volume
+  @volume -= volume
+  target.add(fluid, volume)
+}
+
+// Divides `volume * held` by `whole`, and returns the quotient and the remainder.
+fn share_of(volume: Picoliters, held: Picoliters, whole: Picoliters) -> (Int, Int) {
+  require 0 < held <= whole and volume <= whole
+
+  claim result.0 * whole + result.1 == volume * held and 0 <= result.1 < whole
+
+  // Most pours are of one fluid or of everything, and dividing is slow.
+  if held == whole { return (volume, 0) }
+  if volume == whole { return (held, 0) }
+  product = i128(volume) * held
+  (Int(product / whole), Int(product % whole))
+}
+
+// A way that fluid is poured, tick after tick. It remembers how many picoliters rounding has left
+// each fluid short, so that later pours make that up. Two ways can't share one, or what one is owed
+// could go to the other every time.
+pub type Spout { owed: List<F64> = [] }
+
+pub fn Spout.new() -> Spout { Spout {} }
+
+fn Spout.owe(edit self, fluid: Fluid, picoliters: F64) {
+  if fluid >= @owed.size { @owed.grow_to(fluid + 1, 0.0) }
+  @owed[fluid] += picoliters
+}
+
+// How much less than its exact share of `volume` a fluid gave, times the whole.
+spec fn shortfall(held: Int, left: Int, volume: Int, whole: Int) -> Int {
+  volume * held - (held - left) * whole
+}
+
 // Moves `volume` into `target`, taking each fluid in proportion to its share.
-pub fn Mix.pour(edit self, edit target: Mix, volume: Picoliters) {
+pub fn Mix.pour(edit self, edit target: Mix, volume: Picoliters, edit spout: Spout) {
   require volume <= @volume
 
   claim @volume == old @volume - volume and target.volume == old target.volume + volume
@@ -57,20 +93,47 @@ pub fn Mix.pour(edit self, edit target: Mix, volume: Picoliters) {
 
   claim every fluid: Fluid { @amount(fluid) <= (old self).amount(fluid) }
 
-  // Each share comes out of what's still wanted, so the rounded shares add up to `volume`.
-  var wanted: Int = volume, unvisited: Int = @volume
+  // Each fluid gives its exact share, rounded up or down.
+  claim every fluid: Fluid {
+    shortfall((old self).amount(fluid), @amount(fluid), volume, old @volume).abs()
+      < max(old @volume, 1)
+  }
+
+  // Each share is rounded down, and the remainders are pooled. Of this fluid and the one that's
+  // waiting, the one that's owed more gets the pool's next picoliter.
+  whole = @volume
+  var pool = 0, waiting: Fluid = 0
   for fluid in 0..@amounts.size {
-    invariant unvisited == @amounts[fluid..].sum() and 0 <= wanted <= unvisited
-    invariant @volume == old @volume - volume + wanted and @volume == @amounts.sum()
-    invariant target.volume == old target.volume + volume - wanted
+    invariant @amounts.size == old @amounts.size and @volume == @amounts.sum()
+    invariant every later in fluid..@amounts.size { @amounts[later] == (old @amounts)[later] }
+    invariant pool == 0 or (0 < pool < whole and waiting < fluid)
+    invariant (whole - @volume) * whole + pool == volume * (old @amounts)[..fluid].sum()
+    invariant target.volume == old target.volume + whole - @volume
+    invariant every done in 0..fluid {
+      shortfall((old @amounts)[done], @amounts[done], volume, whole).abs() < max(whole, 1)
+    }
+
+    invariant if pool > 0 {
+      shortfall((old @amounts)[waiting], @amounts[waiting], volume, whole) > 0
+    }
 
     held = @amounts[fluid]
     if held == 0 { continue }
-    share = wanted.mul_div(held, unvisited, :floor) else panic("a share is at most the whole")
-    @amounts[fluid] -= share
-    @volume -= share
-    target.add(fluid, share)
-    wanted -= share
-    unvisited -= held
+    (share, remainder) = share_of(volume, held, whole)
+    @give(edit target, fluid, share)
+    if remainder == 0 { continue }
+
+    spout.owe(fluid, F64(remainder) / F64(whole))
+    is_outranked = pool > 0 and spout.owed[waiting] >= spout.owed[fluid]
+    (first, second) = if is_outranked { (waiting, fluid) } else { (fluid, waiting) }
+    pool += remainder
+    if pool < whole {
+      waiting = first
+    } else {
+      @give(edit target, first, 1)
+      spout.owe(first, -1.0)
+      pool -= whole
+      waiting = second
+    }
   }
 }

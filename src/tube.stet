@@ -1,5 +1,5 @@
 // The contents of a length of tubing. Fluid moves along it as a plug, in either direction.
-import ./fluids { Fluid, Mix, Picoliters }
+import ./fluids { Fluid, Mix, Picoliters, Spout }
 
 // Fluid that enters is stirred with at most this fraction of the tube's contents.
 const parcels_per_tube = 100
@@ -7,7 +7,12 @@ const parcels_per_tube = 100
 pub type End = upstream | downstream
 
 // The parcels are in order from the upstream end.
-pub type Tube { parcels: List<Mix>, pub readonly volume: Picoliters }
+pub type Tube {
+  parcels: List<Mix>,
+  pub readonly volume: Picoliters,
+  ways_in: [Spout; 2] = [Spout.new(), Spout.new()],  // One for each end.
+  ways_out: [Spout; 2] = [Spout.new(), Spout.new()],
+}
   claim @volume == @parcels.sum(parcel => parcel.volume)
 
 pub fn Tube.filled(fluid: Fluid, volume: Picoliters) -> Tube {
@@ -54,7 +59,7 @@ pub fn Tube.fill(edit self, end: End, edit source: Mix, volume: Picoliters) {
   }
 
   at = @position_of(end)
-  source.pour(edit @parcels[at], volume)
+  source.pour(edit @parcels[at], volume, edit @ways_in[Int(end)])
   @volume += volume
 }
 
@@ -76,7 +81,7 @@ pub fn Tube.drain(edit self, end: End, edit target: Mix, volume: Picoliters) {
   while wanted > 0 {
     at = @position_of(end)
     part = min(wanted, @parcels[at].volume)
-    @parcels[at].pour(edit target, part)
+    @parcels[at].pour(edit target, part, edit @ways_out[Int(end)])
     if @parcels[at].volume == 0 { _ = @parcels.remove(at) }
     @volume -= part
     wanted -= part
