@@ -761,7 +761,7 @@ fn steady_varied(factors: [Str]) -> Text {
   }
 
   setup = Bench { ..samples.released_at_alarm(1.0), duration_s: 600, tick_s: 1, blockages: Map() }
-  "\{\"vary\": \{{factors.join(", ")}}, {json.encode(with_checks(setup, [("steady", steady)]))[1..]}"
+  with_factors(with_checks(setup, [("steady", steady)]), factors)
 }
 
 fn step_factor(sizes_ul: [Int]) -> Text {
@@ -1109,5 +1109,85 @@ test "a keep-open rate with no stop is refused, by its pump's name" with scenari
   command = each("run -", "rank -", "trace -")
   with_tool(() => {
     expect run_command(command, input: input) == CommandResult { exit_code: 2, stderr }
+  })
+}
+
+// Red notices the clamp in 105 s, and would miss it at a tenth of its rate.
+fn lightly_clamped() -> Bench {
+  var setup = kept_open(400, 400)
+  edit red = setup.pumps["red"]
+  red = Pump { ..red, keep_open_ml_h: 0, stop_s: none, alarm_mmhg: 50.0 }
+  red.drive.step_ul = 1
+  setup.blockages["clamp"] = Blockage {
+    line: "shared",
+    at_s: 100,
+    alarm_within_s: 150,
+    clear_after_alarm_s: 10,
+  }
+
+  setup
+}
+
+fn with_factors(setup: Bench, factors: [Str]) -> Text {
+  "\{\"vary\": \{{factors.join(", ")}}, {json.encode(setup)[1..]}"
+}
+
+// Its one choice is a whole copy of the bench's pumps.
+fn model_factor(setup: Bench) -> Text {
+  tree = json.parse(json.encode(setup)).tree()
+  pumps = tree.get("pumps") else panic("a bench has pumps")
+  "\"model\": \{\"A\": \{\"pumps\": {pumps.json()}}}"
+}
+
+const rate_factor = `"rate": {"0.36 mL/h": {"pumps": {"red": {"rate_ml_h": 0.36}}}, `
+  + `"7.2 mL/h": {"pumps": {"red": {"rate_ml_h": 7.2}}}}`
+
+test "a rate that a later copy of its pump overrides is refused" with scenarios {
+  input = with_factors(lightly_clamped(), [rate_factor, model_factor(lightly_clamped())])
+  stderr = "pumpbench: combination 1 (rate: 0.36 mL/h, model: A): "
+    + "vary.rate.0.36 mL/h: is overridden by later choices\n"
+  command = each("rank -", "run - -c 1", "trace - -c 1")
+  with_tool(() => {
+    expect run_command(command, input: input) == CommandResult { exit_code: 2, stderr }
+  })
+}
+
+test "so is the removal of a pump that comes back, but the other combination runs" with scenarios {
+  var setup = lightly_clamped()
+  setup.pumps["blue"] = Pump { ..setup.pumps["red"], alarm_mmhg: 500.0 }
+  neighbor = `"neighbor": {"alone": {"pumps": {"blue": null}}, "with blue": {}}`
+  input = with_factors(setup, [neighbor, model_factor(setup)])
+  stderr = "pumpbench: combination 1 (neighbor: alone, model: A): "
+    + "vary.neighbor.alone: is overridden by later choices\n"
+  command = each("run", "trace")
+  with_tool(() => {
+    expect run_command("{command} - --combination 1", input: input)
+      == CommandResult { exit_code: 2, stderr }
+    expect run_command("{command} - --combination 2", input: input).exit_code == 0
+  })
+}
+
+test "a later factor may replace part of a choice, or remove all that it set" with scenarios {
+  expected = """
+    Of 4 combinations, 1 missed an alarm, 0 alarmed late, 0 alarmed falsely, 0 had a dose error and 3 passed.
+
+    number  verdict             model  rate       clamp on  clamped  alarm delay s  surge uL  error %  arrival delay s  dose error %
+    1       FAIL: missed alarm  A      0.36 mL/h  red       yes              never         -   -100.0            never        -100.0
+    3       pass                A      7.2 mL/h   red       yes                 50     100.0    -63.8                6        -100.0
+    2       pass                A      0.36 mL/h  red       no                   -         -    -25.0              120           0.0
+    4       pass                A      7.2 mL/h   red       no                   -         -     -1.3                6           0.0
+
+    """
+  late = DoseCheck { pump: "red", window_s: 100, from_s: 300, to_s: 400, over_percent: 10 }
+  var setup = with_checks(lightly_clamped(), [("late", late)])
+  setup.pumps["red"].stop_s = 400
+  input = with_factors(setup, [
+    model_factor(lightly_clamped()),
+    rate_factor,
+    `"clamp on": {"red": {"blockages": {"clamp": {"line": "red"}}}}`,
+    `"clamped": {"yes": {}, "no": {"blockages": null}}`,
+  ])
+  with_tool(() => {
+    expect run_command("rank -", input: input) == CommandResult { exit_code: 1, stdout: expected }
   })
 }
