@@ -155,3 +155,100 @@ test "a count of combinations that overflows is refused" {
   factors = List.filled_by(63, at => "\"{at}\": \{\"a\": \{}, \"b\": \{}}")
   expect refusal("\{{factors.join(", ")}}") == "vary: there are too many combinations to number"
 }
+
+// There are few of these, and they nest, so that drawn choices often meet.
+const spots: List<Text> = [
+  "drop_ul",
+  "shared_line",
+  "shared_line.valve_mmhg",
+  "pumps",
+  "pumps.blue",
+  "pumps.red.line",
+  "pumps.red.line.valve_mmhg",
+  "pumps.blue.rate_ml_h",
+  "blockages",
+  "blockages.clamp",
+  "blockages.clamp.clear_after_s",
+  "dose_checks",
+  "dose_checks.steady.to_s",
+]
+
+type Action = give | remove | give_nothing
+type Change { spot: Int where 0 <= it <= 12, action: Action }
+
+// It gives the same values as `source` has, be that a number or a whole part.
+fn patch_of(changes: [Change?], source: Tree) -> Tree {
+  var patch = json.from_members([])
+  for change in changes.filter_map(change => change) {
+    path = spots[change.spot].split('.').list()
+    var value = copy source
+    for name in path {
+      value = value.get(name) else panic("the bench has every field")
+    }
+
+    _ = patch.put_at(path, match change.action {
+      :give => value
+      :remove => :null
+      :give_nothing => json.from_members([])
+    })
+  }
+
+  patch
+}
+
+// The place of each value and each null.
+fn leaves(tree: Tree) -> List<(Place, Tree)> {
+  all_members(tree)
+    .filter(((_, _, value)) => value is not :object(_))
+    .map(((outer, name, value)) => (copy outer + [name], copy value))
+}
+
+// Marks each value with the number of its choice, and sees whether anything of the first choice is
+// left once the later ones have given theirs.
+fn leaves_a_trace(patches: [Tree]) -> Bool {
+  var marked = json.from_members([])
+  for at, patch in patches {
+    for (place, value) in leaves(patch) {
+      if value is not :null {
+        _ = marked.put_at(place.map(name => name[..]), :text("{at}"))
+      }
+    }
+  }
+
+  leaves(patches[0]).any(((place, value)) => {
+    if value is not :null { return leaves(marked).has((place, :text("0"))) }
+    place is ["pumps" | "blockages" | "dose_checks"]
+      or not all_members(marked).any(((outer, name, _)) => outer + [name] == place)
+  })
+}
+
+test "a combination runs unless it's invalid, or nothing is left of one of its choices" (
+  changes: [[Change?; 2]; 4],
+) {
+  base = full_bench()
+  patches = changes.map(some_changes => patch_of(some_changes, base))
+  factors = List.filled_by(4, at => "\"f{at}\": \{\"off\": \{}, \"on\": {patches[at].json()}}")
+  plan = read("\{\"vary\": \{{factors.join(", ")}}, {base.json()[1..]}")
+  for number in 1..=plan.count {
+    are_on = [0, 1, 2, 3].filter(at => plan.choices(number)["f{at}"] == "on")
+    lost = are_on.first_where(at => {
+      from_here = are_on.filter(other => other >= at).map(other => patches[other])
+      not leaves(patches[at]).is_empty() and not leaves_a_trace(from_here)
+    })
+
+    if lost is some(at) {
+      message = "{plan.describe(number)}: vary.f{at}.on: is overridden by later choices"
+      expect plan.bench(number) fails Invalid(refused) and refused.message == message
+      continue
+    }
+
+    var tree = copy base
+    for at in are_on { tree = merged(tree, patches[at]) }
+    expected = bench.read(tree) catch e {
+      expect plan.bench(number) fails Invalid(refused) and refused.message.ends_with(e.message)
+      continue
+    }
+
+    expect plan.bench(number) == expected
+  }
+}
