@@ -23,6 +23,7 @@ None.
 11. Giving a pump a keep-open rate changes nothing that happens up to its `stop_s`.
 12. What leaves a syringe has that syringe's mix, however slow the pump and however the pumps are
     ordered, apart from rounding that doesn't build up from tick to tick.
+13. No combination with an overridden choice is ever simulated.
 
 ## Other rules
 - The model has no partial blockages, leaks, gravity, or mixing along a line. A pump's rate only
@@ -72,8 +73,11 @@ None.
   though a longer run may add a larger one. The missed alarm is warning enough.
 - Of two limits with the same excess, a row shows the error of the earlier check, and under before
   over.
-- Combinations are numbered from 1, and the last factor changes fastest. If two factors set the same
-  field, the later one wins. One invalid combination stops `rank` before anything is simulated.
+- Combinations are numbered from 1, and the last factor changes fastest. One invalid combination
+  stops `rank` before anything is simulated.
+- An overridden choice is reported ahead of its combination's other mistakes, and only the first is
+  named. A choice is overridden even if what it removes wasn't there, or a still later `null` removes
+  what was given again.
 - A `null` in a choice has to name a field, or a pump, blockage or dose check that the bench or some
   choice has. It does nothing in a combination that lacks it. But a `null` for a field of a pump,
   blockage or check that a combination lacks adds an incomplete one, which is refused.

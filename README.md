@@ -60,6 +60,16 @@ illustrative. A field in brackets is optional, with its default if it has one.
 choice holds just the fields that it changes, and `null` removes one. Every choice is combined with
 those of every other factor.
 
+A choice is overridden in a combination if it sets or removes at least one field, and later choices
+give a value to every one of them, even the same value. A removed part, such as a pump, counts as one
+field, which any value inside it brings back. A later `null` overrides nothing, and a `null` for all of
+`pumps`, `blockages` or `dose_checks` is never overridden. Such a combination is invalid, so `rank`
+refuses the file, though `run` and `trace` still take its valid combinations. Put a factor that gives
+a whole pump before those that vary its fields.
+
+Where only some of a choice's fields are given again, the later factor wins. **An empty or partly
+replaced choice keeps its label, with no warning.**
+
 ## The results
 
 | Result | Meaning |
@@ -183,6 +193,10 @@ Proved of every run that finishes:
   a check settled, is only tested.
 - A bench's verdict is the worst of its reported missed, late and false alarms and dose errors, and it
   only passes if it has none. `run` exits with 0 for a pass, or else with 1.
+
+Proved of every command:
+- It only simulates a combination that was checked for overridden choices, and had none. Which choices
+  count as overridden is only tested, on generated sweeps (src/plan.tests).
 
 Proved of every ranking:
 - It's refused if any combination is invalid. Otherwise each is counted under its verdict, and `rank`

@@ -64,6 +64,10 @@ fn print(text: Str) {
 }
 
 fn run(file: cli.FileOrDash, options: RunOptions) -> u8 {
+  claim before simulation.Run.new(simulated) {
+    last Plan.bench returned valid and identical(simulated, valid)
+  }
+
   claim if succeeds {
     last simulation.simulate returned ran and result == if ran.verdict() == :passed { 0 } else { 1 }
   }
@@ -99,6 +103,10 @@ fn rank(file: cli.FileOrDash, options: RankOptions) -> u8 {
 }
 
 fn trace_run(file: cli.FileOrDash, options: TraceOptions) -> u8 {
+  claim before simulation.Run.new(simulated) {
+    last Plan.bench returned valid and identical(simulated, valid)
+  }
+
   combinations = read_plan(file)
   setup = combinations.bench(chosen_number(combinations, options.combination))
   io.with_stdout(add => history.write(setup, options.interval, text => add(text))) catch e {

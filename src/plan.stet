@@ -164,9 +164,66 @@ pub fn Plan.describe(self, number: Int) -> Text {
 
 pub fn Plan.is_varied(self) -> Bool { not @factors.is_empty() }
 
+// Whether a patch sets or removes anything.
+fn has_field(patch: Tree) -> Bool {
+  :object(changes) = patch else return true
+  changes.values.any(has_field)
+}
+
+// Whether it sets anything.
+fn has_value(patch: Tree) -> Bool {
+  :object(changes) = patch else return patch is not :null
+  changes.values.any(has_value)
+}
+
+// Whether each field that `patch` sets or removes gets a value from one of the `later` patches. Any
+// value inside a removed part brings it back.
+fn is_given_again(patch: Tree, later: [read Tree]) -> Bool {
+  :object(changes) = patch else return later.any(has_value)
+  for at, name in changes.names {
+    if not is_given_again(changes.values[at], later.filter_map(other => other.get(name))) {
+      return false
+    }
+  }
+
+  true
+}
+
+// A choice may clear one of these for later ones to fill.
+const sections: List<Text> = ["pumps", "blockages", "dose_checks"]
+
+fn is_overridden(patch: Tree, later: [read Tree]) -> Bool {
+  has_field(patch)
+    and not sections.any(name => patch.get(name) is some(:null))
+    and is_given_again(patch, later)
+}
+
+fn Plan.patches(self, number: Int) -> List<read Tree> {
+  var patches = List<read Tree>()
+  for at, pick in @picks(number) { patches.push(@factors[at].choices[pick].patch) }
+  patches
+}
+
+// A combination with an overridden choice is invalid, since it would be labeled with a choice that
+// never ran.
 pub fn Plan.bench(self, number: Int) -> Bench {
+  spec chosen = @patches(number)
+  claim if succeeds {
+    every at, patch in chosen { not is_overridden(patch, chosen[at + 1..]) }
+  }
+
+  patches = @patches(number)
   var tree = copy @base
-  for at, pick in @picks(number) { tree = merged(tree, @factors[at].choices[pick].patch) }
+  for at, patch in patches {
+    if is_overridden(patch, patches[at + 1..]) {
+      factor = @factors[at].name
+      choice = "vary.{factor}.{@choices(number)[factor]}"
+      fail Invalid { message: "{@describe(number)}: {choice}: is overridden by later choices" }
+    }
+
+    tree = merged(tree, patch)
+  }
+
   bench.read(tree) catch e {
     fail if @is_varied() { Invalid { message: "{@describe(number)}: {e.message}" } } else { e }
   }

@@ -254,6 +254,9 @@ pub fn score_one(plan: Plan, number: Int) -> Score {
   claim result.combination == number and (result.missed > 0) == (result.verdict == :missed_alarm)
   claim if result.verdict == :dose_error { result.dose_excess_percent is not none }
   claim result == Score.of(number, simulation.simulate(plan.bench(number)))
+  claim before simulation.Run.new(simulated) {
+    last Plan.bench returned valid and identical(simulated, valid)
+  }
 
   setup = plan.bench(number) catch _ { panic("the combination was checked") }
   Score.of(number, simulation.simulate(setup))
