@@ -1191,3 +1191,17 @@ test "a later factor may replace part of a choice, or remove all that it set" wi
     expect run_command("rank -", input: input) == CommandResult { exit_code: 1, stdout: expected }
   })
 }
+
+test "a check that goes on past its pump's stop is refused, by its name" with scenarios {
+  // At 270 s, 105 uL would burst out unseen.
+  burst = DoseCheck { pump: "red", window_s: 20, from_s: 20, to_s: 400, over_percent: 10 }
+  var setup = with_checks(lightly_clamped(), [("burst", burst)])
+  setup.blockages["clamp"].alarm_within_s = 200
+  setup.pumps["red"].stop_s = 150
+  setup.pumps["red"].keep_open_ml_h = each(1.8, 0)
+  stderr = "pumpbench: dose_checks.burst.to_s: must not be after its pump's stop_s\n"
+  command = each("run -", "rank -", "trace -")
+  with_tool(() => {
+    expect run_command(command, input: json.encode(setup)) == CommandResult { exit_code: 2, stderr }
+  })
+}
