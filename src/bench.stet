@@ -206,7 +206,20 @@ fn Bench.check(self) {
   for name, check in @dose_checks { @check_dose_check(name, check) }
 }
 
+// Whether the check, once it and its pump have begun, counts every window up to any `to_s`.
+spec fn Bench.watches_to_its_end(self, check: DoseCheck) -> Bool {
+  to = check.to_s else return true
+  pump = @pumps.get(check.pump) else return false
+  every begins in max(check.from_s, pump.start_s).units..=to.units - check.window_s.units {
+    @counts(check, pump, begins)
+  }
+}
+
 pub fn read(tree: json.Tree) -> Bench {
+  claim if succeeds {
+    every check in result.dose_checks.values() { result.watches_to_its_end(check) }
+  }
+
   bench = tree.root().decode_strict<Bench>() catch e { fail Invalid.of(e) }
   bench.check()
   bench
