@@ -54,7 +54,7 @@ illustrative. A field in brackets is optional, with its default if it has one.
 | A syringe | `volume_ml`, `compliance_ul_per_mmhg`, `static_friction_mmhg`, `sliding_friction_mmhg` |
 | A line | `volume_ul`, `compliance_ul_per_mmhg`, `resistance_mmhg_per_ml_h`, [`valve_mmhg`, which fits a one-way valve that opens at that pressure] |
 | A blockage | `line` (a pump's name, or `shared`), `at_s`, `alarm_within_s`, [`clear_after_s`], [`clear_after_alarm_s`] |
-| A dose check | `pump`, `window_s`, [`from_s` 0], [`to_s` the run's end], and `under_percent` (0 to 100), `over_percent` (0 to 1,000,000) or both |
+| A dose check | `pump`, `window_s`, [`from_s` 0], [`to_s` the earlier of its pump's `stop_s` and the run's end], and `under_percent` (0 to 100), `over_percent` (0 to 1,000,000) or both |
 
 `vary` lists factors, each with named choices, as in [examples/sweep.json](examples/sweep.json). A
 choice holds just the fields that it changes, and `null` removes one. Every choice is combined with
@@ -122,7 +122,9 @@ Red is then still going when the run ends, which JSON calls `keep_open`:
 One error for a whole run can hide a burst or a gap. A dose check limits the error in every window of
 `window_s`, which has to be a multiple of `tick_s`. A window begins at every multiple of `tick_s`. It
 counts if it lies wholly within `from_s` to `to_s`, and within the pump's `start_s` to any `stop_s`.
-A check is refused if no window counts, `to_s` is after the run's end, or its pump's rate is zero.
+A check is refused if no window counts, its pump's rate is zero, or `to_s` is after the run's end or
+its pump's `stop_s`, with or without a keep-open rate. **With no `to_s`, a check ends at the earlier of
+`stop_s` and the run's end, so no check sees a later burst.**
 
 A window's error compares the pump's own fluid that passed the outlet in it with its rate times
 `window_s`, even after an alarm or an empty syringe. It's out if, before rounding, it's below minus
@@ -195,6 +197,8 @@ Proved of every run that finishes:
   only passes if it has none. `run` exits with 0 for a pass, or else with 1.
 
 Proved of every command:
+- If it accepts a dose check with a `to_s`, the pump's `stop_s` keeps no window up to that time from
+  counting.
 - It only simulates a combination that was checked for overridden choices, and had none. Which choices
   count as overridden is only tested, on generated sweeps (src/plan.tests).
 
@@ -210,8 +214,8 @@ Proved of every ranking:
   that were set to deliver anything. Which of two equal results it shows is only tested.
 
 These rules take the simulated flows and forces as given. So a dose is proved to be judged rightly, but
-not to be what a real bench would deliver. The proofs don't cover reading the file or printing the
-results, and don't show that a run finishes.
+not to be what a real bench would deliver. The proofs don't cover the rest of reading the file, or
+printing the results, and don't show that a run finishes.
 
 Only tested:
 - The pressures, flows and friction, which fluid arrives when, what a pump reads, and that it alarms

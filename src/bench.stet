@@ -77,7 +77,7 @@ pub data DoseCheck {
   pump: Text,
   window_s: Period,
   from_s: Time = 0,
-  to_s: Time? = none,  // Without it, the check lasts until the run's end.
+  to_s: Time? = none,  // Without it, the check lasts until its pump's stop or the run's end.
   under_percent: UnderLimit? = none,
   over_percent: OverLimit? = none,
 } where under_percent is not none or over_percent is not none, "needs under_percent or over_percent"
@@ -170,6 +170,10 @@ fn Bench.check_dose_check(self, name: Str, check: DoseCheck) {
 
   if check.to_s is some(to) and to > @duration_s {
     fail Invalid { message: "{path}.to_s: must not be after the end of the run" }
+  }
+
+  if check.to_s is some(to) and pump.stop_s is some(stop) and to > stop {
+    fail Invalid { message: "{path}.to_s: must not be after its pump's stop_s" }
   }
 
   windows = @windows(check, pump)

@@ -118,8 +118,11 @@ test "a dose check needs a limit, within its range and to a thousandth" {
 
 test "a dose check needs a window of whole ticks that counts" {
   no_window = "dose_checks.steady: no window fits within both its own times and its pump's"
+  after_stop = "dose_checks.steady.to_s: must not be after its pump's stop_s"
   (times, expected) = each(
-    (`"window_s": 0.1, "to_s": 600`, "accepted"),
+    (`"window_s": 0.1, "to_s": 500.05`, "accepted"),
+    (`"window_s": 0.1, "to_s": 500.051`, after_stop),
+    (`"window_s": 0.1, "to_s": 600`, after_stop),
     (`"window_s": 0.15`, "dose_checks.steady.window_s: must be a multiple of tick_s"),
     (
       `"window_s": 1, "to_s": 600.001`,
@@ -134,4 +137,12 @@ test "a dose check needs a window of whole ticks that counts" {
     (`"window_s": 1, "to_s": 11`, no_window),
   )
   expect check_refusal(`"pump": "red", "under_percent": 5, ` + times) == expected
+}
+
+test "a dose check may last until the run's end, if its own pump doesn't stop sooner" {
+  var setup = samples.one_pump()
+  setup.pumps["red"].stop_s = each(none, 600, 700)
+  setup.pumps["blue"] = Pump { ..samples.pump(1), stop_s: 10 }
+  setup.dose_checks["steady"] = DoseCheck { pump: "red", window_s: 1, to_s: 600, over_percent: 5 }
+  expect read(tree_of(json.encode(setup))) == setup
 }
