@@ -164,6 +164,20 @@ fn Logbook.first_time(self, since: Seconds, is_reached: fn(Rig) -> Bool) -> Seco
   Seconds.units(page.now) - since
 }
 
+// The pump's own fluid that passed the outlet in the ticks that end after its start, and by
+// `until`.
+fn Logbook.passed_since_start(self, at: Size, until: Int) -> Int {
+  var passed = 0
+  for number in 1..@pages.size {
+    (before, after) = (@pages[number - 1], @pages[number])
+    if after.pumps[at].start_s.units < after.now <= until {
+      passed += after.plumbing.outlet.amount(at) - before.plumbing.outlet.amount(at)
+    }
+  }
+
+  passed
+}
+
 fn Logbook.ending(self, at: Size, end: Rig) -> Ending {
   if @false_alarms.has(at) { return :false_alarm }
   if end.motors[at].alarm is not none { return :alarm }
@@ -207,7 +221,7 @@ fn Logbook.pump_result(self, at: Size) -> PumpResult {
       Percent.from_ratio(100 * (delivered - set), set, :half_even)
     },
     flow_delay_s: @first_time(start, page => page.pumped(at) >= drop),
-    arrival_delay_s: @first_time(start, page => page.plumbing.outlet.amount(at) >= drop),
+    arrival_delay_s: @first_time(start, page => @passed_since_start(at, page.now) >= drop),
     backflow_ul: Microliters.units(backflow),
     foreign_ul: Microliters.units(foreign),
     peak_mmhg,
@@ -492,7 +506,23 @@ test "they match on benches with every kind of result" {
   for dose in outcome.Dose.all { expect checks.any(check => check.dose == dose) }
   expect checks.any(check => check.settled_s is none)
   expect checks.any(check => check.dose != :within and check.settled_s is not none)
-  expect pumps.any(pump => pump.arrival_delay_s is some(delay) and delay < 0)
   expect pumps.any(pump => 0 < pump.foreign_ul < pump.backflow_ul)
   expect surges.any(surge => surge.is_cut_short) and surges.any(surge => surge.volume_ul > 10)
+}
+
+test "they match where a drop of a pump's fluid is washed out before its start" {
+  set_time_limit(120s)
+  var delays = List<Seconds?>()
+  for seed in 0..3000 {
+    setup = some_bench(u32(seed))
+    for at, pump in setup.pumps.values() {
+      if pump.start_s == 0 { continue }
+      early = simulation.simulate(Bench { ..setup, duration_s: pump.start_s })
+      if early.pumps[at].delivered_ul >= setup.drop_ul {
+        delays.push(checked_run(setup).pumps[at].arrival_delay_s)
+      }
+    }
+  }
+
+  expect delays.count(delay => delay is none) > 5 and delays.count(delay => delay is not none) > 5
 }

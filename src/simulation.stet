@@ -332,6 +332,11 @@ pub fn simulate(setup: Bench) -> Outcome {
     }
   }
 
+  // No pump's fluid is said to arrive before that pump starts.
+  claim every pump in result.pumps {
+    if pump.arrival_delay_s is some(delay) { delay > 0 }
+  }
+
   // Every blockage is reported, and it's missed unless a pump alarmed after it began.
   claim result.blockages.size == setup.blockages.size
   claim every blockage in result.blockages {
