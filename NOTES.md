@@ -24,6 +24,7 @@ None.
 12. What leaves a syringe has that syringe's mix, however slow the pump and however the pumps are
     ordered, apart from rounding that doesn't build up from tick to tick.
 13. No combination with an overridden choice is ever simulated.
+14. An arrival delay is always above zero.
 
 ## Other rules
 - The model has no partial blockages, leaks, gravity, or mixing along a line. A pump's rate only
@@ -62,7 +63,8 @@ None.
   before the run ends.
 - A pump's set volume goes on growing after an alarm or an empty syringe, in its keep-open stretch too,
   so those count as error. So does fluid that's still in the shared line at the end.
-- An arrival delay is negative if backflow washed a pump's fluid out before the pump started.
+- No tick ends early at a `start_s`, so an arrival delay counts all of a tick that spans it. It also
+  counts a pump's fluid that a neighbor washes out after that start.
 - Fluid that enters a line is stirred with at most 1% of its contents. A syringe is well stirred.
 - Each fluid moves in whole picoliters. What rounding holds back at either end of a line is made up
   there in later ticks, so the pumps' order can still move a figure by some picoliters.

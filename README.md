@@ -75,13 +75,16 @@ replaced choice keeps its label, with no warning.**
 | Result | Meaning |
 |-|-|
 | first drop | When `drop_ul` of anything had passed the outlet |
-| flow delay | From a pump's start until `drop_ul` had left its line |
-| arrival delay | From a pump's start until `drop_ul` of its own fluid had passed the outlet |
+| flow delay | From a pump's start until a net `drop_ul` had left its line, so any backflow has to be made up first |
+| arrival delay | From a pump's start until `drop_ul` of its own fluid had passed the outlet, in ticks that end after its `start_s` |
 | error | A pump's own fluid past the outlet, against the volume that it was set to deliver |
 | backflow | The furthest that the fluid in a pump's line was pushed back |
 | foreign | The most of other fluids that a pump's line and syringe held |
 | surge | The most by which what passed the outlet since a clearing exceeded the pumps' shares, at any tick's end, or zero |
 | released | Each fluid that passed the outlet from the clearing to the first moment of that peak |
+
+Backflow can wash out some of a pump's fluid before it starts. That counts toward its delivered volume
+and its errors, but not toward its arrival. If too little follows, it never arrived.
 
 A pump's share is the lesser of its motor's travel since the clearing, slack aside, and the net volume
 that has left its line since then. It's never below zero.
@@ -182,6 +185,7 @@ Proved of every run that finishes:
   down to a picoliter. That this rounding doesn't build up is only tested.
 - No fluid passes a blockage in any tick in which the bench has it in place, and none comes back
   through a pump's valve or in at the outlet.
+- An arrival delay is above zero. That it's the right length is only tested.
 - Every blockage is reported as missed, late or on time. If it isn't missed, a pump that feeds its line
   really alarmed at the reported delay, which is within any `clear_after_s`. It's late exactly when that
   delay is over `alarm_within_s`. That it gets the first alarm that it caused, and no other, is only

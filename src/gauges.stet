@@ -6,21 +6,31 @@ import ./rig { Rig }
 // Volumes are in picoliters.
 pub type PumpGauge {
   pub readonly flowed_at: Milliseconds? = none,  // When a drop had left its line.
-  pub readonly arrived_at: Milliseconds? = none,  // When a drop of its fluid had passed the outlet.
+  // From its start until a drop more of its fluid had passed the outlet.
+  pub readonly arrival_delay: Milliseconds? = none,
   pub readonly backflow: Int = 0,  // The furthest that the fluid in its line was pushed back.
-  pub readonly foreign: Int = 0,  // The most of other fluids that it held at one time.
+  pub readonly foreign: Int = 0,   // The most of other fluids that it held at one time.
   pub readonly peak_mmhg: F64 = 0.0,
   pumped: Int = 0,
   most_pumped: Int = 0,
+  washed_out: Int = 0,  // Its fluid that passed the outlet in the ticks that ended by its start.
 }
+  claim if @arrival_delay is some(delay) { delay > 0 }
 
 pub fn PumpGauge.new() -> PumpGauge { PumpGauge {} }
 
 pub fn PumpGauge.watch(edit self, rig: Rig, pump: Size, drop: Int) {
   pumped = rig.pumped(pump)
   if @flowed_at is none and pumped >= drop { @flowed_at = rig.now }
-  if @arrived_at is none and rig.plumbing.outlet.amount(pump) >= drop { @arrived_at = rig.now }
   @peak_mmhg = max(@peak_mmhg, rig.chamber(pump).pressure())
+
+  delivered = rig.plumbing.outlet.amount(pump)
+  since_start = rig.now - rig.pumps[pump].start_s.units
+  if since_start <= 0 {
+    @washed_out = delivered
+  } else if @arrival_delay is none and delivered - @washed_out >= drop {
+    @arrival_delay = since_start
+  }
 
   // Other fluids can only come in by backflow.
   if pumped < @pumped {

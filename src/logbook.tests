@@ -510,18 +510,32 @@ test "they match on benches with every kind of result" {
   expect surges.any(surge => surge.is_cut_short) and surges.any(surge => surge.volume_ul > 10)
 }
 
+// That bench with one more pump, whose short line a surge may wash out before it starts.
+fn with_waiting_pump(seed: u32) -> Bench {
+  var setup = some_bench(seed), rng = random.new(~seed)
+  start_s = 0.8 + some_time(edit rng, 12)
+  var waiting = Pump { ..some_pump(edit rng), start_s, stop_s: none }
+  waiting.line = Line { ..waiting.line, volume_ul: 1, valve_mmhg: none }
+  setup.pumps["waiting"] = waiting
+  setup.blockages["early"] = Blockage {
+    line: "shared",
+    at_s: 0,
+    alarm_within_s: 1,
+    clear_after_s: 0.5,
+  }
+
+  setup
+}
+
 test "they match where a drop of a pump's fluid is washed out before its start" {
   set_time_limit(120s)
   var delays = List<Seconds?>()
-  for seed in 0..3000 {
-    setup = some_bench(u32(seed))
-    for at, pump in setup.pumps.values() {
-      if pump.start_s == 0 { continue }
-      early = simulation.simulate(Bench { ..setup, duration_s: pump.start_s })
-      if early.pumps[at].delivered_ul >= setup.drop_ul {
-        delays.push(checked_run(setup).pumps[at].arrival_delay_s)
-      }
-    }
+  for seed in 0..400 {
+    setup = with_waiting_pump(u32(seed))
+    at = setup.pumps.size - 1
+    delay = checked_run(setup).pumps[at].arrival_delay_s
+    early = simulation.simulate(Bench { ..setup, duration_s: setup.pumps["waiting"].start_s })
+    if early.pumps[at].delivered_ul >= setup.drop_ul { delays.push(delay) }
   }
 
   expect delays.count(delay => delay is none) > 5 and delays.count(delay => delay is not none) > 5

@@ -22,7 +22,7 @@ pub data PumpResult {
   delivered_ul: Microliters,  // The volume of its own fluid that passed the outlet.
   error_percent: Percent?,    // Delivered against set. There's none if nothing was set.
   flow_delay_s: Seconds?,     // From its start until a drop had left its line.
-  arrival_delay_s: Seconds?,  // From its start until a drop of its fluid had passed the outlet.
+  arrival_delay_s: Seconds?,  // From its start until a drop more of its fluid was delivered.
   backflow_ul: Microliters,
   foreign_ul: Microliters,
   peak_mmhg: F64,

@@ -215,7 +215,7 @@ fn Run.pump_result(self, at: Size, name: Str) -> PumpResult {
     delivered_ul: Microliters.units(delivered),
     error_percent: if set > 0 { percent(delivered - set, set) } else { none },
     flow_delay_s: gauge.flowed_at.map(time => Seconds.units(time) - start),
-    arrival_delay_s: gauge.arrived_at.map(time => Seconds.units(time) - start),
+    arrival_delay_s: gauge.arrival_delay.map(delay => Seconds.units(delay)),
     backflow_ul: Microliters.units(gauge.backflow),
     foreign_ul: Microliters.units(gauge.foreign),
     peak_mmhg: gauge.peak_mmhg,
