@@ -2,19 +2,24 @@
 import json
 import server/scenarios { CommandResult, run_command, start_command }
 import ./bench { Bench, Blockage, DoseCheck, Drive, Line, Pump, Syringe }
-import ./samples
+import ./samples { factor, with_factors }
 
 fn clamped(alarm_within_s: bench.Time) -> Bench {
   clamp = Blockage { line: "shared", at_s: 100, alarm_within_s, clear_after_alarm_s: 5 }
   Bench { ..samples.one_pump(), blockages: Map.of_pairs([("clamp", clamp)]) }
 }
 
+// A choice that sets one of red's own fields.
+fn set_red(field: Str, value: Str) -> Text { "\{\"pumps\": \{\"red\": \{\"{field}\": {value}}}}" }
+
 // At the low rate, the clamp's alarm would come after the run's end.
 fn varied() -> Text {
-  rates = [("high", "7.2"), ("low", "1.8"), ("medium", "3.6")].map(
-    ((name, rate)) => "\"{name}\": \{\"pumps\": \{\"red\": \{\"rate_ml_h\": {rate}}}}"
-  )
-  "\{\"vary\": \{\"rate\": \{{rates.join(", ")}}}, {json.encode(clamped(300))[1..]}"
+  rates = factor("rate", [
+    ("high", set_red("rate_ml_h", "7.2")),
+    ("low", set_red("rate_ml_h", "1.8")),
+    ("medium", set_red("rate_ml_h", "3.6")),
+  ])
+  with_factors(clamped(300), [rates])
 }
 
 fn with_tool(scene: fn()) {
@@ -105,14 +110,12 @@ test "rank lists a missed alarm, then a late one, then a pass" with scenarios {
 }
 
 // All four pass, and each is the worst by the measure that it's named after.
-const four_ways = """
-  \{"vary": \{"worst by": \{
-    "startup": \{"pumps": \{"red": \{"drive": \{"slack_ul": 20}}}},
-    "delivery": \{"duration_s": 900},
-    "surge": \{"pumps": \{"red": \{"alarm_mmhg": 320}}},
-    "alarm": \{"blockages": \{"clamp": \{"alarm_within_s": 340}}}
-  }},
-  """
+const four_ways = factor("worst by", [
+  ("startup", set_red("drive", `{"slack_ul": 20}`)),
+  ("delivery", `{"duration_s": 900}`),
+  ("surge", set_red("alarm_mmhg", "320")),
+  ("alarm", `{"blockages": {"clamp": {"alarm_within_s": 340}}}`),
+])
 
 test "rank --by selects and orders by that measure" with scenarios {
   (option, expected) = each(
@@ -125,8 +128,7 @@ test "rank --by selects and orders by that measure" with scenarios {
   var setup = Bench { ..clamped(400), tick_s: 1 }
   setup.blockages["clamp"].at_s = 200
   with_tool(() => {
-    ranked =
-      run_command("rank - --json --top 2{option}", input: four_ways + json.encode(setup)[1..])
+    ranked = run_command("rank - --json --top 2{option}", input: with_factors(setup, [four_ways]))
     listing = json.parse(ranked.stdout)
     expect ranked.exit_code == 0 and listing.at("passed").int() == 4
     for at, name in expected {
@@ -147,9 +149,9 @@ test "rank --by surge doesn't pass over a surge that the run's end hid" with sce
 
   setup.shared_line.resistance_mmhg_per_ml_h = 5.0
   setup.drop_ul = 300  // So the lower limit's surge is over in one window.
-  limits = `{"vary": {"limit": {"low": {}, "high": {"pumps": {"red": {"alarm_mmhg": 350}}}}}, `
+  limits = factor("limit", [("low", `{}`), ("high", set_red("alarm_mmhg", "350"))])
   with_tool(() => {
-    ranked = run_command("rank - --by surge --top 1", input: limits + json.encode(setup)[1..])
+    ranked = run_command("rank - --by surge --top 1", input: with_factors(setup, [limits]))
     row = ranked.stdout.lines()[3]
     expect row.starts_with("2 ") and row.contains(cell)
   })
@@ -164,9 +166,9 @@ test "rank counts every verdict, and a short list keeps the missed alarms" with 
   ]
 
   // The worse a verdict is, the later it comes and the fewer have it.
-  choices = List.filled_by(10, at => "\"{at}\": {patches[[0, 0, 0, 0, 1, 1, 1, 2, 2, 3][at]]}")
+  choices = List.filled_by(10, at => ("{at}", copy patches[[0, 0, 0, 0, 1, 1, 1, 2, 2, 3][at]]))
   setup = Bench { ..with_false_alarm(clamped(400)), tick_s: 1 }
-  input = "\{\"vary\": \{\"case\": \{{choices.join(", ")}}}, {json.encode(setup)[1..]}"
+  input = with_factors(setup, [factor("case", choices)])
   measure = each(Measure.all)
   with_tool(() => {
     lines = run_command("rank - --top 4 --by {measure.name}", input: input).stdout
@@ -179,7 +181,7 @@ test "rank counts every verdict, and a short list keeps the missed alarms" with 
 }
 
 test "one invalid combination stops rank, and the first is named" with scenarios {
-  input = four_ways.replace("320", "-1").replace("340", "-1") + json.encode(clamped(400))[1..]
+  input = with_factors(clamped(400), [four_ways.replace("320", "-1").replace("340", "-1")])
   stderr = "pumpbench: combination 3 (worst by: surge): pumps.red.alarm_mmhg: must be 0 to 100000\n"
   with_tool(() => {
     expect run_command("rank -", input: input) == CommandResult { exit_code: 2, stderr }
@@ -329,8 +331,8 @@ test "rank --by surge puts a large, slow surge ahead of a small, quick one" with
     """
   wide =
     `{"shared_line": {"resistance_mmhg_per_ml_h": 0.5}, "pumps": {"red": {"alarm_mmhg": 59.9}}}`
-  vary = "\{\"vary\": \{\"bench\": \{\"wide\": {wide}, \"narrow\": \{}}}, "
-  input = vary + json.encode(samples.released_at_alarm(20.0))[1..]
+  benches = factor("bench", [("wide", wide), ("narrow", `{}`)])
+  input = with_factors(samples.released_at_alarm(20.0), [benches])
   with_tool(() => {
     expect run_command("rank - --by surge", input: input) == CommandResult { stdout: expected }
   })
@@ -750,7 +752,7 @@ test "trace prints nothing new, even if a dose is out" with scenarios {
 }
 
 // Red has a check on its steady dose, and each factor is given as JSON.
-fn steady_varied(factors: [Str]) -> Text {
+fn steady_varied(factors: [Text]) -> Text {
   steady = DoseCheck {
     pump: "red",
     window_s: 20,
@@ -765,10 +767,7 @@ fn steady_varied(factors: [Str]) -> Text {
 }
 
 fn step_factor(sizes_ul: [Int]) -> Text {
-  choices = sizes_ul.map(
-    size => "\"{size} uL\": \{\"pumps\": \{\"red\": \{\"drive\": \{\"step_ul\": {size}}}}}"
-  )
-  "\"step\": \{{choices.join(", ")}}"
+  factor("step", sizes_ul.map(size => ("{size} uL", set_red("drive", "\{\"step_ul\": {size}}"))))
 }
 
 test "rank --by dose orders each verdict by excess, with the unchecked last" with scenarios {
@@ -1088,11 +1087,13 @@ test "vary sets and removes a keep-open rate" with scenarios {
     2       pass     1.2 mL/h               -         -    -29.4               22
 
     """
-  choices = [("1.2 mL/h", "1.2"), ("zero", "0"), ("none", "null")].map(
-    ((name, rate)) => "\"{name}\": \{\"pumps\": \{\"red\": \{\"keep_open_ml_h\": {rate}}}}"
-  )
-  factor = "\"keep open\": \{\"0.36 mL/h\": \{}, {choices.join(", ")}}"
-  input = "\{\"vary\": \{{factor}}, {json.encode(kept_open(7, 105))[1..]}"
+  rates = factor("keep open", [
+    ("0.36 mL/h", `{}`),
+    ("1.2 mL/h", set_red("keep_open_ml_h", "1.2")),
+    ("zero", set_red("keep_open_ml_h", "0")),
+    ("none", set_red("keep_open_ml_h", "null")),
+  ])
+  input = with_factors(kept_open(7, 105), [rates])
   with_tool(() => {
     expect run_command("rank - --by startup", input: input) == CommandResult { stdout: expected }
   })
@@ -1128,19 +1129,16 @@ fn lightly_clamped() -> Bench {
   setup
 }
 
-fn with_factors(setup: Bench, factors: [Str]) -> Text {
-  "\{\"vary\": \{{factors.join(", ")}}, {json.encode(setup)[1..]}"
-}
-
 // Its one choice is a whole copy of the bench's pumps.
 fn model_factor(setup: Bench) -> Text {
-  tree = json.parse(json.encode(setup)).tree()
-  pumps = tree.get("pumps") else panic("a bench has pumps")
-  "\"model\": \{\"A\": \{\"pumps\": {pumps.json()}}}"
+  pumps = samples.as_tree(setup).get("pumps") else panic("a bench has pumps")
+  factor("model", [("A", "\{\"pumps\": {pumps.json()}}")])
 }
 
-const rate_factor = `"rate": {"0.36 mL/h": {"pumps": {"red": {"rate_ml_h": 0.36}}}, `
-  + `"7.2 mL/h": {"pumps": {"red": {"rate_ml_h": 7.2}}}}`
+const rate_factor = factor("rate", [
+  ("0.36 mL/h", set_red("rate_ml_h", "0.36")),
+  ("7.2 mL/h", set_red("rate_ml_h", "7.2")),
+])
 
 test "a rate that a later copy of its pump overrides is refused" with scenarios {
   input = with_factors(lightly_clamped(), [rate_factor, model_factor(lightly_clamped())])
@@ -1258,9 +1256,9 @@ test "so backflow doesn't hide the slowest startup from rank" with scenarios {
 
     """
   valve = `{"pumps": {"blue": {"drive": {"slack_ul": 50}, "line": {"valve_mmhg": 0}}}}`
-  factor = `"blue": {"valve and 50 uL slack": ` + valve + `, "200 uL slack": {}}`
+  blues = factor("blue", [("valve and 50 uL slack", valve), ("200 uL slack", `{}`)])
   with_tool(() => {
-    expect run_command("rank - --by startup", input: with_factors(washed_out(), [factor]))
+    expect run_command("rank - --by startup", input: with_factors(washed_out(), [blues]))
       == CommandResult { stdout: expected }
   })
 }

@@ -1,9 +1,6 @@
-import ./samples
+import ./samples { factor, with_factors, with_vary }
 
-fn varied(vary: Str) -> Plan {
-  text = json.encode(samples.one_pump())
-  read("\{\"vary\": {vary}, {text[1..]}")
-}
+fn varied(vary: Str) -> Plan { read(with_vary(samples.as_tree(samples.one_pump()), vary)) }
 
 fn refusal(vary: Str) -> Text {
   plan = varied(vary) catch e { return e.message }
@@ -67,7 +64,7 @@ test "a null with a misspelled name is refused" {
 }
 
 // It has every field that a bench can have.
-fn full_bench() -> Tree {
+fn full_bench() -> Bench {
   var setup = samples.one_pump()
   setup.pumps["red"].stop_s = 500
   setup.pumps["red"].keep_open_ml_h = 0.1
@@ -91,7 +88,7 @@ fn full_bench() -> Tree {
     over_percent: 9,
   }
 
-  json.parse(json.encode(setup)).tree()
+  setup
 }
 
 // Each member at any depth, with the names of the objects that it's inside.
@@ -113,11 +110,11 @@ fn choice_of(outer: [Text], name: Str, value: Str) -> Text {
 }
 
 fn chosen(base: Tree, choice: Str) -> Bench {
-  read("\{\"vary\": \{\"factor\": \{\"choice\": {choice}}}, {base.json()[1..]}").bench(1)
+  read(with_vary(base, "\{{factor("factor", [("choice", choice)])}}")).bench(1)
 }
 
 test "no name in a choice is ignored, whatever its place and its value" {
-  base = full_bench()
+  base = samples.as_tree(full_bench())
   unchanged = bench.read(base)
   for (outer, name, value) in all_members(base) {
     for given in [value.json(), "null", "\{}", `{"inner": null}`] {
@@ -129,7 +126,7 @@ test "no name in a choice is ignored, whatever its place and its value" {
 }
 
 test "a null has the effect of leaving its member out, even if it's out already" {
-  base = full_bench()
+  base = samples.as_tree(full_bench())
   for (outer, name, _) in all_members(base) {
     var without = copy base
     _ = without.remove_at((outer + [name]).map(step => step[..]))
@@ -225,10 +222,10 @@ fn leaves_a_trace(patches: [Tree]) -> Bool {
 test "a combination runs unless it's invalid, or nothing is left of one of its choices" (
   changes: [[Change?; 2]; 4],
 ) {
-  base = full_bench()
+  base = samples.as_tree(full_bench())
   patches = changes.map(some_changes => patch_of(some_changes, base))
-  factors = List.filled_by(4, at => "\"f{at}\": \{\"off\": \{}, \"on\": {patches[at].json()}}")
-  plan = read("\{\"vary\": \{{factors.join(", ")}}, {base.json()[1..]}")
+  factors = List.filled_by(4, at => factor("f{at}", [("off", `{}`), ("on", patches[at].json())]))
+  plan = read(with_factors(full_bench(), factors))
   for number in 1..=plan.count {
     are_on = [0, 1, 2, 3].filter(at => plan.choices(number)["f{at}"] == "on")
     lost = are_on.first_where(at => {

@@ -1,5 +1,6 @@
 // Benches that the tests of several modules start from. Their numbers are round, so that answers
 // can be worked out by hand.
+import json { Tree }
 import ./bench { Bench, Blockage, Drive, Line, Pump, Rate, Syringe }
 
 pub fn line() -> Line {
@@ -52,3 +53,20 @@ pub fn released_at_alarm(outlet_resistance: bench.Resistance) -> Bench {
     blockages: Map.of_pairs([("clamp", clamp)]),
   }
 }
+
+pub fn as_tree(setup: Bench) -> Tree { Tree.read_json(json.encode(setup)) else panic("it's JSON") }
+
+// One member of "vary". Each choice is a label, and a patch as JSON.
+pub fn factor(name: Str, choices: [(Text, Text)]) -> Text {
+  members = choices.map(((label, patch)) => "{json.quote(label)}: {patch}")
+  "{json.quote(name)}: \{{members.join(", ")}}"
+}
+
+// A file that varies the bench by these members of "vary".
+pub fn with_factors(setup: Bench, factors: [Text]) -> Text {
+  with_vary(as_tree(setup), "\{{factors.join(", ")}}")
+}
+
+// The same for any `base` and `vary`. That's spliced in as text, so that it can have a mistake
+// which no Tree could hold, such as a duplicate key.
+pub fn with_vary(base: Tree, vary: Str) -> Text { "\{\"vary\": {vary}, {base.json()[1..]}" }
