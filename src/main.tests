@@ -2,11 +2,11 @@
 import json
 import server/scenarios { CommandResult, run_command, start_command }
 import ./bench { Bench, Blockage, DoseCheck, Drive, Line, Pump, Syringe }
-import ./samples { factor, with_factors }
+import ./samples { factor, with_clamp, with_factors }
 
 fn clamped(alarm_within_s: bench.Time) -> Bench {
   clamp = Blockage { line: "shared", at_s: 100, alarm_within_s, clear_after_alarm_s: 5 }
-  Bench { ..samples.one_pump(), blockages: Map.of_pairs([("clamp", clamp)]) }
+  with_clamp(samples.one_pump(), clamp)
 }
 
 // A choice that sets one of red's own fields.
@@ -140,13 +140,10 @@ test "rank --by selects and orders by that measure" with scenarios {
 test "rank --by surge doesn't pass over a surge that the run's end hid" with scenarios {
   // The higher limit stores 385 uL, against 330. It clears at 395 s, and drains slowly.
   (duration_s, cell) = each((400, "at least 84.5"), (390, "not measured"))
-  var setup = Bench { ..clamped(400), duration_s: bench.Seconds(duration_s), surge_window_s: 40 }
-  setup.blockages["clamp"] = Blockage {
-    ..setup.blockages["clamp"],
-    at_s: 0,
-    clear_after_alarm_s: 10,
-  }
-
+  clamp = Blockage { line: "shared", at_s: 0, alarm_within_s: 400, clear_after_alarm_s: 10 }
+  var setup = with_clamp(samples.one_pump(), clamp)
+  setup.duration_s = bench.Seconds(duration_s)
+  setup.surge_window_s = 40
   setup.shared_line.resistance_mmhg_per_ml_h = 5.0
   setup.drop_ul = 300  // So the lower limit's surge is over in one window.
   limits = factor("limit", [("low", `{}`), ("high", set_red("alarm_mmhg", "350"))])
@@ -413,8 +410,7 @@ test "nor does a neighbor that's blocked itself" with scenarios {
 
 // Each step adds 50 mmHg to the force, and the plunger slips in the same tick if that's too much.
 fn stiff_drive(limit: bench.Pressure, static: bench.Pressure, sliding: bench.Pressure) -> Bench {
-  var setup = Bench { ..samples.released_at_alarm(0.5), duration_s: 120 }
-  setup.blockages["clamp"] = Blockage { line: "red", at_s: 0, alarm_within_s: 60 }
+  var setup = Bench { ..samples.springy(0.5), duration_s: 120 }
   edit red = setup.pumps["red"]
   red.alarm_mmhg = limit
   red.drive.compliance_ul_per_mmhg = 0.02
@@ -422,6 +418,8 @@ fn stiff_drive(limit: bench.Pressure, static: bench.Pressure, sliding: bench.Pre
   red.syringe.sliding_friction_mmhg = sliding
   setup
 }
+
+const clamp_on_red = Blockage { line: "red", at_s: 0, alarm_within_s: 60 }
 
 test "a plunger that takes more force than the alarm allows raises a false alarm" with scenarios {
   expected = """
@@ -440,11 +438,7 @@ test "a plunger that takes more force than the alarm allows raises a false alarm
     FAIL: false alarm
 
     """
-  expect_report(
-    Bench { ..stiff_drive(110.0, 120.0, 55.0), duration_s: 60, blockages: Map() },
-    1,
-    expected,
-  )
+  expect_report(Bench { ..stiff_drive(110.0, 120.0, 55.0), duration_s: 60 }, 1, expected)
 }
 
 test "a clamp gets no credit for that alarm" with scenarios {
@@ -467,7 +461,7 @@ test "a clamp gets no credit for that alarm" with scenarios {
     FAIL: missed alarm
 
     """
-  expect_report(stiff_drive(110.0, 120.0, 55.0), 1, expected)
+  expect_report(with_clamp(stiff_drive(110.0, 120.0, 55.0), clamp_on_red), 1, expected)
 }
 
 test "a clamp's pressure can take the force before a slip to the limit" with scenarios {
@@ -490,7 +484,7 @@ test "a clamp's pressure can take the force before a slip to the limit" with sce
     pass
 
     """
-  expect_report(stiff_drive(112.0, 104.0, 5.0), 0, expected)
+  expect_report(with_clamp(stiff_drive(112.0, 104.0, 5.0), clamp_on_red), 0, expected)
 }
 
 fn with_checks(take setup: Bench, checks: [(Str, DoseCheck)]) -> Bench {
@@ -710,7 +704,7 @@ test "windows count after an alarm or an empty syringe, but only while a pump is
     FAIL: late alarm
 
     """
-  var setup = Bench { ..samples.released_at_alarm(1.0), duration_s: 900, tick_s: 1 }
+  var setup = Bench { ..samples.springy(1.0), duration_s: 900, tick_s: 1 }
   setup.pumps["blue"] = Pump { ..setup.pumps["red"], start_s: 40.5, stop_s: 500.5 }
   setup.pumps["green"] = setup.pumps["red"]
   setup.pumps["green"].syringe.volume_ml = 0.7
@@ -762,7 +756,7 @@ fn steady_varied(factors: [Text]) -> Text {
     over_percent: 30,
   }
 
-  setup = Bench { ..samples.released_at_alarm(1.0), duration_s: 600, tick_s: 1, blockages: Map() }
+  setup = Bench { ..samples.springy(1.0), duration_s: 600, tick_s: 1 }
   with_factors(with_checks(setup, [("steady", steady)]), factors)
 }
 
@@ -900,17 +894,14 @@ test "a tick that doesn't fit a check's window stops rank" with scenarios {
   })
 }
 
-// Red moves 1 uL a second until its stop, and then a tenth of that. Its lines barely resist.
+// Red moves 1 uL a second until its stop, and then a tenth of that, in steps of 2 uL.
 fn kept_open(stop_s: bench.Time, duration_s: bench.Period) -> Bench {
-  line = Line { ..samples.line(), resistance_mmhg_per_ml_h: 0.0001 }
-  var red = Pump { ..samples.pump(3.6), stop_s, keep_open_ml_h: 0.36, alarm_mmhg: 100.0, line }
-  red.drive = Drive { step_ul: 2, compliance_ul_per_mmhg: 1.0 }
-  red.syringe = Syringe { ..red.syringe, volume_ml: 1, compliance_ul_per_mmhg: 0.9 }
-  Bench {
-    duration_s,
-    pumps: Map.of_pairs([("red", red)]),
-    shared_line: Line { ..line, volume_ul: 10 },
-  }
+  var setup = samples.free_flowing(duration_s)
+  edit red = setup.pumps["red"]
+  red.drive.step_ul = 2
+  red.stop_s = stop_s
+  red.keep_open_ml_h = 0.36
+  setup
 }
 
 test "a pump keeps its line open after its stop, and its set volume has both stretches"
@@ -1100,9 +1091,9 @@ test "vary sets and removes a keep-open rate" with scenarios {
 }
 
 test "a keep-open rate with no stop is refused, by its pump's name" with scenarios {
-  var setup = kept_open(100, 205)
-  setup.pumps["saline"] = Pump { ..setup.pumps["red"], stop_s: 7 }
-  setup.pumps["red"].keep_open_ml_h = 0
+  var setup = samples.free_flowing(205)
+  setup.pumps["saline"] = Pump { ..setup.pumps["red"], stop_s: 7, keep_open_ml_h: 0.36 }
+  setup.pumps["red"].stop_s = 100
 
   // No Pump can be built that way, so saline's stop is cut from the text.
   input = json.encode(setup).replace(`"stop_s":7.000,`, "")
@@ -1115,18 +1106,10 @@ test "a keep-open rate with no stop is refused, by its pump's name" with scenari
 
 // Red notices the clamp in 105 s, and would miss it at a tenth of its rate.
 fn lightly_clamped() -> Bench {
-  var setup = kept_open(400, 400)
-  edit red = setup.pumps["red"]
-  red = Pump { ..red, keep_open_ml_h: 0, stop_s: none, alarm_mmhg: 50.0 }
-  red.drive.step_ul = 1
-  setup.blockages["clamp"] = Blockage {
-    line: "shared",
-    at_s: 100,
-    alarm_within_s: 150,
-    clear_after_alarm_s: 10,
-  }
-
-  setup
+  var setup = samples.free_flowing(400)
+  setup.pumps["red"].alarm_mmhg = 50.0
+  clamp = Blockage { line: "shared", at_s: 100, alarm_within_s: 150, clear_after_alarm_s: 10 }
+  with_clamp(setup, clamp)
 }
 
 // Its one choice is a whole copy of the bench's pumps.

@@ -34,13 +34,12 @@ pub fn one_pump() -> Bench {
   Bench { duration_s: 600, pumps: Map.of_pairs([("red", pump(3.6))]), shared_line: line() }
 }
 
-// Red stores 200 uL behind a clamp on its line, alarms at 200 s, and is let go at once.
-pub fn released_at_alarm(outlet_resistance: bench.Resistance) -> Bench {
+// Red moves 1 uL a second in steps of 1 uL, takes up 2 uL for each mmHg, and alarms at 100 mmHg.
+pub fn springy(outlet_resistance: bench.Resistance) -> Bench {
   var red = Pump { ..pump(3.6), alarm_mmhg: 99.9 }
   red.drive = Drive { step_ul: 1, compliance_ul_per_mmhg: 1.0 }
   red.syringe.volume_ml = 10
   red.syringe.compliance_ul_per_mmhg = 0.9
-  clamp = Blockage { line: "red", at_s: 0, alarm_within_s: 300, clear_after_alarm_s: 0 }
   Bench {
     duration_s: 1200,
     pumps: Map.of_pairs([("red", red)]),
@@ -50,8 +49,32 @@ pub fn released_at_alarm(outlet_resistance: bench.Resistance) -> Bench {
       resistance_mmhg_per_ml_h: outlet_resistance,
       valve_mmhg: none,
     },
-    blockages: Map.of_pairs([("clamp", clamp)]),
   }
+}
+
+// Red stores 200 uL behind a clamp on its line, alarms at 200 s, and is let go at once.
+pub fn released_at_alarm(outlet_resistance: bench.Resistance) -> Bench {
+  clamp = Blockage { line: "red", at_s: 0, alarm_within_s: 300, clear_after_alarm_s: 0 }
+  with_clamp(springy(outlet_resistance), clamp)
+}
+
+// Red moves 1 uL a second in steps of 1 uL, and takes up 2 uL for each mmHg. Its lines barely
+// resist, so each step passes the outlet at once.
+pub fn free_flowing(duration_s: bench.Period) -> Bench {
+  wide = Line { ..line(), resistance_mmhg_per_ml_h: 0.0001 }
+  var red = Pump { ..pump(3.6), alarm_mmhg: 100.0, line: wide }
+  red.drive = Drive { step_ul: 1, compliance_ul_per_mmhg: 1.0 }
+  red.syringe = Syringe { ..red.syringe, volume_ml: 1, compliance_ul_per_mmhg: 0.9 }
+  Bench {
+    duration_s,
+    pumps: Map.of_pairs([("red", red)]),
+    shared_line: Line { ..wide, volume_ul: 10 },
+  }
+}
+
+pub fn with_clamp(take setup: Bench, clamp: Blockage) -> Bench {
+  setup.blockages["clamp"] = clamp
+  setup
 }
 
 pub fn as_tree(setup: Bench) -> Tree { Tree.read_json(json.encode(setup)) else panic("it's JSON") }
