@@ -1,16 +1,14 @@
-// These tests run the real main on a simulated machine.
+// These tests run the real main on a simulated machine, and try what each command prints and how it
+// exits. Those in end_to_end/ do the same for one subject each.
 import json
 import server/scenarios { CommandResult, run_command, start_command }
 import ./bench { Bench, Blockage, DoseCheck, Drive, Line, Pump, Syringe }
-import ./samples { factor, with_clamp, with_factors }
+import ./samples { factor, set_red, with_checks, with_clamp, with_factors }
 
 fn clamped(alarm_within_s: bench.Time) -> Bench {
   clamp = Blockage { line: "shared", at_s: 100, alarm_within_s, clear_after_alarm_s: 5 }
   with_clamp(samples.one_pump(), clamp)
 }
-
-// A choice that sets one of red's own fields.
-fn set_red(field: Str, value: Str) -> Text { "\{\"pumps\": \{\"red\": \{\"{field}\": {value}}}}" }
 
 // At the low rate, the clamp's alarm would come after the run's end.
 fn varied() -> Text {
@@ -22,13 +20,19 @@ fn varied() -> Text {
   with_factors(clamped(300), [rates])
 }
 
-fn with_tool(scene: fn()) {
+pub fn with_tool(scene: fn()) {
   files = [
     ("good.json", json.encode(clamped(400))),
     ("late.json", json.encode(clamped(300))),
     ("varied.json", varied()),
   ]
   scenarios.run(main, autostart: false, files: files.map(((name, text)) => (name, text[..])), scene)
+}
+
+pub fn expect_report(setup: Bench, exit_code: Int, stdout: Str) {
+  with_tool(() => {
+    expect run_command("run -", input: json.encode(setup)) == CommandResult { exit_code, stdout }
+  })
 }
 
 test "run reports deliveries, alarms and each fluid's account" with scenarios {
@@ -137,23 +141,6 @@ test "rank --by selects and orders by that measure" with scenarios {
   })
 }
 
-test "rank --by surge doesn't pass over a surge that the run's end hid" with scenarios {
-  // The higher limit stores 385 uL, against 330. It clears at 395 s, and drains slowly.
-  (duration_s, cell) = each((400, "at least 84.5"), (390, "not measured"))
-  clamp = Blockage { line: "shared", at_s: 0, alarm_within_s: 400, clear_after_alarm_s: 10 }
-  var setup = with_clamp(samples.one_pump(), clamp)
-  setup.duration_s = bench.Seconds(duration_s)
-  setup.surge_window_s = 40
-  setup.shared_line.resistance_mmhg_per_ml_h = 5.0
-  setup.drop_ul = 300  // So the lower limit's surge is over in one window.
-  limits = factor("limit", [("low", `{}`), ("high", set_red("alarm_mmhg", "350"))])
-  with_tool(() => {
-    ranked = run_command("rank - --by surge --top 1", input: with_factors(setup, [limits]))
-    row = ranked.stdout.lines()[3]
-    expect row.starts_with("2 ") and row.contains(cell)
-  })
-}
-
 test "rank counts every verdict, and a short list keeps the missed alarms" with scenarios {
   patches = [
     `{"pumps": {"blue": null}}`,
@@ -164,7 +151,7 @@ test "rank counts every verdict, and a short list keeps the missed alarms" with 
 
   // The worse a verdict is, the later it comes and the fewer have it.
   choices = List.filled_by(10, at => ("{at}", copy patches[[0, 0, 0, 0, 1, 1, 1, 2, 2, 3][at]]))
-  setup = Bench { ..with_false_alarm(clamped(400)), tick_s: 1 }
+  setup = Bench { ..samples.with_false_alarm(clamped(400)), tick_s: 1 }
   input = with_factors(setup, [factor("case", choices)])
   measure = each(Measure.all)
   with_tool(() => {
@@ -208,23 +195,14 @@ test "a bench that fails exits with 1" with scenarios {
   })
 }
 
-// Blue's friction is above its limit, and its valve keeps it from changing red's alarm.
-fn with_false_alarm(take setup: Bench) -> Bench {
-  var blue = samples.pump(3.6)
-  blue.syringe.static_friction_mmhg = 301.0
-  blue.line.valve_mmhg = 0.0
-  setup.pumps["blue"] = blue
-  setup
-}
-
 test "run and rank give a bench its worst verdict, and exit with 0 only for a pass" with scenarios {
   (setup, verdict) = match each(0..6) {
     0 => (clamped(400), "passed")
-    1 => (with_false_alarm(clamped(400)), "false_alarm")
+    1 => (samples.with_false_alarm(clamped(400)), "false_alarm")
     2 => (clamped(300), "late_alarm")
-    3 => (with_false_alarm(clamped(300)), "late_alarm")
+    3 => (samples.with_false_alarm(clamped(300)), "late_alarm")
     4 => (Bench { ..clamped(300), duration_s: 200 }, "missed_alarm")
-    else => (with_false_alarm(Bench { ..clamped(300), duration_s: 200 }), "missed_alarm")
+    else => (samples.with_false_alarm(Bench { ..clamped(300), duration_s: 200 }), "missed_alarm")
   }
 
   exit_code = if verdict == "passed" { 0 } else { 1 }
@@ -259,153 +237,6 @@ test "a reader that goes away ends the tool with 141" with scenarios {
     process.close_output()
     expect process.wait_for_exit(1m) == 141
   })
-}
-
-fn expect_report(setup: Bench, exit_code: Int, stdout: Str) {
-  with_tool(() => {
-    expect run_command("run -", input: json.encode(setup)) == CommandResult { exit_code, stdout }
-  })
-}
-
-test "a slow surge is followed until it's over" with scenarios {
-  expected = """
-    First drop at the outlet: 200.8 s
-
-    pump  flow delay s  arrival delay s  backflow uL  foreign uL  peak mmHg
-    red          200.1            243.7          0.0         0.0      100.0
-
-    pump  at end  alarm s  steps  set uL  pumped uL  delivered uL  error %
-    red   alarm       200    200  1200.0      199.8         149.8    -87.5
-
-    blockage  line  alarm    from  at s  alarm delay s  limit s  cleared s
-    clamp     red   on time  red      0            200      300        200
-
-    Surge after clamp: 198.4 uL (released: red 148.4, priming 50.0).
-
-    fluid    loaded uL  in pumps uL  in shared line uL  delivered uL
-    red        10100.0       9900.2               50.0         149.8
-    priming       50.0          0.0                0.0          50.0
-
-    pass
-
-    """
-  expect_report(samples.released_at_alarm(20.0), 0, expected)
-}
-
-test "a surge that's still growing when the run ends says so" with scenarios {
-  expected = """
-    First drop at the outlet: 200.8 s
-
-    pump  flow delay s  arrival delay s  backflow uL  foreign uL  peak mmHg
-    red          200.1            243.7          0.0         0.0      100.0
-
-    pump  at end  alarm s  steps  set uL  pumped uL  delivered uL  error %
-    red   alarm       200    200   500.0      174.2         123.5    -75.3
-
-    blockage  line  alarm    from  at s  alarm delay s  limit s  cleared s
-    clamp     red   on time  red      0            200      300        200
-
-    Surge after clamp: 173.5 uL (released: red 123.5, priming 50.0). The run ended while it was being measured.
-
-    fluid    loaded uL  in pumps uL  in shared line uL  delivered uL
-    red        10100.0       9925.8               50.6         123.5
-    priming       50.0          0.0                0.0          50.0
-
-    pass
-
-    """
-  expect_report(Bench { ..samples.released_at_alarm(20.0), duration_s: 500 }, 0, expected)
-}
-
-test "rank --by surge puts a large, slow surge ahead of a small, quick one" with scenarios {
-  expected = """
-    Of 2 combinations, 0 missed an alarm, 0 alarmed late, 0 alarmed falsely and 2 passed.
-
-    number  verdict  bench   alarm delay s  surge uL  error %  arrival delay s
-    2       pass     narrow            200     198.4    -87.5            243.7
-    1       pass     wide              120     120.0    -94.2            122.5
-
-    """
-  wide =
-    `{"shared_line": {"resistance_mmhg_per_ml_h": 0.5}, "pumps": {"red": {"alarm_mmhg": 59.9}}}`
-  benches = factor("bench", [("wide", wide), ("narrow", `{}`)])
-  input = with_factors(samples.released_at_alarm(20.0), [benches])
-  with_tool(() => {
-    expect run_command("rank - --by surge", input: input) == CommandResult { stdout: expected }
-  })
-}
-
-// Blue starts at twice red's rate, just as red's clamp clears.
-fn with_late_neighbor(duration_s: bench.Period) -> Bench {
-  var setup = Bench { ..samples.released_at_alarm(1.0), duration_s }
-  setup.pumps["blue"] = Pump { ..setup.pumps["red"], rate_ml_h: 7.2, start_s: 200 }
-  setup
-}
-
-test "a neighbor that has only just started doesn't shrink a surge" with scenarios {
-  expected = """
-    First drop at the outlet: 200.1 s
-
-    pump  flow delay s  arrival delay s  backflow uL  foreign uL  peak mmHg
-    red          200.1            202.5          0.0         0.0      100.0
-    blue             -                -          0.0         0.0        0.0
-
-    pump  at end   alarm s  steps  set uL  pumped uL  delivered uL  error %
-    red   alarm        200    200   340.0      200.0         150.0    -55.9
-    blue  running        -    280   280.0        0.0           0.0   -100.0
-
-    blockage  line  alarm    from  at s  alarm delay s  limit s  cleared s
-    clamp     red   on time  red      0            200      300        200
-
-    Surge after clamp: 200.0 uL (released: red 150.0, blue 0.0, priming 50.0).
-
-    fluid    loaded uL  in pumps uL  in shared line uL  delivered uL
-    red        10100.0       9900.0               50.0         150.0
-    blue       10100.0      10100.0                0.0           0.0
-    priming       50.0          0.0                0.0          50.0
-
-    pass
-
-    """
-  var setup = with_late_neighbor(340)
-  edit blue = setup.pumps["blue"]
-  blue.alarm_mmhg = 500.0
-  blue.syringe.static_friction_mmhg = 300.0
-  blue.syringe.sliding_friction_mmhg = 300.0
-  blue.line.valve_mmhg = 0.0
-  expect_report(setup, 0, expected)
-}
-
-test "nor does a neighbor that's blocked itself" with scenarios {
-  expected = """
-    First drop at the outlet: 200.1 s
-
-    pump  flow delay s  arrival delay s  backflow uL  foreign uL  peak mmHg
-    red          200.1            202.5          0.0         0.0      100.0
-    blue             -                -          0.0         0.0      200.0
-
-    pump  at end  alarm s  steps  set uL  pumped uL  delivered uL  error %
-    red   alarm       200    200   420.0      200.0         150.0    -64.3
-    blue  alarm       400    400   440.0        0.0           0.0   -100.0
-
-    blockage  line  alarm    from  at s  alarm delay s  limit s  cleared s
-    clamp     red   on time  red      0            200      300        200
-    kink      blue  on time  blue     0            400      500          -
-
-    Surge after clamp: 200.0 uL (released: red 150.0, blue 0.0, priming 50.0).
-
-    fluid    loaded uL  in pumps uL  in shared line uL  delivered uL
-    red        10100.0       9900.0               50.0         150.0
-    blue       10100.0      10100.0                0.0           0.0
-    priming       50.0          0.0                0.0          50.0
-
-    pass
-
-    """
-  var setup = with_late_neighbor(420)
-  setup.pumps["blue"].alarm_mmhg = 199.7
-  setup.blockages["kink"] = Blockage { line: "blue", at_s: 0, alarm_within_s: 500 }
-  expect_report(setup, 0, expected)
 }
 
 // Each step adds 50 mmHg to the force, and the plunger slips in the same tick if that's too much.
@@ -485,11 +316,6 @@ test "a clamp's pressure can take the force before a slip to the limit" with sce
 
     """
   expect_report(with_clamp(stiff_drive(112.0, 104.0, 5.0), clamp_on_red), 0, expected)
-}
-
-fn with_checks(take setup: Bench, checks: [(Str, DoseCheck)]) -> Bench {
-  for (name, check) in checks { setup.dose_checks[name] = check }
-  setup
 }
 
 const two_pumps: [u8] = embed "../examples/two-pumps.json"
@@ -1104,14 +930,6 @@ test "a keep-open rate with no stop is refused, by its pump's name" with scenari
   })
 }
 
-// Red notices the clamp in 105 s, and would miss it at a tenth of its rate.
-fn lightly_clamped() -> Bench {
-  var setup = samples.free_flowing(400)
-  setup.pumps["red"].alarm_mmhg = 50.0
-  clamp = Blockage { line: "shared", at_s: 100, alarm_within_s: 150, clear_after_alarm_s: 10 }
-  with_clamp(setup, clamp)
-}
-
 // Its one choice is a whole copy of the bench's pumps.
 fn model_factor(setup: Bench) -> Text {
   pumps = samples.as_tree(setup).get("pumps") else panic("a bench has pumps")
@@ -1124,7 +942,8 @@ const rate_factor = factor("rate", [
 ])
 
 test "a rate that a later copy of its pump overrides is refused" with scenarios {
-  input = with_factors(lightly_clamped(), [rate_factor, model_factor(lightly_clamped())])
+  input =
+    with_factors(samples.lightly_clamped(), [rate_factor, model_factor(samples.lightly_clamped())])
   stderr = "pumpbench: combination 1 (rate: 0.36 mL/h, model: A): "
     + "vary.rate.0.36 mL/h: is overridden by later choices\n"
   command = each("rank -", "run - -c 1", "trace - -c 1")
@@ -1134,7 +953,7 @@ test "a rate that a later copy of its pump overrides is refused" with scenarios 
 }
 
 test "so is the removal of a pump that comes back, but the other combination runs" with scenarios {
-  var setup = lightly_clamped()
+  var setup = samples.lightly_clamped()
   setup.pumps["blue"] = Pump { ..setup.pumps["red"], alarm_mmhg: 500.0 }
   neighbor = `"neighbor": {"alone": {"pumps": {"blue": null}}, "with blue": {}}`
   input = with_factors(setup, [neighbor, model_factor(setup)])
@@ -1160,10 +979,10 @@ test "a later factor may replace part of a choice, or remove all that it set" wi
 
     """
   late = DoseCheck { pump: "red", window_s: 100, from_s: 300, to_s: 400, over_percent: 10 }
-  var setup = with_checks(lightly_clamped(), [("late", late)])
+  var setup = with_checks(samples.lightly_clamped(), [("late", late)])
   setup.pumps["red"].stop_s = 400
   input = with_factors(setup, [
-    model_factor(lightly_clamped()),
+    model_factor(samples.lightly_clamped()),
     rate_factor,
     `"clamp on": {"red": {"blockages": {"clamp": {"line": "red"}}}}`,
     `"clamped": {"yes": {}, "no": {"blockages": null}}`,
@@ -1176,7 +995,7 @@ test "a later factor may replace part of a choice, or remove all that it set" wi
 test "a check that goes on past its pump's stop is refused, by its name" with scenarios {
   // At 270 s, 105 uL would burst out unseen.
   burst = DoseCheck { pump: "red", window_s: 20, from_s: 20, to_s: 400, over_percent: 10 }
-  var setup = with_checks(lightly_clamped(), [("burst", burst)])
+  var setup = with_checks(samples.lightly_clamped(), [("burst", burst)])
   setup.blockages["clamp"].alarm_within_s = 200
   setup.pumps["red"].stop_s = 150
   setup.pumps["red"].keep_open_ml_h = each(1.8, 0)
@@ -1190,7 +1009,7 @@ test "a check that goes on past its pump's stop is refused, by its name" with sc
 // The surge washes some of blue's fluid out before it starts, and it then has much slack to take
 // up.
 fn washed_out() -> Bench {
-  var setup = Bench { ..lightly_clamped(), duration_s: 800 }
+  var setup = Bench { ..samples.lightly_clamped(), duration_s: 800 }
   setup.shared_line.resistance_mmhg_per_ml_h = 1.0
   setup.pumps["red"].line.resistance_mmhg_per_ml_h = 1.0
   setup.pumps["red"].alarm_mmhg = 41.0

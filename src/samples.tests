@@ -1,7 +1,7 @@
 // Benches that the tests of several modules start from. Their numbers are round, so that answers
 // can be worked out by hand.
 import json { Tree }
-import ./bench { Bench, Blockage, Drive, Line, Pump, Rate, Syringe }
+import ./bench { Bench, Blockage, DoseCheck, Drive, Line, Pump, Rate, Syringe }
 
 pub fn line() -> Line {
   Line {
@@ -72,12 +72,39 @@ pub fn free_flowing(duration_s: bench.Period) -> Bench {
   }
 }
 
+// Red notices the clamp in 105 s, and would miss it at a tenth of its rate.
+pub fn lightly_clamped() -> Bench {
+  var setup = free_flowing(400)
+  setup.pumps["red"].alarm_mmhg = 50.0
+  clamp = Blockage { line: "shared", at_s: 100, alarm_within_s: 150, clear_after_alarm_s: 10 }
+  with_clamp(setup, clamp)
+}
+
 pub fn with_clamp(take setup: Bench, clamp: Blockage) -> Bench {
   setup.blockages["clamp"] = clamp
   setup
 }
 
+pub fn with_checks(take setup: Bench, checks: [(Str, DoseCheck)]) -> Bench {
+  for (name, check) in checks { setup.dose_checks[name] = check }
+  setup
+}
+
+// Blue's friction is above its limit, and its valve keeps it from changing red's alarm.
+pub fn with_false_alarm(take setup: Bench) -> Bench {
+  var blue = pump(3.6)
+  blue.syringe.static_friction_mmhg = 301.0
+  blue.line.valve_mmhg = 0.0
+  setup.pumps["blue"] = blue
+  setup
+}
+
 pub fn as_tree(setup: Bench) -> Tree { Tree.read_json(json.encode(setup)) else panic("it's JSON") }
+
+// A choice that sets one of red's own fields.
+pub fn set_red(field: Str, value: Str) -> Text {
+  "\{\"pumps\": \{\"red\": \{\"{field}\": {value}}}}"
+}
 
 // One member of "vary". Each choice is a label, and a patch as JSON.
 pub fn factor(name: Str, choices: [(Text, Text)]) -> Text {
