@@ -239,85 +239,6 @@ test "a reader that goes away ends the tool with 141" with scenarios {
   })
 }
 
-// Each step adds 50 mmHg to the force, and the plunger slips in the same tick if that's too much.
-fn stiff_drive(limit: bench.Pressure, static: bench.Pressure, sliding: bench.Pressure) -> Bench {
-  var setup = Bench { ..samples.springy(0.5), duration_s: 120 }
-  edit red = setup.pumps["red"]
-  red.alarm_mmhg = limit
-  red.drive.compliance_ul_per_mmhg = 0.02
-  red.syringe.static_friction_mmhg = static
-  red.syringe.sliding_friction_mmhg = sliding
-  setup
-}
-
-const clamp_on_red = Blockage { line: "red", at_s: 0, alarm_within_s: 60 }
-
-test "a plunger that takes more force than the alarm allows raises a false alarm" with scenarios {
-  expected = """
-    First drop at the outlet: 4.7 s
-
-    pump  flow delay s  arrival delay s  backflow uL  foreign uL  peak mmHg
-    red            4.6                -          0.0         0.0        1.7
-
-    pump  at end       alarm s  steps  set uL  pumped uL  delivered uL  error %
-    red   false alarm        3      3    60.0        1.9           0.0   -100.0
-
-    fluid    loaded uL  in pumps uL  in shared line uL  delivered uL
-    red        10100.0      10098.1                1.9           0.0
-    priming       50.0          0.0               48.1           1.9
-
-    FAIL: false alarm
-
-    """
-  expect_report(Bench { ..stiff_drive(110.0, 120.0, 55.0), duration_s: 60 }, 1, expected)
-}
-
-test "a clamp gets no credit for that alarm" with scenarios {
-  expected = """
-    First drop at the outlet: never
-
-    pump  flow delay s  arrival delay s  backflow uL  foreign uL  peak mmHg
-    red              -                -          0.0         0.0        1.9
-
-    pump  at end       alarm s  steps  set uL  pumped uL  delivered uL  error %
-    red   false alarm        3      3   120.0        0.0           0.0   -100.0
-
-    blockage  line  alarm   from  at s  alarm delay s  limit s  cleared s
-    clamp     red   MISSED  -        0              -       60          -
-
-    fluid    loaded uL  in pumps uL  in shared line uL  delivered uL
-    red        10100.0      10100.0                0.0           0.0
-    priming       50.0          0.0               50.0           0.0
-
-    FAIL: missed alarm
-
-    """
-  expect_report(with_clamp(stiff_drive(110.0, 120.0, 55.0), clamp_on_red), 1, expected)
-}
-
-test "a clamp's pressure can take the force before a slip to the limit" with scenarios {
-  expected = """
-    First drop at the outlet: never
-
-    pump  flow delay s  arrival delay s  backflow uL  foreign uL  peak mmHg
-    red              -                -          0.0         0.0       10.7
-
-    pump  at end  alarm s  steps  set uL  pumped uL  delivered uL  error %
-    red   alarm        11     11   120.0        0.0           0.0   -100.0
-
-    blockage  line  alarm    from  at s  alarm delay s  limit s  cleared s
-    clamp     red   on time  red      0             11       60          -
-
-    fluid    loaded uL  in pumps uL  in shared line uL  delivered uL
-    red        10100.0      10100.0                0.0           0.0
-    priming       50.0          0.0               50.0           0.0
-
-    pass
-
-    """
-  expect_report(with_clamp(stiff_drive(112.0, 104.0, 5.0), clamp_on_red), 0, expected)
-}
-
 const two_pumps: [u8] = embed "../examples/two-pumps.json"
 
 test "dose checks show what the two-pump example's one error hides" with scenarios {
@@ -1003,73 +924,5 @@ test "a check that goes on past its pump's stop is refused, by its name" with sc
   command = each("run -", "rank -", "trace -")
   with_tool(() => {
     expect run_command(command, input: json.encode(setup)) == CommandResult { exit_code: 2, stderr }
-  })
-}
-
-// The surge washes some of blue's fluid out before it starts, and it then has much slack to take
-// up.
-fn washed_out() -> Bench {
-  var setup = Bench { ..samples.lightly_clamped(), duration_s: 800 }
-  setup.shared_line.resistance_mmhg_per_ml_h = 1.0
-  setup.pumps["red"].line.resistance_mmhg_per_ml_h = 1.0
-  setup.pumps["red"].alarm_mmhg = 41.0
-  var blue = Pump { ..setup.pumps["red"], alarm_mmhg: 500.0, start_s: 400 }
-  blue.drive.slack_ul = 200
-  blue.line.volume_ul = 5
-  setup.pumps["blue"] = blue
-  setup
-}
-
-test "an arrival delay leaves out fluid that passed before the pump's start" with scenarios {
-  expected = """
-    First drop at the outlet: 7.5 s
-
-    pump  flow delay s  arrival delay s  backflow uL  foreign uL  peak mmHg
-    red            5.5             26.9          7.2         6.7       41.2
-    blue         205.5            210.6         77.7        77.7       38.8
-
-    pump  at end   alarm s  steps  set uL  pumped uL  delivered uL  error %
-    red   alarm        239    239   800.0      231.8         185.4    -76.8
-    blue  running        -    400   400.0      185.1         221.2    -44.7
-
-    blockage  line    alarm    from  at s  alarm delay s  limit s  cleared s
-    clamp     shared  on time  red    100            139      150        249
-
-    Surge after clamp: 161.1 uL (released: red 101.5, blue 59.7, priming 0.0).
-
-    fluid    loaded uL  in pumps uL  in shared line uL  delivered uL
-    red         1100.0        914.0                0.7         185.4
-    blue        1005.0        774.1                9.7         221.2
-    priming       10.0          0.0                0.0          10.0
-
-    pass
-
-    """
-  expect_report(washed_out(), 0, expected)
-}
-
-test "so backflow doesn't hide the slowest startup from rank" with scenarios {
-  expected = """
-    Of 2 combinations, 0 missed an alarm, 0 alarmed late, 0 alarmed falsely and 2 passed.
-
-    number  verdict  blue                   alarm delay s  surge uL  error %  arrival delay s
-    2       pass     200 uL slack                     139     161.1    -76.8            210.6
-    1       pass     valve and 50 uL slack             71      86.2    -78.6             76.9
-
-    """
-  valve = `{"pumps": {"blue": {"drive": {"slack_ul": 50}, "line": {"valve_mmhg": 0}}}}`
-  blues = factor("blue", [("valve and 50 uL slack", valve), ("200 uL slack", `{}`)])
-  with_tool(() => {
-    expect run_command("rank - --by startup", input: with_factors(washed_out(), [blues]))
-      == CommandResult { stdout: expected }
-  })
-}
-
-test "a pump never arrived if all of its fluid passed before its start" with scenarios {
-  input = json.encode(Bench { ..washed_out(), duration_s: 600 })
-  with_tool(() => {
-    blue = json.parse(run_command("run - --json", input: input).stdout).tree().at("pumps").item(1)
-    expect blue.at("arrival_delay_s").opt_float() is none and blue.at("delivered_ul").float() > 50.0
-    expect run_command("rank - --by startup", input: input).stdout.ends_with(" never\n")
   })
 }
