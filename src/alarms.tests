@@ -60,7 +60,7 @@ test "an alarm counts if the blockage raised it, and not if that made no differe
   _ = checked_effects(seed)
 }
 
-test "that holds on thousands of benches, with many alarms of each kind" {
+test "on thousands of benches, an alarm counts only for a blockage that raised it" {
   set_time_limit(120s)
   effects = List.filled_by(5000, seed => checked_effects(u32(seed))).flat_map(found => found)
   for kind in Effect.all { expect effects.count(effect => effect == kind) > 100 }

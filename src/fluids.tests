@@ -39,7 +39,7 @@ test "a share is within rounding of its exact value" (amounts: [Amount; 3], aske
   check_shares(amounts, asked)
 }
 
-test "so is a large share that takes up the rounding of two tiny ones" {
+test "a share is within rounding of its exact value when one fluid dwarfs the others" {
   check_shares([1, 1, 57_289_087_887], 57_289_087_887)
 }
 

@@ -45,7 +45,7 @@ test "a keep-open rate changes no tick up to its pump's stop, and none of that p
   for ending in Ending.all { expect endings.count(each => each == ending) > 10 }
 }
 
-test "nor any result of a run that ends at that stop" {
+test "a keep-open rate changes no result of a run that ends at its pump's stop" {
   set_time_limit(120s)
   for_each_kept_open((setup, at, stop) => {
     if stop == 0 { return }

@@ -495,7 +495,7 @@ test "a run's results match the logbook's exactly" (seed: u32) {
   _ = checked_run(some_checked_bench(seed))
 }
 
-test "they match on benches with every kind of result" {
+test "a run matches the logbook on benches with every kind of result" {
   set_time_limit(120s)
   runs = List.filled_by(400, seed => checked_run(some_checked_bench(u32(seed))))
   pumps = runs.flat_map(ran => ran.pumps)
@@ -527,7 +527,7 @@ fn with_waiting_pump(seed: u32) -> Bench {
   setup
 }
 
-test "they match where a drop of a pump's fluid is washed out before its start" {
+test "a run matches the logbook where a drop of a pump's fluid is washed out before its start" {
   set_time_limit(120s)
   var delays = List<Seconds?>()
   for seed in 0..400 {

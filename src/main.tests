@@ -78,7 +78,7 @@ test "trace prints a row at each interval, and one at the end" with scenarios {
   })
 }
 
-test "--json has the same results, with exact volumes" with scenarios {
+test "run and rank give their results as JSON, with exact volumes" with scenarios {
   with_tool(() => {
     ran = run_command("run late.json --json")
     outcome = json.parse(ran.stdout)

@@ -287,7 +287,7 @@ test "the rig matches a plain model" (
   compare(choices, shared, phases)
 }
 
-test "they match when a force touches its limit just as the blockage clears" {
+test "the rig matches the model when a force touches its limit just as the blockage clears" {
   fast = PumpChoice {
     rate: 3,
     friction: 1,
@@ -309,7 +309,7 @@ test "they match when a force touches its limit just as the blockage clears" {
   ])
 }
 
-test "they match when a surge washes into two soft lines, which stir it" {
+test "the rig matches the model when a surge washes into two soft lines, which stir it" {
   stiff = LineChoice { compliance: 0, resistance: 2, valve: none }
   soft = LineChoice { compliance: 3, resistance: 3, valve: none }
   neighbor = PumpChoice { rate: 3, friction: 0, stiffness: 0, line: soft }
@@ -317,7 +317,7 @@ test "they match when a surge washes into two soft lines, which stir it" {
   compare([surging, neighbor, neighbor], stiff, [1, none, none])
 }
 
-test "they match with slack, sticking plungers, a late start, a stop and an empty syringe" {
+test "the rig matches the model with slack, sticking, a late start, a stop and an empty syringe" {
   line = LineChoice { compliance: 1, resistance: 1, valve: none }
   plain = PumpChoice { rate: 3, friction: 1, stiffness: 2, line }
   pumps = [
@@ -328,7 +328,7 @@ test "they match with slack, sticking plungers, a late start, a stop and an empt
   compare(pumps, line, [none, 0, none])
 }
 
-test "they match when pumps keep their lines open, until an alarm or an empty syringe" {
+test "the rig matches the model when pumps keep their lines open, until they alarm or run empty" {
   line = LineChoice { compliance: 0, resistance: 1, valve: none }
   kept = PumpChoice { rate: 3, friction: 1, stiffness: 0, line, stop: 2, keep_open: 3 }
   pumps = [
@@ -339,7 +339,7 @@ test "they match when pumps keep their lines open, until an alarm or an empty sy
   compare(pumps, line, [none, none, 1])
 }
 
-test "they match when a surge shakes a plunger loose" {
+test "the rig matches the model when a surge shakes a plunger loose" {
   stiff = LineChoice { compliance: 0, resistance: 0, valve: none }
   idle = PumpChoice { rate: 0, friction: 0, stiffness: 0, line: stiff }
   compare([idle, idle, PumpChoice { ..idle, rate: 2, sticking: 2 }], stiff, [3, none, none])

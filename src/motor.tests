@@ -19,7 +19,7 @@ test "a rate that doesn't divide into steps doesn't drift" {
   expect steps_by(pump, 70 * 3_600_000) == 10_000
 }
 
-test "it runs only from its start to its stop" {
+test "a motor runs only from its start to its stop" {
   pump = Pump { ..samples.pump(3.6), start_s: 10, stop_s: 12 }
   expect [10_000, 11_000, 12_000, 99_000].map(now => steps_by(pump, now)) == [0, 100, 200, 200]
 
@@ -30,7 +30,7 @@ test "it runs only from its start to its stop" {
   expect not motor.is_running(Pump { ..pump, rate_ml_h: 0 }, 10_000, 11_000)
 }
 
-test "it goes on from its stop at the lesser of its two rates" {
+test "a motor goes on from its stop at the lesser of its two rates" {
   (rate, keep_open_ml_h, steps): (Rate, Rate, [Int; 3]) =
     each((3.6, 0.36, [200, 210, 300]), (3.6, 36, [200, 300, 1200]), (0, 0.36, [0, 0, 0]))
   pump = Pump { ..samples.pump(rate), start_s: 10, stop_s: 12, keep_open_ml_h }
@@ -48,7 +48,7 @@ test "a part of a picoliter or of a step that's left at the stop counts toward t
   expect [15, 64, 65].map(now => steps_by(pump, now)) == [1, 1, 2]
 }
 
-test "it takes up the slack, and stops when the syringe is empty" {
+test "a motor takes up the slack, and stops when the syringe is empty" {
   var pump = samples.pump(3.6), motor = Motor.new()
   pump.drive.slack_ul = 2
   pump.syringe.volume_ml = 0.005
@@ -60,7 +60,7 @@ test "it takes up the slack, and stops when the syringe is empty" {
   expect not motor.is_running(pump, 60_000, 61_000)
 }
 
-test "an alarm stops it, even after the force has fallen" {
+test "an alarm stops a motor, even after the force has fallen" {
   pump = samples.pump(3.6)
   var motor = Motor.new()
   motor.advance(pump, 1000)
@@ -81,7 +81,7 @@ fn runs_on(pump: Pump, now: Milliseconds) -> Bool {
   motor.is_running(pump, now, now + 1)
 }
 
-test "it runs until its stop time, and no longer" {
+test "a motor runs until its stop time, and no longer" {
   var pump = Pump { ..samples.pump(each(0.007, 3.6, 9999)), start_s: 2 }
   if each(false, true) {
     pump.stop_s = 7

@@ -70,13 +70,13 @@ test "by surge, one that was cut short comes first within its verdict" {
   expect order(scores, :alarm) == [4, 1, 3, 2]
 }
 
-test "ties go to the larger surge, and then stay in order" {
+test "ties in the ranking go to the larger surge, and then stay in order" {
   expect order([passing, passing, Score { ..passing, surge_ul: 1 }, passing], :alarm)
     == [3, 1, 2, 4]
   expect order([], :alarm) == []
 }
 
-test "ties go to the alarm, then the surge, and then the error" {
+test "ties in the ranking go to the alarm, then the surge, and then the error" {
   mild = Score { ..passing, overdue_s: -9, surge_ul: 1, error_percent: 1, arrival_delay_s: 5 }
   scores: List<Score> = [
     mild,

@@ -8,7 +8,7 @@ fn episode(blockage: Blockage) -> Episode {
 
 fn clamp_on(line: Str) -> Blockage { Blockage { line, at_s: 10, alarm_within_s: 5 } }
 
-test "it's in place from its start until it clears" {
+test "a blockage is in place from its start until it clears" {
   timed = episode(Blockage { ..clamp_on("blue"), clear_after_s: 2 })
   expect timed.site == :pump(1)
   expect [9999, 10_000, 11_999, 12_000].map(now => timed.is_in_place(now))
@@ -16,7 +16,7 @@ test "it's in place from its start until it clears" {
   expect [0, 10_000, 12_000].map(now => timed.next_change(now)) == [10_000, 12_000, none]
 }
 
-test "it clears by the clock or after its alarm, whichever is sooner" {
+test "a blockage clears by the clock or after its alarm, whichever is sooner" {
   (alarm_at, expected) = each((11_000, 14_000), (19_000, 20_000))
   var both = episode(Blockage { ..clamp_on("red"), clear_after_s: 10, clear_after_alarm_s: 3 })
   both.hear(Raised { pump: 0, at: alarm_at }, alarm_at - 100, [:pump(0)])
@@ -31,7 +31,7 @@ test "an alarm at the limit is on time, and one after it is late" {
   expect clamp.detection() == expected and clamp.alarm_delay() == at - 10_000
 }
 
-test "it gets no credit for an alarm that it didn't raise" {
+test "a blockage gets no credit for an alarm that it didn't raise" {
   var branch = episode(Blockage { ..clamp_on("red"), clear_after_s: 2 })
   branch.hear(Raised { pump: 0, at: 10_000 }, 9900, [])
   branch.hear(Raised { pump: 1, at: 11_000 }, 10_900, [:pump(0)])

@@ -68,7 +68,7 @@ test "friction above the alarm's limit raises a false alarm" {
   expect result.verdict() == :false_alarm
 }
 
-test "it does even if a surge shakes the plunger loose, and it slips forward under less force" {
+test "friction above the limit raises a false alarm even if a surge shakes the plunger loose" {
   var setup = Bench { ..samples.released_at_alarm(20.0), duration_s: 210, tick_s: 10 }
   plain = Pump {
     ..setup.pumps["red"],
@@ -105,7 +105,7 @@ test "an alarm that would have sounded anyway doesn't count for a blockage" {
   expect result.pumps[0].ending == :false_alarm and result.verdict() == :missed_alarm
 }
 
-test "nor does an alarm that another line's blockage brought forward" {
+test "a blockage gets no credit for an alarm that another line's blockage brought forward" {
   // The outlet's valve never opens, so the clamp changes nothing. The kink takes away blue's give.
   var setup = with_blockage(clamp)
   setup.shared_line.valve_mmhg = 400.0

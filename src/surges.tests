@@ -35,7 +35,7 @@ test "a surge with no warning has all that was stored, but for its last trickle"
   check_draining(drawn)
 }
 
-test "that holds if the first window falls just short of a drop" {
+test "a surge lacks only its last trickle even if its first window falls just short of a drop" {
   for drop_nl in 3200..3300 {
     check_draining(Draining { resistance: 8, window_s: 1, drop_nl, duration_s: 201 })
   }

@@ -37,7 +37,7 @@ test "a plunger that takes more force than the alarm allows raises a false alarm
   expect_report(Bench { ..stiff_drive(110.0, 120.0, 55.0), duration_s: 60 }, 1, expected)
 }
 
-test "a clamp gets no credit for that alarm" with scenarios {
+test "a clamp gets no credit for an alarm that a sticking plunger raised" with scenarios {
   expected = """
     First drop at the outlet: never
 

@@ -239,7 +239,7 @@ test "windows count after an alarm or an empty syringe, but only while a pump is
   expect_report(checked, 1, expected)
 }
 
-test "trace prints nothing new, even if a dose is out" with scenarios {
+test "trace prints the same with a dose check as without, even if the dose is out" with scenarios {
   checked = rigid([("tight", DoseCheck { ..edge, over_percent: 0 })])
   with_tool(() => {
     expect run_command("trace -", input: json.encode(checked))

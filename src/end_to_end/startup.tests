@@ -56,7 +56,7 @@ test "a pump never arrived if all of its fluid passed before its start" with sce
   })
 }
 
-test "so backflow doesn't hide the slowest startup from rank" with scenarios {
+test "backflow doesn't hide the slowest startup from rank" with scenarios {
   expected = """
     Of 2 combinations, 0 missed an alarm, 0 alarmed late, 0 alarmed falsely and 2 passed.
 

@@ -95,7 +95,7 @@ test "a neighbor that has only just started doesn't shrink a surge" with scenari
   expect_report(setup, 0, expected)
 }
 
-test "nor does a neighbor that's blocked itself" with scenarios {
+test "a neighbor that's blocked itself doesn't shrink a surge" with scenarios {
   expected = """
     First drop at the outlet: 200.1 s
 

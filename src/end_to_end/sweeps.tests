@@ -49,7 +49,7 @@ const four_ways = factor("worst by", [
   ("alarm", `{"blockages": {"clamp": {"alarm_within_s": 340}}}`),
 ])
 
-test "rank --by selects and orders by that measure" with scenarios {
+test "rank selects and orders by the measure that --by names" with scenarios {
   (option, expected) = each(
     ("", ["alarm", "surge"]),
     (" --by alarm", ["alarm", "surge"]),
@@ -122,7 +122,7 @@ test "a rate that a later copy of its pump overrides is refused" with scenarios 
   })
 }
 
-test "so is the removal of a pump that comes back, but the other combination runs" with scenarios {
+test "removing a pump that comes back is refused, but the other combination runs" with scenarios {
   var setup = samples.lightly_clamped()
   setup.pumps["blue"] = Pump { ..setup.pumps["red"], alarm_mmhg: 500.0 }
   neighbor = `"neighbor": {"alone": {"pumps": {"blue": null}}, "with blue": {}}`
