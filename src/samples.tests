@@ -60,11 +60,11 @@ pub fn released_at_alarm(outlet_resistance: bench.Resistance) -> Bench {
 
 // Red moves 1 uL a second in steps of 1 uL, and takes up 2 uL for each mmHg. Its lines barely
 // resist, so each step passes the outlet at once.
-pub fn free_flowing(duration_s: bench.Period) -> Bench {
+pub fn free_flowing(duration_s: bench.Period, syringe_ml: bench.SyringeVolume = 1) -> Bench {
   wide = Line { ..line(), resistance_mmhg_per_ml_h: 0.0001 }
   var red = Pump { ..pump(3.6), alarm_mmhg: 100.0, line: wide }
   red.drive = Drive { step_ul: 1, compliance_ul_per_mmhg: 1.0 }
-  red.syringe = Syringe { ..red.syringe, volume_ml: 1, compliance_ul_per_mmhg: 0.9 }
+  red.syringe = Syringe { ..red.syringe, volume_ml: syringe_ml, compliance_ul_per_mmhg: 0.9 }
   Bench {
     duration_s,
     pumps: Map.of_pairs([("red", red)]),

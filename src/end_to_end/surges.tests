@@ -161,3 +161,30 @@ test "rank --by surge doesn't pass over a surge that the run's end hid" with sce
     expect row.starts_with("2 ") and row.contains(cell)
   })
 }
+
+test "rank --by surge lists a surge that was cut short, then one never measured, then the rest"
+    with scenarios {
+  expected = """
+    Of 4 combinations, 0 missed an alarm, 0 alarmed late, 0 alarmed falsely and 4 passed.
+
+    number  verdict  limit  alarm delay s        surge uL  error %  arrival delay s
+    2       pass     110              220  at least 220.0    -16.0            230.1
+    3       pass     122              244    not measured   -100.0            never
+    4       pass     55               110           110.0    -60.0            120.1
+    1       pass     50               100           100.0    -64.0            110.1
+
+    """
+  clamp = Blockage { line: "red", at_s: 0, alarm_within_s: 300, clear_after_alarm_s: 10 }
+  var setup = with_clamp(samples.free_flowing(250, syringe_ml: 2), clamp)
+  setup.pumps["red"].alarm_mmhg = 49.9
+  limits = factor("limit", [
+    ("50", `{}`),
+    ("110", set_red("alarm_mmhg", "109.9")),
+    ("122", set_red("alarm_mmhg", "121.9")),
+    ("55", set_red("alarm_mmhg", "54.9")),
+  ])
+  with_tool(() => {
+    expect run_command("rank - --by surge", input: with_factors(setup, [limits]))
+      == CommandResult { stdout: expected }
+  })
+}

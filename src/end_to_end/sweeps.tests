@@ -20,6 +20,38 @@ test "a file that varies its bench is run one combination at a time" with scenar
   })
 }
 
+// Slack and a longer shared line each keep some of red's fluid from the outlet.
+fn slack_and_line() -> Text {
+  with_factors(samples.free_flowing(210.5, syringe_ml: 2), [
+    factor("slack", [("none", `{}`), ("30 uL", set_red("drive", `{"slack_ul": 30}`))]),
+    factor("shared line", [("10 uL", `{}`), ("50 uL", `{"shared_line": {"volume_ul": 50}}`)]),
+  ])
+}
+
+test "trace has to be told which of several combinations to run" with scenarios {
+  stderr = "pumpbench: choose a combination from 1 to 4 with --combination\n"
+  with_tool(() => {
+    expect run_command("trace -", input: slack_and_line()) == CommandResult { exit_code: 2, stderr }
+  })
+}
+
+test "rank --by delivery lists the largest errors, and counts the combinations it leaves out"
+    with scenarios {
+  expected = """
+    Of 4 combinations, 0 missed an alarm, 0 alarmed late, 0 alarmed falsely and 4 passed.
+
+    number  verdict  slack  shared line  alarm delay s  surge uL  error %  arrival delay s
+    4       pass     30 uL  50 uL                    -         -    -38.2               82
+    2       pass     none   50 uL                    -         -    -24.0               52
+    3       pass     30 uL  10 uL                    -         -    -19.2               42
+
+    """
+  with_tool(() => {
+    expect run_command("rank - --by delivery --top 3", input: slack_and_line())
+      == CommandResult { stdout: expected }
+  })
+}
+
 test "rank lists a missed alarm, then a late one, then a pass" with scenarios {
   expected = """
     Of 3 combinations, 1 missed an alarm, 1 alarmed late, 0 alarmed falsely and 1 passed.
@@ -100,6 +132,18 @@ test "one invalid combination stops rank, and the first is named" with scenarios
   })
 }
 
+test "a misspelled null is refused, even if the combination that's asked for doesn't have it"
+    with scenarios {
+  var setup = samples.free_flowing(100, syringe_ml: 2)
+  setup.shared_line.valve_mmhg = 20.0
+  valves = factor("valve", [("fitted", `{}`), ("none", `{"shared_line": {"valve_mmgh": null}}`)])
+  stderr = "pumpbench: vary.valve.none.shared_line.valve_mmgh: there's no such field to remove\n"
+  with_tool(() => {
+    expect run_command("run - --combination 1", input: with_factors(setup, [valves]))
+      == CommandResult { exit_code: 2, stderr }
+  })
+}
+
 // Its one choice is a whole copy of the bench's pumps.
 fn model_factor(setup: Bench) -> Text {
   pumps = samples.as_tree(setup).get("pumps") else panic("a bench has pumps")
@@ -134,6 +178,40 @@ test "removing a pump that comes back is refused, but the other combination runs
     expect run_command("{command} - --combination 1", input: input)
       == CommandResult { exit_code: 2, stderr }
     expect run_command("{command} - --combination 2", input: input).exit_code == 0
+  })
+}
+
+test "a choice that's overridden in one combination takes effect in another" with scenarios {
+  expected = """
+    Results of combination 2 (rate: 7.2 mL/h, model: B)
+
+    First drop at the outlet: 29.5 s
+
+    pump  flow delay s  arrival delay s  backflow uL  foreign uL  peak mmHg
+    red           18.5             34.5          0.0         0.0       20.2
+
+    pump  at end   alarm s  steps  set uL  pumped uL  delivered uL  error %
+    red   running        -    600   600.0      544.6         532.6    -11.2
+
+    fluid    loaded uL  in pumps uL  in shared line uL  delivered uL
+    red         2100.0       1555.4               12.0         532.6
+    priming       10.0          0.0                0.0          10.0
+
+    pass
+
+    """
+  var setup = samples.free_flowing(300, syringe_ml: 2)
+  setup.shared_line.valve_mmhg = 20.2
+  edit red = setup.pumps["red"]
+  red.drive.slack_ul = 5
+  red.syringe.static_friction_mmhg = 10.0
+  red.syringe.sliding_friction_mmhg = 10.0
+  input = with_factors(setup, [
+    factor("rate", [("7.2 mL/h", set_red("rate_ml_h", "7.2"))]),
+    factor("model", [("A", set_red("rate_ml_h", "3.6")), ("B", `{}`)]),
+  ])
+  with_tool(() => {
+    expect run_command("run - --combination 2", input: input) == CommandResult { stdout: expected }
   })
 }
 
