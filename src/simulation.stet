@@ -1,5 +1,5 @@
 // Runs a bench from start to end, and measures what happens.
-part results
+part ticks, results
 
 import ./bench { Bench, Blockage, Microliters, Percent, Pump, Seconds }
 import ./controls { Controls }
@@ -65,50 +65,6 @@ pub fn Run.new(setup: Bench) -> Run {
 }
 
 pub fn Run.is_over(self) -> Bool { @rig.now >= @setup.duration_s.units }
-
-// A pump reads its force at the end of a tick, so a tick ends where a pump stops. Otherwise it
-// could alarm at a pressure that only came afterward. One also ends where a pump goes on to keep
-// its line open, so that the ticks until then are those that it would have had anyway.
-fn next_tick(tick_ms: Int, pumps: [Pump], stop_times: [Int], now: Milliseconds) -> Int {
-  var until = (now / tick_ms + 1) * tick_ms
-  for at, stop in stop_times {
-    if stop > now { until = min(until, stop) }
-    if pumps[at].stop_s is some(slows) and now < slows.units < stop {
-      until = min(until, slows.units)
-    }
-  }
-
-  until
-}
-
-// A tick is also cut short where a blockage begins or clears, so that even a brief one has its
-// effect, and where a surge's window closes.
-fn Run.end_of_tick(self) -> Milliseconds {
-  proved require not @is_over()
-
-  claim @rig.now < result <= @setup.duration_s.units
-  claim every episode in @episodes { episode.is_steady(@rig.now, result) }
-  claim every stop in @stop_times { not (@rig.now < stop < result) }
-  claim every pump in @rig.pumps {
-    if pump.stop_s is some(stop) and not motor.has_stopped(pump, stop.units) {
-      not (@rig.now < stop.units < result)
-    }
-  }
-
-  claim result <= (@rig.now / @setup.tick_s.units + 1) * @setup.tick_s.units
-
-  regular = next_tick(@setup.tick_s.units, @rig.pumps, @stop_times, @rig.now)
-  var until = min(regular, @setup.duration_s.units)
-  for episode in @episodes {
-    if episode.next_change(@rig.now) is some(change) { until = min(until, change) }
-  }
-
-  for surge in @surges {
-    if surge is some(gauge) and gauge.closes_at > @rig.now { until = min(until, gauge.closes_at) }
-  }
-
-  until
-}
 
 pub fn Run.step(edit self) {
   require not @is_over()
