@@ -146,6 +146,11 @@ pub spec fn DoseGauge.is_current(self, now: Int, total: Int) -> Bool {
     and if now % @tick_s.units == 0 { @totals.last() == total }
 }
 
+// Whether it has a total for each multiple of the tick before `now`, if that is one too.
+pub spec fn DoseGauge.is_ready_for(self, now: Int) -> Bool {
+  if now % @tick_s.units == 0 { now / @tick_s.units == @totals.size }
+}
+
 pub fn DoseGauge.new(setup: Bench, check: DoseCheck) -> DoseGauge {
   require (check.to_s else setup.duration_s) <= setup.duration_s
 
@@ -171,7 +176,7 @@ pub fn DoseGauge.new(setup: Bench, check: DoseCheck) -> DoseGauge {
 // Takes the total of the pump's own fluid that has passed the outlet. It has to be called at every
 // multiple of the tick, and ignores a tick that was cut short.
 pub fn DoseGauge.watch(edit self, now: Milliseconds, total: Picoliters) {
-  proved require if now % @tick_s.units == 0 { now / @tick_s.units == @totals.size }
+  proved require @is_ready_for(now)
 
   claim @totals == if now % @tick_s.units == 0 { old @totals + [total] } else { old @totals }
 

@@ -1,15 +1,54 @@
 // Instruments that watch the rig after each tick, and change nothing in it.
+import ./bench { Bench }
+import ./doses { DoseGauge }
 import ./fluids { Fluid, Mix }
 import ./motor { Milliseconds }
 import ./rig { Rig }
+import ./script { Episode }
 
-// Volumes are in picoliters.
+// All of a run's gauges.
+pub type Gauges {
+  pub readonly first_drop_at: Milliseconds? = none,
+  pub readonly pumps: List<PumpGauge>,
+  pub readonly surges: List<SurgeGauge?>,  // One for each blockage, from when it clears.
+  pub readonly doses: List<DoseGauge>,     // One for each check.
+}
+
+pub fn Gauges.new(setup: Bench) -> Gauges {
+  checks = setup.dose_checks.values()
+  Gauges {
+    pumps: List.filled(setup.pumps.size, PumpGauge.new()),
+    surges: List<SurgeGauge?>.filled(setup.blockages.size, none),
+    doses: List.filled_by(checks.size, at => DoseGauge.new(setup, checks[at])),
+  }
+}
+
+// Call it at the end of every tick.
+pub fn Gauges.watch(edit self, setup: Bench, rig: Rig, episodes: [Episode]) {
+  proved require every gauge in @doses { gauge.is_ready_for(rig.now) }
+
+  (drop, window_ms) = (setup.drop_ul.units, setup.surge_window_s.units)
+  if @first_drop_at is none and rig.plumbing.outlet.volume >= drop { @first_drop_at = rig.now }
+  for pump, edit gauge in @pumps { gauge.watch(rig, pump, drop) }
+  for edit gauge in @doses {
+    gauge.watch(rig.now, rig.plumbing.outlet.amount(gauge.fluid))
+  }
+
+  for at, episode in episodes {
+    if edit @surges[at] is some(gauge) {
+      gauge.watch(rig, window_ms, drop)
+    } else if episode.clears_at() == rig.now {
+      @surges[at] = SurgeGauge.new(rig, window_ms)
+    }
+  }
+}
+
+// Volumes are in picoliters, and delays in milliseconds from the pump's start.
 pub type PumpGauge {
-  pub readonly flowed_at: Milliseconds? = none,  // When a drop had left its line.
-  // From its start until a drop more of its fluid had passed the outlet.
-  pub readonly arrival_delay: Milliseconds? = none,
+  pub readonly flow_delay: Int? = none,  // Until a net drop had left its line.
+  pub readonly arrival_delay: Int? = none,  // Until a drop more of its fluid was delivered.
   pub readonly backflow: Int = 0,  // The furthest that the fluid in its line was pushed back.
-  pub readonly foreign: Int = 0,   // The most of other fluids that it held at one time.
+  pub readonly foreign: Int = 0,  // The most of other fluids that it held at one time.
   pub readonly peak_mmhg: F64 = 0.0,
   pumped: Int = 0,
   most_pumped: Int = 0,
@@ -17,15 +56,15 @@ pub type PumpGauge {
 }
   claim if @arrival_delay is some(delay) { delay > 0 }
 
-pub fn PumpGauge.new() -> PumpGauge { PumpGauge {} }
+fn PumpGauge.new() -> PumpGauge { PumpGauge {} }
 
-pub fn PumpGauge.watch(edit self, rig: Rig, pump: Size, drop: Int) {
+fn PumpGauge.watch(edit self, rig: Rig, pump: Size, drop: Int) {
+  since_start = rig.now - rig.pumps[pump].start_s.units
   pumped = rig.pumped(pump)
-  if @flowed_at is none and pumped >= drop { @flowed_at = rig.now }
+  if @flow_delay is none and pumped >= drop { @flow_delay = since_start }
   @peak_mmhg = max(@peak_mmhg, rig.chamber(pump).pressure())
 
   delivered = rig.plumbing.outlet.amount(pump)
-  since_start = rig.now - rig.pumps[pump].start_s.units
   if since_start <= 0 {
     @washed_out = delivered
   } else if @arrival_delay is none and delivered - @washed_out >= drop {
@@ -71,7 +110,7 @@ pub type SurgeGauge {
   claim 0 <= @peak <= @outlet_at_peak.volume - @outlet_at_start.volume
   claim every method { @outlet_at_start == old @outlet_at_start }
 
-pub fn SurgeGauge.new(rig: Rig, window_ms: Int) -> SurgeGauge {
+fn SurgeGauge.new(rig: Rig, window_ms: Int) -> SurgeGauge {
   claim result.outlet_at_start == rig.plumbing.outlet
     and result.outlet_at_peak == rig.plumbing.outlet
 
@@ -84,7 +123,7 @@ pub fn SurgeGauge.new(rig: Rig, window_ms: Int) -> SurgeGauge {
 }
 
 // A tick has to end at `closes_at`.
-pub fn SurgeGauge.watch(edit self, rig: Rig, window_ms: Int, drop: Int) {
+fn SurgeGauge.watch(edit self, rig: Rig, window_ms: Int, drop: Int) {
   claim @outlet_at_peak.volume <= max(old @outlet_at_peak.volume, rig.plumbing.outlet.volume)
   claim if rig.now > old @closes_at { self == old self }
 

@@ -17,8 +17,7 @@ fn percent(part: Int, whole: Int) -> Percent {
 fn Run.pump_result(self, at: Size, name: Str) -> PumpResult {
   set = motor.set_volume(@rig.pumps[at], @rig.now)
   delivered = @rig.plumbing.outlet.amount(at)
-  gauge = @gauges[at]
-  start = @rig.pumps[at].start_s
+  gauge = @gauges.pumps[at]
   PumpResult {
     name,
     ending: @ending(at),
@@ -28,7 +27,7 @@ fn Run.pump_result(self, at: Size, name: Str) -> PumpResult {
     pumped_ul: Microliters.units(@rig.pumped(at)),
     delivered_ul: Microliters.units(delivered),
     error_percent: if set > 0 { percent(delivered - set, set) } else { none },
-    flow_delay_s: gauge.flowed_at.map(time => Seconds.units(time) - start),
+    flow_delay_s: gauge.flow_delay.map(delay => Seconds.units(delay)),
     arrival_delay_s: gauge.arrival_delay.map(delay => Seconds.units(delay)),
     backflow_ul: Microliters.units(gauge.backflow),
     foreign_ul: Microliters.units(gauge.foreign),
@@ -52,7 +51,7 @@ fn Run.surge_result(self, gauge: SurgeGauge) -> Surge {
 fn Run.blockage_result(self, at: Size, name: Str) -> BlockageResult {
   // A surge is never more than what has passed the outlet since its gauge was set.
   claim if result.surge is some(surge) {
-    @surges[at] is some(gauge)
+    @gauges.surges[at] is some(gauge)
       and 0 <= surge.volume_ul.units <= @rig.plumbing.outlet.volume - gauge.outlet_at_start.volume
   }
 
@@ -69,7 +68,7 @@ fn Run.blockage_result(self, at: Size, name: Str) -> BlockageResult {
     alarmed_pump: episode.alarm.map(alarm => @setup.pumps.keys()[alarm.pump]),
     cleared_s: if has_cleared { clears_s } else { none },
     due_to_clear_s: if has_cleared { none } else { clears_s },
-    surge: @surges[at].map(gauge => @surge_result(gauge)),
+    surge: @gauges.surges[at].map(gauge => @surge_result(gauge)),
   }
 }
 
@@ -90,7 +89,7 @@ fn Run.outcome(self) -> Outcome {
   proved require @is_over()
 
   // No window that counts is out unreported, or beyond its check's lowest and highest errors.
-  claim result.dose_checks.size == @doses.size and every at, gauge in @doses {
+  claim result.dose_checks.size == @gauges.doses.size and every at, gauge in @gauges.doses {
     spec (check, pump) = (@setup.dose_checks.values()[at], @setup.pumps.values()[gauge.fluid])
     doses.is_true_of(result.dose_checks[at], @setup, check, pump, gauge.totals)
   }
@@ -100,10 +99,10 @@ fn Run.outcome(self) -> Outcome {
   check_names = @setup.dose_checks.keys()
   fluid_names = @setup.fluid_names()
   Outcome {
-    first_drop_s: @first_drop_at.map(time => Seconds.units(time)),
+    first_drop_s: @gauges.first_drop_at.map(time => Seconds.units(time)),
     pumps: List.filled_by(@rig.motors.size, at => @pump_result(at, pump_names[at])),
     blockages: List.filled_by(blockage_names.size, at => @blockage_result(at, blockage_names[at])),
-    dose_checks: List.filled_by(check_names.size, at => @doses[at].result(check_names[at])),
+    dose_checks: List.filled_by(check_names.size, at => @gauges.doses[at].result(check_names[at])),
     fluids: List.filled_by(fluid_names.size, at => @fluid_result(at, fluid_names[at])),
   }
 }

@@ -3,9 +3,9 @@ part ticks, results
 
 import ./bench { Bench, Blockage, Microliters, Percent, Pump, Seconds }
 import ./controls { Controls }
-import ./doses { DoseGauge }
+import ./doses
 import ./fluids { Fluid }
-import ./gauges { PumpGauge, SurgeGauge }
+import ./gauges { Gauges, SurgeGauge }
 import ./motor { Milliseconds }
 import ./outcome { BlockageResult, Ending, FluidResult, Outcome, PumpResult, Surge }
 import ./rig { Rig, Site }
@@ -18,10 +18,7 @@ pub type Run {
   episodes: List<Episode>,
   false_alarms: List<Size>,  // The pumps whose alarm no blockage raised.
   controls: Controls = Controls.new(),
-  gauges: List<PumpGauge>,
-  surges: List<SurgeGauge?>,  // One for each episode, from when it clears.
-  doses: List<DoseGauge>,     // One for each check.
-  first_drop_at: Milliseconds? = none,
+  gauges: Gauges,
 }
   claim identical(@rig.pumps, @setup.pumps.values()) and @rig.now <= @setup.duration_s.units
   claim @episodes.size == @setup.blockages.size and every at in 0..@episodes.size {
@@ -38,11 +35,11 @@ pub type Run {
   claim every episode in @episodes {
     if episode.alarm is some(raised) { has_sounded(@rig, raised) }
   }
-  claim every surge in @surges {
+  claim every surge in @gauges.surges {
     if surge is some(gauge) { gauge.outlet_at_peak.volume <= @rig.plumbing.outlet.volume }
   }
   // Each check's gauge has seen the outlet at every multiple of the tick.
-  claim @doses.size == @setup.dose_checks.size and every at, gauge in @doses {
+  claim @gauges.doses.size == @setup.dose_checks.size and every at, gauge in @gauges.doses {
     gauge.follows(@setup, @setup.dose_checks.values()[at])
       and gauge.is_current(@rig.now, @rig.plumbing.outlet.amount(gauge.fluid))
   }
@@ -55,13 +52,9 @@ spec fn has_sounded(rig: Rig, raised: Raised) -> Bool {
 
 pub fn Run.new(setup: Bench) -> Run {
   episodes = setup.blockages.values().map(blockage => Episode.new(setup, blockage))
-  gauges = List.filled(setup.pumps.size, PumpGauge.new())
-  surges = List<SurgeGauge?>.filled(episodes.size, none)
-  checks = setup.dose_checks.values()
-  dose_gauges = List.filled_by(checks.size, at => DoseGauge.new(setup, checks[at]))
   rig = Rig.new(setup)
   stop_times = rig.pumps.map(pump => motor.stop_time(pump))
-  Run { setup, rig, stop_times, episodes, false_alarms: [], gauges, surges, doses: dose_gauges }
+  Run { setup, rig, stop_times, episodes, false_alarms: [], gauges: Gauges.new(setup) }
 }
 
 pub fn Run.is_over(self) -> Bool { @rig.now >= @setup.duration_s.units }
@@ -94,12 +87,12 @@ pub fn Run.step(edit self) {
   }
 
   // Once a surge is over, nothing changes it.
-  claim every at, surge in old @surges {
-    if surge is some(gauge) and gauge.closes_at <= old @rig.now { @surges[at] == surge }
+  claim every at, surge in old @gauges.surges {
+    if surge is some(gauge) and gauge.closes_at <= old @rig.now { @gauges.surges[at] == surge }
   }
 
   // Nor does anything change what a check's gauge has seen.
-  claim every at, gauge in old @doses { gauge.totals.is_prefix_of(@doses[at].totals) }
+  claim every at, gauge in old @gauges.doses { gauge.totals.is_prefix_of(@gauges.doses[at].totals) }
 
   from = @rig.now
   until = @end_of_tick()
@@ -108,41 +101,17 @@ pub fn Run.step(edit self) {
   @controls.prepare(@rig, blocked)
   @rig.tick(until, blocked)
   @controls.follow(@rig, blocked)
-  for edit gauge in @doses {
-    gauge.watch(@rig.now, @rig.plumbing.outlet.amount(gauge.fluid))
-  }
-
   for pump in 0..@rig.motors.size {
-    if @rig.motors[pump].alarm?.at == until { @credit(Raised { pump, at: until }, from, blocked) }
-  }
-
-  @watch()
-}
-
-fn Run.watch(edit self) {
-  (drop, window_ms) = (@setup.drop_ul.units, @setup.surge_window_s.units)
-  if @first_drop_at is none and @rig.plumbing.outlet.volume >= drop { @first_drop_at = @rig.now }
-  for pump in 0..@gauges.size { @gauges[pump].watch(@rig, pump, drop) }
-  for at, episode in @episodes {
-    if edit @surges[at] is some(gauge) {
-      gauge.watch(@rig, window_ms, drop)
-    } else if episode.clears_at() == @rig.now {
-      @surges[at] = SurgeGauge.new(@rig, window_ms)
+    if @rig.motors[pump].alarm?.at != until { continue }
+    if @controls.explain_alarm(pump) {
+      for edit episode in @episodes { episode.hear(Raised { pump, at: until }, from, blocked) }
+    } else {
+      @false_alarms.push(pump)
     }
   }
-}
 
-fn Run.credit(edit self, alarm: Raised, from: Milliseconds, blocked: [Site]) {
-  proved require has_sounded(@rig, alarm)
-  proved require every episode in @episodes { episode.is_steady(from, alarm.at) }
-
-  claim every episode in @episodes { episode.is_steady(from, alarm.at) }
-
-  if @controls.explain_alarm(alarm.pump) {
-    for edit episode in @episodes { episode.hear(alarm, from, blocked) }
-  } else {
-    @false_alarms.push(alarm.pump)
-  }
+  // This comes after the alarms, since one of them may clear a blockage at once.
+  @gauges.watch(@setup, @rig, @episodes)
 }
 
 // A blockage with no delay is missed. A delay is that of a real alarm, from a pump that feeds the

@@ -35,7 +35,7 @@ fn Run.end_of_tick(self) -> Milliseconds {
   }
 
   // A surge's gauge has to see the outlet just as its window closes.
-  for surge in @surges {
+  for surge in @gauges.surges {
     if surge is some(gauge) and gauge.closes_at > now { until = min(until, gauge.closes_at) }
   }
 
