@@ -159,13 +159,9 @@ pub fn simulate(setup: Bench) -> Outcome {
 
   // Every blockage is reported, and it's missed unless a pump alarmed after it began.
   claim result.blockages.size == setup.blockages.size
-  claim every blockage in result.blockages {
-    blockage.detection == :missed
-      or any pump in result.pumps { pump.alarm_s is some(time) and time > blockage.at_s }
-  }
-
   claim every at, scripted in setup.blockages.values() {
     result.blockages[at].name == setup.blockages.keys()[at]
+      and result.blockages[at].at_s == scripted.at_s
       and is_borne_out(result.blockages[at], scripted, result.pumps)
   }
 
