@@ -1,4 +1,7 @@
 // A pump's stepper motor, and the alarm that stops it. Times are milliseconds from the run's start.
+//
+// A pump's "stop" is its `stop_s`, from which it may still keep its line open. It "finishes" when
+// it has no more steps to take, even with no alarm.
 import ./bench { Pump }
 
 pub type Milliseconds = Int where 0 <= it <= 10_000_000_000
@@ -49,7 +52,7 @@ fn last_step(pump: Pump) -> Int {
 }
 
 // Whether the pump has nothing more to do from `now` on, even if it raises no alarm.
-pub spec fn has_stopped(pump: Pump, now: Int) -> Bool {
+pub spec fn has_finished(pump: Pump, now: Int) -> Bool {
   opaque
   step = pump.drive.step_ul.units
   capacity = pump.drive.slack_ul.units + pump.syringe.volume_ml.units
@@ -59,17 +62,17 @@ pub spec fn has_stopped(pump: Pump, now: Int) -> Bool {
 }
 
 // Whether a pump that has started runs until just this time.
-pub spec fn is_stop_time(pump: Pump, time: Int) -> Bool {
+pub spec fn is_finish_time(pump: Pump, time: Int) -> Bool {
   every now: Milliseconds {
-    if now >= pump.start_s.units { has_stopped(pump, now) == (now >= time) }
+    if now >= pump.start_s.units { has_finished(pump, now) == (now >= time) }
   }
 }
 
-// When the pump stands still if it raises no alarm: with the step that empties it, or at `stop_s`
+// When the pump finishes if it raises no alarm: with the step that empties it, or at `stop_s`
 // if it has no keep-open rate.
-pub fn stop_time(pump: Pump) -> Int {
+pub fn finish_time(pump: Pump) -> Int {
   claim if pump.keep_open_ml_h == 0 and pump.stop_s is some(stop) { result <= stop.units }
-  claim is_stop_time(pump, result)
+  claim is_finish_time(pump, result)
 
   if pump.rate_ml_h == 0 { return pump.start_s.units }
   volume = last_step(pump) * pump.drive.step_ul.units
@@ -93,8 +96,8 @@ pub proof fn keeping_open_changes_nothing_sooner(kept: Pump, plain: Pump, now: M
     is_on_pace(kept, steps, now) == is_on_pace(plain, steps, now)
   }
 
-  claim has_stopped(kept, now - 1) == has_stopped(plain, now - 1)
-  claim min(stop_time(kept), now) == min(stop_time(plain), now)
+  claim has_finished(kept, now - 1) == has_finished(plain, now - 1)
+  claim min(finish_time(kept), now) == min(finish_time(plain), now)
 }
 
 pub data Alarm { at: Milliseconds, steps: Int }
@@ -112,11 +115,11 @@ pub fn Motor.new() -> Motor { Motor { steps: 0, alarm: none } }
 // alarm.
 pub fn Motor.is_running(self, pump: Pump, from: Milliseconds, to: Milliseconds) -> Bool {
   claim if result and is_on_pace(pump, @steps, from) {
-    not has_stopped(pump, max(from, pump.start_s.units))
+    not has_finished(pump, max(from, pump.start_s.units))
   }
 
   claim if @alarm is none and is_on_pace(pump, @steps, from) and pump.start_s.units < to {
-    result or has_stopped(pump, max(from, pump.start_s.units))
+    result or has_finished(pump, max(from, pump.start_s.units))
   }
 
   is_past_stop = pump.stop_s is some(stop) and stop.units <= max(from, pump.start_s.units)
@@ -131,7 +134,8 @@ pub fn Motor.advance(edit self, pump: Pump, now: Milliseconds) {
   spec step = pump.drive.step_ul.units
   claim @alarm == old @alarm
 
-  // It's never ahead of the set volume. It's less than a step behind, unless something stopped it.
+  // It's never ahead of the set volume. It's less than a step behind, unless it alarmed or ran
+  // empty.
   claim if @alarm is none { @steps * step <= set_volume(pump, now) }
   claim if @alarm is none and not @is_empty(pump) { set_volume(pump, now) < (@steps + 1) * step }
   claim if @alarm is none { @travel(pump) <= pump.syringe.volume_ml.units }

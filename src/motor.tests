@@ -81,7 +81,7 @@ fn runs_on(pump: Pump, now: Milliseconds) -> Bool {
   motor.is_running(pump, now, now + 1)
 }
 
-test "a motor runs until its stop time, and no longer" {
+test "a motor runs until its finish time, and no longer" {
   var pump = Pump { ..samples.pump(each(0.007, 3.6, 9999)), start_s: 2 }
   if each(false, true) {
     pump.stop_s = 7
@@ -91,5 +91,5 @@ test "a motor runs until its stop time, and no longer" {
   pump.drive.step_ul = each(0.000001, 0.7)
   pump.drive.slack_ul = each(0, 3)
   pump.syringe.volume_ml = 0.004
-  expect runs_on(pump, stop_time(pump) - 1) and not runs_on(pump, stop_time(pump))
+  expect runs_on(pump, finish_time(pump) - 1) and not runs_on(pump, finish_time(pump))
 }

@@ -148,7 +148,7 @@ pub fn Rig.tick(edit self, until: Milliseconds, blocked: [Site]) {
   claim every at in 0..@pumps.size {
     @motors[at].alarm == (old @motors)[at].alarm
       or (@motors[at].alarm?.at == until
-        and not motor.has_stopped(@pumps[at], max(old @now, @pumps[at].start_s.units)))
+        and not motor.has_finished(@pumps[at], max(old @now, @pumps[at].start_s.units)))
   }
 
   // No plunger slips forward against static friction above its running pump's limit with no alarm.
@@ -157,7 +157,7 @@ pub fn Rig.tick(edit self, until: Milliseconds, blocked: [Site]) {
         and pump.syringe.static_friction_mmhg > pump.alarm_mmhg
         and (old @motors)[at].alarm is none
         and pump.start_s.units < until
-        and not motor.has_stopped(pump, max(old @now, pump.start_s.units)) {
+        and not motor.has_finished(pump, max(old @now, pump.start_s.units)) {
       @motors[at].alarm?.at == until
     }
   }

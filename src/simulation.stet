@@ -14,7 +14,7 @@ import ./script { Episode, Raised }
 pub type Run {
   setup: read Bench,
   pub readonly rig: Rig,
-  stop_times: List<Int>,  // One for each pump.
+  finish_times: List<Int>,  // One for each pump.
   episodes: List<Episode>,
   false_alarms: List<Size>,  // The pumps whose alarm no blockage raised.
   controls: Controls = Controls.new(),
@@ -24,11 +24,11 @@ pub type Run {
   claim @episodes.size == @setup.blockages.size and every at in 0..@episodes.size {
     @episodes[at].follows(@setup, @setup.blockages.values()[at])
   }
-  // No pump alarms after it has stopped.
-  claim @stop_times.size == @rig.pumps.size and every at in 0..@rig.pumps.size {
-    motor.is_stop_time(@rig.pumps[at], @stop_times[at])
+  // No pump alarms after it has finished.
+  claim @finish_times.size == @rig.pumps.size and every at in 0..@rig.pumps.size {
+    motor.is_finish_time(@rig.pumps[at], @finish_times[at])
       and if @rig.motors[at].alarm is some(alarm) {
-        not motor.has_stopped(@rig.pumps[at], alarm.at - 1)
+        not motor.has_finished(@rig.pumps[at], alarm.at - 1)
       }
   }
   // An alarm that a blockage is credited with really sounded.
@@ -53,8 +53,8 @@ spec fn has_sounded(rig: Rig, raised: Raised) -> Bool {
 pub fn Run.new(setup: Bench) -> Run {
   episodes = setup.blockages.values().map(blockage => Episode.new(setup, blockage))
   rig = Rig.new(setup)
-  stop_times = rig.pumps.map(pump => motor.stop_time(pump))
-  Run { setup, rig, stop_times, episodes, false_alarms: [], gauges: Gauges.new(setup) }
+  finish_times = rig.pumps.map(pump => motor.finish_time(pump))
+  Run { setup, rig, finish_times, episodes, false_alarms: [], gauges: Gauges.new(setup) }
 }
 
 pub fn Run.is_over(self) -> Bool { @rig.now >= @setup.duration_s.units }
@@ -148,7 +148,7 @@ pub fn simulate(setup: Bench) -> Outcome {
   // A pump only alarms while it's running.
   claim every at, pump in setup.pumps.values() {
     if result.pumps[at].alarm_s is some(time) {
-      time > pump.start_s and not motor.has_stopped(pump, time.units - 1)
+      time > pump.start_s and not motor.has_finished(pump, time.units - 1)
     }
   }
 

@@ -7,9 +7,9 @@ fn Run.end_of_tick(self) -> Milliseconds {
 
   claim @rig.now < result <= @setup.duration_s.units
   claim every episode in @episodes { episode.is_steady(@rig.now, result) }
-  claim every stop in @stop_times { not (@rig.now < stop < result) }
+  claim every finish in @finish_times { not (@rig.now < finish < result) }
   claim every pump in @rig.pumps {
-    if pump.stop_s is some(stop) and not motor.has_stopped(pump, stop.units) {
+    if pump.stop_s is some(stop) and not motor.has_finished(pump, stop.units) {
       not (@rig.now < stop.units < result)
     }
   }
@@ -18,9 +18,9 @@ fn Run.end_of_tick(self) -> Milliseconds {
 
   (now, tick_ms) = (@rig.now, @setup.tick_s.units)
   var until = min((now / tick_ms + 1) * tick_ms, @setup.duration_s.units)
-  for at, finish in @stop_times {
-    // A pump reads its force at the end of a tick. If that came after its last step, it could alarm
-    // at a pressure that only built up afterward.
+  for at, finish in @finish_times {
+    // A pump reads its force at the end of a tick. If that came after it had finished, it could
+    // alarm at a pressure that only built up afterward.
     if finish > now { until = min(until, finish) }
 
     // A pump that goes on to keep its line open has the same ticks until then as one that doesn't.
