@@ -3,15 +3,17 @@ import ./bench { Bench, DoseCheck, Percent, Pump, Rate, Seconds, Windows }
 import ./fluids { Fluid, Picoliters }
 import ./motor { Milliseconds }
 import ./outcome { Dose, DoseResult }
+import ./volumes { Eighteenths }
 
-// What a pump is set to deliver in a window, in eighteenths of a picoliter, which makes it exact.
-type Target = Int where 1 <= it <= 500_000_000_000_000_000
+// What a pump is set to deliver in a window.
+type Target = Eighteenths where 1 <= it <= 500_000_000_000_000_000
 
-fn target_of(rate: Rate, check: DoseCheck) -> Target { 5 * rate.units * check.window_s.units }
+fn target_of(rate: Rate, check: DoseCheck) -> Target { volumes.at_rate(rate, check.window_s.units) }
 
-// The claims measure volumes in 3,600,000ths of a picoliter, and errors in thousandths of a
+// The claims work out a window's set volume for themselves, so that they can check `volumes`.
+// Theirs is scaled: it's in 3,600,000ths of a picoliter. Their errors are in thousandths of a
 // percent.
-spec fn set_volume(rate: Rate, check: DoseCheck) -> Int {
+spec fn scaled_set_volume(rate: Rate, check: DoseCheck) -> Int {
   rate.units * 1_000_000 * check.window_s.units
 }
 
@@ -35,20 +37,20 @@ fn is_under(delivered: Int, target: Target, check: DoseCheck) -> Bool {
   claim result == is_too_little(delivered, rescaled(target), check)
 
   check.under_percent is some(limit)
-    and i128(delivered) * 18 * 100_000 < i128(target) * (100_000 - limit.units)
+    and i128(volumes.from_picoliters(delivered)) * 100_000 < i128(target) * (100_000 - limit.units)
 }
 
 fn is_over(delivered: Int, target: Target, check: DoseCheck) -> Bool {
   claim result == is_too_much(delivered, rescaled(target), check)
 
   check.over_percent is some(limit)
-    and i128(delivered) * 18 * 100_000 > i128(target) * (100_000 + limit.units)
+    and i128(volumes.from_picoliters(delivered)) * 100_000 > i128(target) * (100_000 + limit.units)
 }
 
 fn rounded_error(delivered: Int, target: Target) -> Percent {
   claim 2 * above(result.units, delivered, rescaled(target)).abs() <= rescaled(target)
 
-  units = (18 * delivered - target).mul_div(100_000, target, :half_even)
+  units = (volumes.from_picoliters(delivered) - target).mul_div(100_000, target, :half_even)
   Percent.units(units else panic("a syringe's volume is limited"))
 }
 
@@ -131,7 +133,7 @@ pub spec fn DoseGauge.follows(self, setup: Bench, check: DoseCheck) -> Bool {
     and @tick_s == setup.tick_s
     and @fluid < setup.pumps.size
     and setup.pumps.keys()[@fluid] == check.pump
-    and rescaled(@target) == set_volume(setup.pumps.values()[@fluid].rate_ml_h, check)
+    and rescaled(@target) == scaled_set_volume(setup.pumps.values()[@fluid].rate_ml_h, check)
     and @windows.length * @tick_s.units == check.window_s.units
     and @windows.last + @windows.length <= setup.duration_s.units / @tick_s.units
     and every start: Int {
@@ -211,7 +213,7 @@ pub spec fn is_true_of(
 ) -> Bool {
   tick = setup.tick_s.units
   length = check.window_s.units / tick
-  set = set_volume(pump.rate_ml_h, check)
+  set = scaled_set_volume(pump.rate_ml_h, check)
   every start: Int {
     if setup.counts(check, pump, start * tick) {
       0 <= start and start + length < totals.size and {

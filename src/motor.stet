@@ -2,7 +2,8 @@
 //
 // A pump's "stop" is its `stop_s`, from which it may still keep its line open. It "finishes" when
 // it has no more steps to take, even with no alarm.
-import ./bench { Pump }
+import ./bench { Pump, Rate }
+import ./volumes
 
 pub type Milliseconds = Int where 0 <= it <= 10_000_000_000
 
@@ -30,8 +31,8 @@ pub proof fn is_never_ahead(pump: Pump, steps: Int, then: Int, now: Int) {
   claim driven * 3_600_000 <= pump.rate_ml_h.units * 1_000_000 * max(now - pump.start_s.units, 0)
 }
 
-// The microliters an hour at which the motor goes on from `stop_s`.
-fn keep_open_rate(pump: Pump) -> Int { min(pump.keep_open_ml_h.units, pump.rate_ml_h.units) }
+// The rate at which the motor goes on from `stop_s`.
+fn keep_open_rate(pump: Pump) -> Rate { min(pump.keep_open_ml_h, pump.rate_ml_h) }
 
 // The picoliters that the pump was set to deliver by `now`, whether or not an alarm stopped it.
 pub fn set_volume(pump: Pump, now: Milliseconds) -> Int {
@@ -40,10 +41,9 @@ pub fn set_volume(pump: Pump, now: Milliseconds) -> Int {
   claim result == due_volume(pump, now)
 
   until = if pump.stop_s is some(stop) { min(now, stop.units) } else { now }
-  running = max(until - pump.start_s.units, 0)
-
-  // A microliter an hour is 5/18 picoliter a millisecond.
-  (pump.rate_ml_h.units * running + keep_open_rate(pump) * (now - until)) * 5 / 18
+  until_stop = volumes.at_rate(pump.rate_ml_h, max(until - pump.start_s.units, 0))
+  since_stop = volumes.at_rate(keep_open_rate(pump), now - until)
+  volumes.whole_picoliters(until_stop + since_stop)
 }
 
 // The steps that take up the slack and then empty the syringe.
@@ -75,14 +75,13 @@ pub fn finish_time(pump: Pump) -> Int {
   claim is_finish_time(pump, result)
 
   if pump.rate_ml_h == 0 { return pump.start_s.units }
-  volume = last_step(pump) * pump.drive.step_ul.units
-  emptied = pump.start_s.units + (volume * 18).ceil_div(pump.rate_ml_h.units * 5)
+  volume = volumes.from_picoliters(last_step(pump) * pump.drive.step_ul.units)
+  emptied = pump.start_s.units + volumes.time_to_reach(volume, pump.rate_ml_h)
   stop = pump.stop_s?.units else return emptied
   if emptied <= stop or pump.keep_open_ml_h == 0 { return min(emptied, stop) }
 
-  // What's left at the stop is kept exact, in 18ths of a picoliter.
-  left = volume * 18 - pump.rate_ml_h.units * (stop - pump.start_s.units) * 5
-  stop + left.ceil_div(keep_open_rate(pump) * 5)
+  left = volume - volumes.at_rate(pump.rate_ml_h, stop - pump.start_s.units)
+  stop + volumes.time_to_reach(left, keep_open_rate(pump))
 }
 
 // Until its stop, a pump is set to deliver as much, and runs for as long, whatever its keep-open
@@ -123,7 +122,7 @@ pub fn Motor.is_running(self, pump: Pump, from: Milliseconds, to: Milliseconds) 
   }
 
   is_past_stop = pump.stop_s is some(stop) and stop.units <= max(from, pump.start_s.units)
-  rate = if is_past_stop { keep_open_rate(pump) } else { pump.rate_ml_h.units }
+  rate = if is_past_stop { keep_open_rate(pump) } else { pump.rate_ml_h }
   rate > 0 and pump.start_s.units < to and @alarm is none and not @is_empty(pump)
 }
 
