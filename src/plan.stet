@@ -7,8 +7,12 @@ import format { Shape }
 import json { Tree }
 import ./bench { Bench, Invalid }
 
-data Choice { name: Text, patch: Tree }
-data Factor { name: Text, choices: List<Choice> }
+data Choice { factor: Text, name: Text, patch: Tree }
+
+// Where the file has it.
+fn Choice.path(self) -> Text { "vary.{@factor}.{@name}" }
+
+data Factor { choices: List<Choice> }
 
 pub type Plan { base: Tree, factors: List<Factor>, pub readonly count: Int where it >= 1 }
 
@@ -32,14 +36,14 @@ fn read_factor(name: Str, tree: Tree) -> Factor {
       fail Invalid { message: "vary.{name}.{label}: must be an object" }
     }
 
-    choices.push(Choice { name: label, patch })
+    choices.push(Choice { factor: name, name: label, patch })
   }
 
   if choices.is_empty() {
     fail Invalid { message: "vary.{name}: needs at least one choice" }
   }
 
-  Factor { name, choices }
+  Factor { choices }
 }
 
 const bench_shape = format.layout<Bench, json.Format>.shape()
@@ -100,7 +104,7 @@ fn Plan.check(self) {
 
   for factor in @factors {
     for choice in factor.choices {
-      check_removals("vary.{factor.name}.{choice.name}", choice.patch, [], bench_shape, objects)
+      check_removals(choice.path(), choice.patch, [], bench_shape, objects)
     }
   }
 }
@@ -137,23 +141,24 @@ fn merged(take target: Tree, patch: Tree) -> Tree {
   merging
 }
 
-// The position of each factor's choice.
-fn Plan.picks(self, number: Int) -> List<Int> {
+// The choice that a combination takes from each factor.
+fn Plan.chosen(self, number: Int) -> List<read Choice> {
   require 1 <= number <= @count
 
-  var picks = List.filled(@factors.size, 0), rest = number - 1
-  for at, factor in reverse @factors {
-    picks[at] = rest % factor.choices.size
+  var chosen = List<read Choice>(), rest = number - 1
+  for factor in reverse @factors {
+    chosen.push(factor.choices[rest % factor.choices.size])
     rest /= factor.choices.size
   }
 
-  picks
+  chosen.reverse()
+  chosen
 }
 
 // Each factor's name, with that of its choice in this combination.
 pub fn Plan.choices(self, number: Int) -> Map<Text, Text> {
   var choices = Map<Text, Text>()
-  for at, pick in @picks(number) { choices[@factors[at].name] = @factors[at].choices[pick].name }
+  for choice in @chosen(number) { choices[choice.factor] = choice.name }
   choices
 }
 
@@ -192,36 +197,32 @@ fn is_given_again(patch: Tree, later: [read Tree]) -> Bool {
 // A choice may clear one of these for later ones to fill.
 const sections: List<Text> = ["pumps", "blockages", "dose_checks"]
 
-fn is_overridden(patch: Tree, later: [read Tree]) -> Bool {
-  has_field(patch)
-    and not sections.any(name => patch.get(name) is some(:null))
-    and is_given_again(patch, later)
-}
-
-fn Plan.patches(self, number: Int) -> List<read Tree> {
+fn is_overridden(choice: Choice, later: [read Choice]) -> Bool {
+  if not has_field(choice.patch) { return false }
+  if sections.any(name => choice.patch.get(name) is some(:null)) { return false }
   var patches = List<read Tree>()
-  for at, pick in @picks(number) { patches.push(@factors[at].choices[pick].patch) }
-  patches
+  for other in later { patches.push(other.patch) }
+  is_given_again(choice.patch, patches)
 }
 
 // A combination with an overridden choice is invalid, since it would be labeled with a choice that
 // never ran.
 pub fn Plan.bench(self, number: Int) -> Bench {
-  spec chosen = @patches(number)
+  spec taken = @chosen(number)
   claim if succeeds {
-    every at, patch in chosen { not is_overridden(patch, chosen[at + 1..]) }
+    every at, choice in taken { not is_overridden(choice, taken[at + 1..]) }
   }
 
-  patches = @patches(number)
+  chosen = @chosen(number)
   var tree = copy @base
-  for at, patch in patches {
-    if is_overridden(patch, patches[at + 1..]) {
-      factor = @factors[at].name
-      choice = "vary.{factor}.{@choices(number)[factor]}"
-      fail Invalid { message: "{@describe(number)}: {choice}: is overridden by later choices" }
+  for at, choice in chosen {
+    if is_overridden(choice, chosen[at + 1..]) {
+      fail Invalid {
+        message: "{@describe(number)}: {choice.path()}: is overridden by later choices",
+      }
     }
 
-    tree = merged(tree, patch)
+    tree = merged(tree, choice.patch)
   }
 
   bench.read(tree) catch e {
