@@ -6,45 +6,9 @@
 import format { Shape }
 import json { Tree }
 import ./bench { Bench, Invalid }
-
-data Choice { factor: Text, name: Text, patch: Tree }
-
-// Where the file has it.
-fn Choice.path(self) -> Text { "vary.{@factor}.{@name}" }
-
-data Factor { choices: List<Choice> }
+import ./factors { Choice, Factor }
 
 pub type Plan { base: Tree, factors: List<Factor>, pub readonly count: Int where it >= 1 }
-
-fn members(tree: Tree, path: Str) -> List<(Text, Tree)> {
-  :object(fields) = tree else fail Invalid { message: "{path}: must be an object" }
-  List.filled_by(fields.names.size, at => (fields.names[at], fields.values[at]))
-}
-
-fn read_factor(name: Str, tree: Tree) -> Factor {
-  if not bench.is_name(name) {
-    fail Invalid { message: "vary: {json.quote(name)} can't be a name" }
-  }
-
-  var choices = List<Choice>()
-  for (label, patch) in members(tree, "vary.{name}") {
-    if not bench.is_name(label) {
-      fail Invalid { message: "vary.{name}: {json.quote(label)} can't be a name" }
-    }
-
-    if patch is not :object(_) {
-      fail Invalid { message: "vary.{name}.{label}: must be an object" }
-    }
-
-    choices.push(Choice { factor: name, name: label, patch })
-  }
-
-  if choices.is_empty() {
-    fail Invalid { message: "vary.{name}: needs at least one choice" }
-  }
-
-  Factor { choices }
-}
 
 const bench_shape = format.layout<Bench, json.Format>.shape()
 
@@ -111,17 +75,8 @@ fn Plan.check(self) {
 
 pub fn read(source: [u8]) -> Plan {
   var base = json.parse(source).tree() catch e { fail Invalid.of(e) }
-  var factors = List<Factor>(), count = 1
-  if base.remove("vary") is some(vary) {
-    for (name, tree) in members(vary, "vary") {
-      factor = read_factor(name, tree)
-      count = count.checked_mul(factor.choices.size)
-        else fail Invalid { message: "vary: there are too many combinations to number" }
-      factors.push(factor)
-    }
-  }
-
-  plan = Plan { base, factors, count }
+  (varied, count) = factors.read(base.remove("vary") else json.from_members([]))
+  plan = Plan { base, factors: varied, count }
   plan.check()
   plan
 }
