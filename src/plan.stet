@@ -3,82 +3,18 @@
 // Each factor has named choices, and each choice is a JSON merge patch (RFC 7396) on the bench. A
 // combination takes one choice from each factor. They're numbered from 1, and the last factor
 // changes fastest.
-import format { Shape }
 import json { Tree }
 import ./bench { Bench, Invalid }
 import ./factors { Choice, Factor }
+import ./nulls
 
 pub type Plan { base: Tree, factors: List<Factor>, pub readonly count: Int where it >= 1 }
-
-const bench_shape = format.layout<Bench, json.Format>.shape()
-
-// What a bench has under that name, if it can have anything there.
-fn member_shape(shape: Shape, name: Str) -> Shape? {
-  match shape {
-    :checked(inner, _) => member_shape(inner, name)
-    :record(fields) => fields.first_where(field => field.name == name)?.shape
-    :map(_, value, _) => value
-    else => none
-  }
-}
-
-// The names that lead to a member, from the top of a bench.
-type Place = List<Text>
-
-fn add_objects(tree: Tree, place: Place, edit objects: Set<Place>) {
-  :object(fields) = tree else return
-  objects.add(place)
-  for at, name in fields.names {
-    add_objects(fields.values[at], copy place + [name], edit objects)
-  }
-}
-
-// The bench's reader never sees a choice's nulls, so their names are checked here. A pump, a
-// blockage or a dose check has to be one of the file's `objects`.
-fn check_removals(choice: Str, patch: Tree, place: Place, shape: Shape, objects: Set<Place>) {
-  :object(changes) = patch else return
-  for at, name in changes.names {
-    member = copy place + [name]
-    inner = member_shape(shape, name)
-    if changes.values[at] is not :null {
-      if inner is some(known) {
-        check_removals(choice, changes.values[at], member, known, objects)
-      }
-
-      continue
-    }
-
-    path = "{choice}.{member.join(".")}"
-    if inner is none {
-      fail Invalid { message: "{path}: there's no such field to remove" }
-    }
-
-    if shape is :map(_, _, _) and not objects.has(member) {
-      fail Invalid { message: "{path}: neither the bench nor any choice has that name" }
-    }
-  }
-}
-
-fn Plan.check(self) {
-  var objects = Set<Place>()
-  add_objects(@base, [], edit objects)
-  for factor in @factors {
-    for choice in factor.choices { add_objects(choice.patch, [], edit objects) }
-  }
-
-  for factor in @factors {
-    for choice in factor.choices {
-      check_removals(choice.path(), choice.patch, [], bench_shape, objects)
-    }
-  }
-}
 
 pub fn read(source: [u8]) -> Plan {
   var base = json.parse(source).tree() catch e { fail Invalid.of(e) }
   (varied, count) = factors.read(base.remove("vary") else json.from_members([]))
-  plan = Plan { base, factors: varied, count }
-  plan.check()
-  plan
+  nulls.check_names(base, varied)
+  Plan { base, factors: varied, count }
 }
 
 // Objects are merged member by member, a null removes its member, and any other value replaces it.
@@ -149,12 +85,9 @@ fn is_given_again(patch: Tree, later: [read Tree]) -> Bool {
   true
 }
 
-// A choice may clear one of these for later ones to fill.
-const sections: List<Text> = ["pumps", "blockages", "dose_checks"]
-
 fn is_overridden(choice: Choice, later: [read Choice]) -> Bool {
   if not has_field(choice.patch) { return false }
-  if sections.any(name => choice.patch.get(name) is some(:null)) { return false }
+  if nulls.clears_a_section(choice.patch) { return false }
   var patches = List<read Tree>()
   for other in later { patches.push(other.patch) }
   is_given_again(choice.patch, patches)

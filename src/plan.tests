@@ -194,7 +194,7 @@ fn patch_of(changes: [Change?], source: Tree) -> Tree {
 }
 
 // The place of each value and each null.
-fn leaves(tree: Tree) -> List<(Place, Tree)> {
+fn leaves(tree: Tree) -> List<(List<Text>, Tree)> {
   all_members(tree)
     .filter(((_, _, value)) => value is not :object(_))
     .map(((outer, name, value)) => (copy outer + [name], copy value))
