@@ -77,6 +77,39 @@ fn Spout.owe(edit self, fluid: Fluid, picoliters: F64) {
   @owed[fluid] += picoliters
 }
 
+// Rounds the shares of one pour to whole picoliters.
+//
+// They have to add up to just the volume that's poured, which they wouldn't if each were rounded by
+// itself. So each is rounded down, and what's cut off goes into a pool. Whenever that comes to a
+// picoliter, one share is rounded up instead.
+type Rounding {
+  pool: Int = 0,         // Under a picoliter, times the mix's whole volume, which keeps it exact.
+  candidate: Fluid = 0,  // Unless the pool is empty, a fluid whose share may still be rounded up.
+}
+
+// Pools what was cut off a fluid's share. Returns the fluid that gets a picoliter for it, if any.
+fn Rounding.add(edit self, fluid: Fluid, remainder: Int, whole: Int, edit spout: Spout) -> Fluid? {
+  spout.owe(fluid, F64(remainder) / F64(whole))
+  is_candidate_owed_more = @pool > 0 and spout.owed[@candidate] >= spout.owed[fluid]
+  (owed_more, owed_less) = if is_candidate_owed_more {
+    (@candidate, fluid)
+  } else {
+    (fluid, @candidate)
+  }
+
+  @pool += remainder
+  if @pool < whole {
+    @candidate = owed_more
+    return none
+  }
+
+  // No share is rounded up twice, so the other fluid is the one that stays in the running.
+  @pool -= whole
+  @candidate = owed_less
+  spout.owe(owed_more, -1.0)
+  owed_more
+}
+
 // How much less than its exact share of `volume` a fluid gave, times the whole.
 spec fn shortfall(held: Int, left: Int, volume: Int, whole: Int) -> Int {
   volume * held - (held - left) * whole
@@ -99,41 +132,28 @@ pub fn Mix.pour(edit self, edit target: Mix, volume: Picoliters, edit spout: Spo
       < max(old @volume, 1)
   }
 
-  // Each share is rounded down, and the remainders are pooled. Of this fluid and the one that's
-  // waiting, the one that's owed more gets the pool's next picoliter.
   whole = @volume
-  var pool = 0, waiting: Fluid = 0
+  var rounding = Rounding {}
   for fluid in 0..@amounts.size {
     invariant @amounts.size == old @amounts.size and @volume == @amounts.sum()
     invariant every later in fluid..@amounts.size { @amounts[later] == (old @amounts)[later] }
-    invariant pool == 0 or (0 < pool < whole and waiting < fluid)
-    invariant (whole - @volume) * whole + pool == volume * (old @amounts)[..fluid].sum()
+    invariant rounding.pool == 0 or (0 < rounding.pool < whole and rounding.candidate < fluid)
+    invariant (whole - @volume) * whole + rounding.pool == volume * (old @amounts)[..fluid].sum()
     invariant target.volume == old target.volume + whole - @volume
     invariant every done in 0..fluid {
       shortfall((old @amounts)[done], @amounts[done], volume, whole).abs() < max(whole, 1)
     }
 
-    invariant if pool > 0 {
-      shortfall((old @amounts)[waiting], @amounts[waiting], volume, whole) > 0
+    invariant if rounding.pool > 0 {
+      shortfall((old @amounts)[rounding.candidate], @amounts[rounding.candidate], volume, whole) > 0
     }
 
     held = @amounts[fluid]
     if held == 0 { continue }
     (share, remainder) = share_of(volume, held, whole)
     @give(edit target, fluid, share)
-    if remainder == 0 { continue }
-
-    spout.owe(fluid, F64(remainder) / F64(whole))
-    is_outranked = pool > 0 and spout.owed[waiting] >= spout.owed[fluid]
-    (first, second) = if is_outranked { (waiting, fluid) } else { (fluid, waiting) }
-    pool += remainder
-    if pool < whole {
-      waiting = first
-    } else {
-      @give(edit target, first, 1)
-      spout.owe(first, -1.0)
-      pool -= whole
-      waiting = second
+    if remainder > 0 and rounding.add(fluid, remainder, whole, edit spout) is some(rounded_up) {
+      @give(edit target, rounded_up, 1)
     }
   }
 }

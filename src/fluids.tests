@@ -27,10 +27,9 @@ fn check_shares(amounts: [Amount; 3], asked: Amount) {
   source.pour(edit target, volume, edit spout)
 
   for fluid in 0..3 {
-    // It's within 2 pL. Both sides are multiplied by the whole, since floats would round.
+    // It's under 1 pL off. Both sides are multiplied by the whole, since floats would round.
     whole = i128(before.volume)
-    expect (i128(target.amount(fluid)) * whole - i128(volume) * i128(amounts[fluid])).abs()
-      <= 2 * whole
+    expect (i128(target.amount(fluid)) * whole - i128(volume) * i128(amounts[fluid])).abs() < whole
     expect source.amount(fluid) + target.amount(fluid) == amounts[fluid]
   }
 }
