@@ -6,12 +6,23 @@ const parcels_per_tube = 100
 
 pub type End = upstream | downstream
 
+// A spout for each end of a tube.
+type Spouts { upstream: Spout = Spout.new(), downstream: Spout = Spout.new() }
+
+fn Spouts.at(self, end: End) -> edit Spout {
+  match end {
+    :upstream => @upstream
+    :downstream => @downstream
+  }
+}
+
 // The parcels are in order from the upstream end.
 pub type Tube {
   parcels: List<Mix>,
   pub readonly volume: Picoliters,
-  ways_in: [Spout; 2] = [Spout.new(), Spout.new()],  // One for each end.
-  ways_out: [Spout; 2] = [Spout.new(), Spout.new()],
+  // Fluid goes four ways, in or out at either end, and each way makes up its own rounding.
+  ways_in: Spouts = Spouts {},
+  ways_out: Spouts = Spouts {},
 }
   claim @volume == @parcels.sum(parcel => parcel.volume)
 
@@ -59,7 +70,7 @@ pub fn Tube.fill(edit self, end: End, edit source: Mix, volume: Picoliters) {
   }
 
   at = @position_of(end)
-  source.pour(edit @parcels[at], volume, edit @ways_in[Int(end)])
+  source.pour(edit @parcels[at], volume, edit @ways_in.at(end))
   @volume += volume
 }
 
@@ -81,7 +92,7 @@ pub fn Tube.drain(edit self, end: End, edit target: Mix, volume: Picoliters) {
   while wanted > 0 {
     at = @position_of(end)
     part = min(wanted, @parcels[at].volume)
-    @parcels[at].pour(edit target, part, edit @ways_out[Int(end)])
+    @parcels[at].pour(edit target, part, edit @ways_out.at(end))
     if @parcels[at].volume == 0 { _ = @parcels.remove(at) }
     @volume -= part
     wanted -= part
