@@ -37,14 +37,14 @@ fn is_under(delivered: Int, target: Target, check: DoseCheck) -> Bool {
   claim result == is_too_little(delivered, rescaled(target), check)
 
   check.under_percent is some(limit)
-    and i128(volumes.from_picoliters(delivered)) * 100_000 < i128(target) * (100_000 - limit.units)
+    and i128(delivered) * volumes.per_picoliter * 100_000 < i128(target) * (100_000 - limit.units)
 }
 
 fn is_over(delivered: Int, target: Target, check: DoseCheck) -> Bool {
   claim result == is_too_much(delivered, rescaled(target), check)
 
   check.over_percent is some(limit)
-    and i128(volumes.from_picoliters(delivered)) * 100_000 > i128(target) * (100_000 + limit.units)
+    and i128(delivered) * volumes.per_picoliter * 100_000 > i128(target) * (100_000 + limit.units)
 }
 
 fn rounded_error(delivered: Int, target: Target) -> Percent {

@@ -6,7 +6,7 @@ import ./bench { Rate }
 
 pub type Eighteenths = Int
 
-const per_picoliter = 18
+pub const per_picoliter = 18
 
 fn per_millisecond(rate: Rate) -> Eighteenths { 5 * rate.units }
 
