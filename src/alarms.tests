@@ -2,7 +2,7 @@
 // run with and without one blockage, to see what difference that made.
 import random
 import ./bench { Bench, Blockage, Seconds }
-import ./logbook
+import ./drawn
 import ./outcome { Outcome }
 import ./simulation
 
@@ -29,7 +29,7 @@ fn effect_on(pump: Size, added: Blockage, blocked: Outcome, open: Outcome) -> Ef
 
 fn checked_effects(seed: u32) -> List<Effect> {
   // A narrow outlet or a stiff valve lets pumps alarm with nothing in their way.
-  var setup = logbook.some_bench(seed), rng = random.new(seed ^ 1)
+  var setup = drawn.some_bench(seed), rng = random.new(seed ^ 1)
   if rng.below(2) == 0 { setup.shared_line.resistance_mmhg_per_ml_h = 1.0 }
   if rng.below(3) == 0 { setup.shared_line.valve_mmhg = 400.0 }
   open = simulation.simulate(setup)
@@ -71,7 +71,7 @@ test "a pump whose plunger sticks harder than its limit delivers nothing without
   var delivering = 0
   for seed in 0..2000 {
     // A valve keeps the neighbors from pushing on the plunger.
-    var setup = logbook.some_bench(u32(seed)), rng = random.new(u32(seed) ^ 1)
+    var setup = drawn.some_bench(u32(seed)), rng = random.new(u32(seed) ^ 1)
     edit red = setup.pumps["red"]
     red.syringe.static_friction_mmhg = red.alarm_mmhg + [0.001, 1.0, 30.0][rng.below(3)]
     red.line.valve_mmhg = 0.0

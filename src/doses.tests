@@ -1,4 +1,4 @@
-import ./logbook
+import ./drawn
 import ./outcome { Outcome }
 import ./samples
 import ./simulation
@@ -53,7 +53,7 @@ test "adding a check changes no other figure, and no verdict but a pass" {
   set_time_limit(120s)
   var newly_failed = 0, still_failed = 0
   for seed in 0..2000 {
-    setup = logbook.some_checked_bench(u32(seed))
+    setup = drawn.some_checked_bench(u32(seed))
     name = setup.dose_checks.keys().last() else continue
     var fewer = copy setup
     _ = fewer.dose_checks.swap_remove(name)

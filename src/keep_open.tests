@@ -1,14 +1,14 @@
 // Checks keep-open rates without using the program's rule for them. Each bench is compared with one
 // in which a pump has no such rate.
 import ./bench { Bench, Seconds }
-import ./logbook
+import ./drawn
 import ./outcome { Ending }
 import ./simulation { Run }
 
 // Visits each pump that has a keep-open rate, in the first 2,000 drawn benches.
 fn for_each_kept_open(visit: fn(Bench, Size, Seconds)) {
   for seed in 0..2000 {
-    setup = logbook.some_checked_bench(u32(seed))
+    setup = drawn.some_checked_bench(u32(seed))
     for at, pump in setup.pumps.values() {
       if pump.keep_open_ml_h > 0 and pump.stop_s is some(stop) { visit(setup, at, stop) }
     }
@@ -57,9 +57,9 @@ test "a keep-open rate changes no result of a run that ends at its pump's stop" 
 test "a pump that keeps its line open at its own rate does just what it would with no stop" {
   set_time_limit(120s)
   var late_alarms = 0
-  for_each_kept_open((drawn, at, stop) => {
+  for_each_kept_open((original, at, stop) => {
     // The stop is moved to a tick's end, so that both runs have the same ticks.
-    var setup = Bench { ..drawn, dose_checks: Map() }
+    var setup = Bench { ..original, dose_checks: Map() }
     name = setup.pumps.keys()[at]
     on_tick = Seconds.units(stop.units.round_up(setup.tick_s.units))
     setup.pumps[name].stop_s = on_tick

@@ -1,10 +1,8 @@
 // Checks every result of a whole run against a plain logbook. That works the rig by hand, watching
 // the clock a millisecond at a time, and keeps a copy after each tick. Each result is then read off
 // those pages, as README.md defines it. The rig itself is checked in model.tests.
-import random
-import ./bench {
-  Bench, Blockage, DoseCheck, Drive, Line, Microliters, Percent, Pump, Seconds, Syringe,
-}
+import ./bench { Bench, Blockage, DoseCheck, Microliters, Percent, Pump, Seconds }
+import ./drawn
 import ./outcome { BlockageResult, DoseResult, Ending, PumpResult, Surge }
 import ./rig { Rig, Site, halt }
 import ./simulation
@@ -377,102 +375,6 @@ pub fn surge_ends(setup: Bench) -> List<Seconds> {
   openings.map(number => Seconds.units(book.surge_end(book.pages[number])))
 }
 
-fn pick<T: Copy>(edit rng: random.Rng, choices: [T]) -> T { choices[rng.below(choices.size)] }
-
-// Most times are round, so that events often coincide. The rest fall inside a tick.
-fn some_time(edit rng: random.Rng, tenths: Int) -> Seconds {
-  Seconds.units(100 * rng.below(tenths) + pick(edit rng, [0, 0, 0, 1, 37]))
-}
-
-fn some_line(edit rng: random.Rng) -> Line {
-  Line {
-    volume_ul: Microliters(pick(edit rng, [1, 4, 15])),
-    compliance_ul_per_mmhg: pick(edit rng, [0.01, 0.05]),
-    resistance_mmhg_per_ml_h: pick(edit rng, [0.01, 0.05, 0.3]),
-    valve_mmhg: if rng.below(4) == 0 { pick(edit rng, [0.0, 20.0]) } else { none },
-  }
-}
-
-fn some_pump(edit rng: random.Rng) -> Pump {
-  start_s = if rng.below(3) == 0 { some_time(edit rng, 22) } else { Seconds(0) }
-  friction = pick(edit rng, [0.0, 20.0])
-  Pump {
-    rate_ml_h: bench.MillilitersPerHour(pick(edit rng, [0, 36, 130, 360])),
-    start_s,
-    stop_s: if rng.below(3) == 0 { start_s + some_time(edit rng, 15) } else { none },
-    alarm_mmhg: pick(edit rng, [50.0, 120.0, 300.0]),
-    drive: Drive {
-      step_ul: Microliters.units(pick(edit rng, [10_000, 700_000])),
-      slack_ul: Microliters(pick(edit rng, [0, 0, 3, 20])),
-      compliance_ul_per_mmhg: pick(edit rng, [0.02, 0.2]),
-    },
-    syringe: Syringe {
-      volume_ml: if rng.below(4) == 0 { 0.02 } else { 1 },
-      compliance_ul_per_mmhg: 0.03,
-      static_friction_mmhg: friction + pick(edit rng, [0.0, 10.0, 60.0]),
-      sliding_friction_mmhg: friction,
-    },
-    line: some_line(edit rng),
-  }
-}
-
-// It's small and fast, so that all of a long run's events fit in two seconds.
-pub fn some_bench(seed: u32) -> Bench {
-  var rng = random.new(seed)
-  var setup = Bench {
-    duration_s: 2,
-    tick_s: Seconds.units(pick(edit rng, [30, 50, 100, 700, 5000])),
-    drop_ul: Microliters(pick(edit rng, [1, 4])),
-    surge_window_s: max(some_time(edit rng, 6), 0.001),
-    pumps: Map(),
-    shared_line: some_line(edit rng),
-  }
-
-  for name in ["red", "blue", "green"][..1 + rng.below(3)] {
-    setup.pumps[name] = some_pump(edit rng)
-  }
-
-  for name in ["kink", "clamp", "tap"][..rng.below(4)] {
-    setup.blockages[name] = Blockage {
-      line: if rng.below(2) == 0 { "shared" } else { pick(edit rng, setup.pumps.keys()) },
-      at_s: some_time(edit rng, 14),
-      alarm_within_s: some_time(edit rng, 10),
-      clear_after_s: if rng.below(2) == 0 { max(some_time(edit rng, 12), 0.001) } else { none },
-      clear_after_alarm_s: if rng.below(2) == 0 { some_time(edit rng, 3) } else { none },
-    }
-  }
-
-  for _, edit pump in setup.pumps {
-    if pump.stop_s is not none {
-      pump.keep_open_ml_h = bench.MillilitersPerHour(pick(edit rng, [0, 0, 7, 100, 360]))
-    }
-  }
-
-  setup
-}
-
-// That bench, with up to three dose checks.
-pub fn some_checked_bench(seed: u32) -> Bench {
-  var setup = some_bench(seed), rng = random.new(~seed)
-  for name in ["early", "steady", "late"][..rng.below(4)] {
-    limits = rng.below(3)
-    check = DoseCheck {
-      pump: pick(edit rng, setup.pumps.keys()),
-      window_s: setup.tick_s * pick(edit rng, [1, 2, 7]),
-      from_s: if rng.below(2) == 0 { some_time(edit rng, 15) } else { Seconds(0) },
-      to_s: if rng.below(2) == 0 { 2 - some_time(edit rng, 10) } else { none },
-      under_percent: if limits == 0 { none } else { Percent(pick(edit rng, [0, 20, 70, 100])) },
-      over_percent: if limits == 1 { none } else { Percent(pick(edit rng, [0, 20, 300])) },
-    }
-
-    if setup.pumps[check.pump].rate_ml_h > 0 and not window_starts(setup, check).is_empty() {
-      setup.dose_checks[name] = check
-    }
-  }
-
-  setup
-}
-
 fn checked_run(setup: Bench) -> outcome.Outcome {
   ran = simulation.simulate(setup)
   book = Logbook.of(setup)
@@ -492,12 +394,12 @@ fn checked_run(setup: Bench) -> outcome.Outcome {
 
 test "a run's results match the logbook's exactly" (seed: u32) {
   set_time_limit(120s)
-  _ = checked_run(some_checked_bench(seed))
+  _ = checked_run(drawn.some_checked_bench(seed))
 }
 
 test "a run matches the logbook on benches with every kind of result" {
   set_time_limit(120s)
-  runs = List.filled_by(400, seed => checked_run(some_checked_bench(u32(seed))))
+  runs = List.filled_by(400, seed => checked_run(drawn.some_checked_bench(u32(seed))))
   pumps = runs.flat_map(ran => ran.pumps)
   surges = runs.flat_map(ran => ran.blockages).filter_map(blockage => blockage.surge)
   checks = runs.flat_map(ran => ran.dose_checks)
@@ -510,28 +412,11 @@ test "a run matches the logbook on benches with every kind of result" {
   expect surges.any(surge => surge.is_cut_short) and surges.any(surge => surge.volume_ul > 10)
 }
 
-// That bench with one more pump, whose short line a surge may wash out before it starts.
-fn with_waiting_pump(seed: u32) -> Bench {
-  var setup = some_bench(seed), rng = random.new(~seed)
-  start_s = 0.8 + some_time(edit rng, 12)
-  var waiting = Pump { ..some_pump(edit rng), start_s, stop_s: none }
-  waiting.line = Line { ..waiting.line, volume_ul: 1, valve_mmhg: none }
-  setup.pumps["waiting"] = waiting
-  setup.blockages["early"] = Blockage {
-    line: "shared",
-    at_s: 0,
-    alarm_within_s: 1,
-    clear_after_s: 0.5,
-  }
-
-  setup
-}
-
 test "a run matches the logbook where a drop of a pump's fluid is washed out before its start" {
   set_time_limit(120s)
   var delays = List<Seconds?>()
   for seed in 0..400 {
-    setup = with_waiting_pump(u32(seed))
+    setup = drawn.with_waiting_pump(u32(seed))
     at = setup.pumps.size - 1
     delay = checked_run(setup).pumps[at].arrival_delay_s
     early = simulation.simulate(Bench { ..setup, duration_s: setup.pumps["waiting"].start_s })

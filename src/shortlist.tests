@@ -1,5 +1,6 @@
 // Checks the listed surges against those of the same benches when they're given time to finish.
 import ./bench { Bench, Microliters }
+import ./drawn
 import ./logbook
 import ./simulation
 
@@ -9,7 +10,7 @@ fn Score.surge_cell(self) -> Text { Entry { choices: Map(), score: self }.cells(
 
 // A blockage that was missed might yet raise an alarm, so those benches are left out.
 fn checked_trial(seed: u32) -> Trial? {
-  setup = logbook.some_bench(seed)
+  setup = drawn.some_bench(seed)
   score = Score.of(1, simulation.simulate(setup))
   if score.missed > 0 { return none }
 

@@ -1,7 +1,7 @@
 // Checks the reported surges without using the program's rule for measuring them.
 import random
 import ./bench { Bench, Blockage, Microliters, Pump, Seconds }
-import ./logbook
+import ./drawn
 import ./samples
 import ./simulation
 
@@ -12,27 +12,29 @@ type Draining {
   duration_s: Int where 201 <= it <= 3000,
 }
 
-fn check_draining(drawn: Draining) {
+fn check_draining(draining: Draining) {
   setup = Bench {
-    ..samples.released_at_alarm(F64(drawn.resistance)),
-    duration_s: Seconds(drawn.duration_s),
+    ..samples.released_at_alarm(F64(draining.resistance)),
+    duration_s: Seconds(draining.duration_s),
     tick_s: 1,
-    drop_ul: Microliters.units(1000 * drawn.drop_nl),
-    surge_window_s: Seconds(drawn.window_s),
+    drop_ul: Microliters.units(1000 * draining.drop_nl),
+    surge_window_s: Seconds(draining.window_s),
   }
 
   surge = simulation.simulate(setup).blockages[0].surge else panic("it never cleared")
 
   // The 200 uL drain exponentially, so what's left is the flow times the time constant. The flow
   // takes 0.02 s to build up through red's line, which the first window loses.
-  time_constant = (F64(drawn.resistance) + 0.1) * 3.6 * 2.05
-  trickle = F64(setup.drop_ul) / (F64(drawn.window_s) - 0.02) * time_constant
+  time_constant = (F64(draining.resistance) + 0.1) * 3.6 * 2.05
+  trickle = F64(setup.drop_ul) / (F64(draining.window_s) - 0.02) * time_constant
   expect surge.volume_ul <= 200
   if not surge.is_cut_short { expect 200.0 - F64(surge.volume_ul) <= trickle }
 }
 
-test "a surge with no warning has all that was stored, but for its last trickle" (drawn: Draining) {
-  check_draining(drawn)
+test "a surge with no warning has all that was stored, but for its last trickle" (
+  draining: Draining,
+) {
+  check_draining(draining)
 }
 
 test "a surge lacks only its last trickle even if its first window falls just short of a drop" {
@@ -46,7 +48,7 @@ test "a surge with no warning is the same in any longer run" {
   var complete = 0, grown = 0
   for seed in 0..2000 {
     // The shorter run mostly ends partway through a tick.
-    setup = logbook.some_bench(u32(seed))
+    setup = drawn.some_bench(u32(seed))
     shorter = simulation.simulate(Bench { ..setup, duration_s: Seconds.units(1400 + seed) })
     longer = simulation.simulate(Bench { ..setup, duration_s: 9 })
     for at, blockage in shorter.blockages {
@@ -84,7 +86,7 @@ test "a pump that delivers nothing changes no surge" {
   set_time_limit(120s)
   var large = 0
   for seed in 0..2000 {
-    setup = logbook.some_bench(u32(seed))
+    setup = drawn.some_bench(u32(seed))
     var rng = random.new(u32(seed) ^ 1)
     joined = simulation.simulate(with_shut_in_neighbor(setup, edit rng))
     for at, blockage in simulation.simulate(setup).blockages {
