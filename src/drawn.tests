@@ -3,6 +3,7 @@ import random
 import ./bench {
   Bench, Blockage, DoseCheck, Drive, Line, Microliters, Percent, Pump, Seconds, Syringe,
 }
+import ./samples
 
 fn pick<T: Copy>(edit rng: random.Rng, choices: [T]) -> T { choices[rng.below(choices.size)] }
 
@@ -82,8 +83,8 @@ pub fn some_bench(seed: u32) -> Bench {
 fn has_a_window(setup: Bench, check: DoseCheck) -> Bool {
   pump = setup.pumps[check.pump]
   first = max(check.from_s, pump.start_s).units.round_up(setup.tick_s.units)
-  to = check.to_s else setup.duration_s
-  first + check.window_s.units <= min(to, pump.stop_s else to).units
+  to = check.to_s else min(pump.stop_s else setup.duration_s, setup.duration_s)
+  first + check.window_s.units <= to.units
 }
 
 // That bench, with up to three dose checks.
@@ -91,7 +92,7 @@ pub fn some_checked_bench(seed: u32) -> Bench {
   var setup = some_bench(seed), rng = random.new(~seed)
   for name in ["early", "steady", "late"][..rng.below(4)] {
     limits = rng.below(3)
-    check = DoseCheck {
+    var check = DoseCheck {
       pump: pick(edit rng, setup.pumps.keys()),
       window_s: setup.tick_s * pick(edit rng, [1, 2, 7]),
       from_s: if rng.below(2) == 0 { some_time(edit rng, 15) } else { Seconds(0) },
@@ -100,9 +101,10 @@ pub fn some_checked_bench(seed: u32) -> Bench {
       over_percent: if limits == 1 { none } else { Percent(pick(edit rng, [0, 20, 300])) },
     }
 
-    if setup.pumps[check.pump].rate_ml_h > 0 and has_a_window(setup, check) {
-      setup.dose_checks[name] = check
-    }
+    // The program refuses a check that goes on past its pump's stop.
+    pump = setup.pumps[check.pump]
+    check.to_s = check.to_s.map(to => min(to, pump.stop_s else to))
+    if pump.rate_ml_h > 0 and has_a_window(setup, check) { setup.dose_checks[name] = check }
   }
 
   setup
@@ -123,4 +125,12 @@ pub fn with_waiting_pump(seed: u32) -> Bench {
   }
 
   setup
+}
+
+test "the program accepts every drawn bench" {
+  for seed in 0..2000 {
+    for setup in [some_checked_bench(u32(seed)), with_waiting_pump(u32(seed))] {
+      expect bench.read(samples.as_tree(setup)) == setup
+    }
+  }
 }
