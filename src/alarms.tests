@@ -28,8 +28,10 @@ fn effect_on(pump: Size, added: Blockage, blocked: Outcome, open: Outcome) -> Ef
 }
 
 fn checked_effects(seed: u32) -> List<Effect> {
+  var rng = random.new(seed)
+  var setup = drawn.next_bench(edit rng)
+
   // A narrow outlet or a stiff valve lets pumps alarm with nothing in their way.
-  var setup = drawn.some_bench(seed), rng = random.new(seed ^ 1)
   if rng.below(2) == 0 { setup.shared_line.resistance_mmhg_per_ml_h = 1.0 }
   if rng.below(3) == 0 { setup.shared_line.valve_mmhg = 400.0 }
   open = simulation.simulate(setup)
@@ -70,8 +72,10 @@ test "a pump whose plunger sticks harder than its limit delivers nothing without
   set_time_limit(120s)
   var delivering = 0
   for seed in 0..2000 {
+    var rng = random.new(u32(seed))
+    var setup = drawn.next_bench(edit rng)
+
     // A valve keeps the neighbors from pushing on the plunger.
-    var setup = drawn.some_bench(u32(seed)), rng = random.new(u32(seed) ^ 1)
     edit red = setup.pumps["red"]
     red.syringe.static_friction_mmhg = red.alarm_mmhg + [0.001, 1.0, 30.0][rng.below(3)]
     red.line.valve_mmhg = 0.0

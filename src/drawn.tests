@@ -1,4 +1,7 @@
 // Draws benches at random, for the tests that check whole runs. A seed always gives the same one.
+//
+// A test that adds to a bench at random calls `next_bench`, and goes on with the same generator. A
+// second one with that seed would repeat the bench's own draws.
 import random
 import ./bench {
   Bench, Blockage, DoseCheck, Drive, Line, Microliters, Percent, Pump, Seconds, Syringe,
@@ -23,11 +26,14 @@ fn some_line(edit rng: random.Rng) -> Line {
 
 fn some_pump(edit rng: random.Rng) -> Pump {
   start_s = if rng.below(3) == 0 { some_time(edit rng, 22) } else { Seconds(0) }
+  stop_s = if rng.below(3) == 0 { some(start_s + some_time(edit rng, 15)) } else { none }
+  keep_open_rate = if stop_s is none { 0 } else { pick(edit rng, [0, 0, 7, 100, 360]) }
   friction = pick(edit rng, [0.0, 20.0])
   Pump {
     rate_ml_h: bench.MillilitersPerHour(pick(edit rng, [0, 36, 130, 360])),
     start_s,
-    stop_s: if rng.below(3) == 0 { start_s + some_time(edit rng, 15) } else { none },
+    stop_s,
+    keep_open_ml_h: bench.MillilitersPerHour(keep_open_rate),
     alarm_mmhg: pick(edit rng, [50.0, 120.0, 300.0]),
     drive: Drive {
       step_ul: Microliters.units(pick(edit rng, [10_000, 700_000])),
@@ -45,8 +51,7 @@ fn some_pump(edit rng: random.Rng) -> Pump {
 }
 
 // It's small and fast, so that all of a long run's events fit in two seconds.
-pub fn some_bench(seed: u32) -> Bench {
-  var rng = random.new(seed)
+pub fn next_bench(edit rng: random.Rng) -> Bench {
   var setup = Bench {
     duration_s: 2,
     tick_s: Seconds.units(pick(edit rng, [30, 50, 100, 700, 5000])),
@@ -70,13 +75,12 @@ pub fn some_bench(seed: u32) -> Bench {
     }
   }
 
-  for _, edit pump in setup.pumps {
-    if pump.stop_s is not none {
-      pump.keep_open_ml_h = bench.MillilitersPerHour(pick(edit rng, [0, 0, 7, 100, 360]))
-    }
-  }
-
   setup
+}
+
+pub fn some_bench(seed: u32) -> Bench {
+  var rng = random.new(seed)
+  next_bench(edit rng)
 }
 
 // Whether a whole window begins on a tick, within both the check's times and its pump's.
@@ -87,9 +91,10 @@ fn has_a_window(setup: Bench, check: DoseCheck) -> Bool {
   first + check.window_s.units <= to.units
 }
 
-// That bench, with up to three dose checks.
+// A drawn bench with up to three dose checks.
 pub fn some_checked_bench(seed: u32) -> Bench {
-  var setup = some_bench(seed), rng = random.new(~seed)
+  var rng = random.new(seed)
+  var setup = next_bench(edit rng)
   for name in ["early", "steady", "late"][..rng.below(4)] {
     limits = rng.below(3)
     var check = DoseCheck {
@@ -110,11 +115,12 @@ pub fn some_checked_bench(seed: u32) -> Bench {
   setup
 }
 
-// That bench with one more pump, whose short line a surge may wash out before it starts.
+// A drawn bench with one more pump, whose short line a surge may wash out before it starts.
 pub fn with_waiting_pump(seed: u32) -> Bench {
-  var setup = some_bench(seed), rng = random.new(~seed)
+  var rng = random.new(seed)
+  var setup = next_bench(edit rng)
   start_s = 0.8 + some_time(edit rng, 12)
-  var waiting = Pump { ..some_pump(edit rng), start_s, stop_s: none }
+  var waiting = Pump { ..some_pump(edit rng), start_s, stop_s: none, keep_open_ml_h: 0 }
   waiting.line = Line { ..waiting.line, volume_ul: 1, valve_mmhg: none }
   setup.pumps["waiting"] = waiting
   setup.blockages["early"] = Blockage {

@@ -86,8 +86,8 @@ test "a pump that delivers nothing changes no surge" {
   set_time_limit(120s)
   var large = 0
   for seed in 0..2000 {
-    setup = drawn.some_bench(u32(seed))
-    var rng = random.new(u32(seed) ^ 1)
+    var rng = random.new(u32(seed))
+    setup = drawn.next_bench(edit rng)
     joined = simulation.simulate(with_shut_in_neighbor(setup, edit rng))
     for at, blockage in simulation.simulate(setup).blockages {
       var expected = copy (blockage.surge else continue)
