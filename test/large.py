@@ -3,24 +3,20 @@
 import csv
 import json
 import math
-import os
 import random
-import subprocess
 from decimal import Decimal
 from fractions import Fraction
 
+from benches import call, drive, line, pump, syringe
 
-def call(command, bench):
-    done = subprocess.run(
-        [os.environ["PROGRAM"], command, "-", "--json"],
-        input=json.dumps(bench), capture_output=True, text=True,
-    )
-    assert done.returncode in (0, 1), (done.stderr, bench)
-    return json.loads(done.stdout, parse_float=Decimal)
+
+def call_for_json(command, bench):
+    _, output = call(command, bench, "--json")
+    return json.loads(output, parse_float=Decimal)
 
 
 def run(bench):
-    outcome = call("run", bench)
+    outcome = call_for_json("run", bench)
     for fluid in outcome["fluids"]:
         found = fluid["in_pumps_ul"] + fluid["in_shared_line_ul"] + fluid["delivered_ul"]
         assert found == fluid["loaded_ul"], (fluid, bench)
@@ -36,32 +32,15 @@ def run(bench):
     return outcome
 
 
-def line(volume=100, compliance=0.1, resistance=0.1):
-    return {"volume_ul": volume, "compliance_ul_per_mmhg": compliance, "resistance_mmhg_per_ml_h": resistance}
-
-
-def pump(rate, volume=50):
-    return {
-        "rate_ml_h": rate,
-        "alarm_mmhg": 300,
-        "drive": {"step_ul": 0.01, "compliance_ul_per_mmhg": 0.4},
-        "syringe": {
-            "volume_ml": volume, "compliance_ul_per_mmhg": 0.5,
-            "static_friction_mmhg": 0, "sliding_friction_mmhg": 0,
-        },
-        "line": line(),
-    }
-
-
 def longest_run():
-    pumps = {"slow": pump(0.1, 1000), "emptied": pump(100, 1000)}
+    pumps = {"slow": pump(0.1, syringe=syringe(1000)), "emptied": pump(100, syringe=syringe(1000))}
     slow, emptied = run({"duration_s": 10_000_000, "tick_s": 5, "pumps": pumps, "shared_line": line()})["pumps"]
     assert slow["steps"] == 27_777_777 and emptied["ending"] == "empty"
 
 
 def longest_keep_open():
     def kept(rate, stop, keep_open):
-        return {**pump(rate, 1000), "alarm_mmhg": 100_000, "stop_s": stop, "keep_open_ml_h": keep_open}
+        return pump(rate, syringe=syringe(1000), alarm_mmhg=100_000, stop_s=stop, keep_open_ml_h=keep_open)
 
     pumps = {"slow": kept(100, 3600, 0.001), "emptied": kept(10_000, 0.001, 10_000)}
     slow, emptied = run({"duration_s": 10_000_000, "tick_s": 5, "pumps": pumps, "shared_line": line()})["pumps"]
@@ -91,7 +70,8 @@ def longest_windows():
     # Adding up each of a million windows of a million ticks would never finish.
     checks = {str(window): {"pump": "red", "window_s": window, "under_percent": 1} for window in [5, 5_000_000, 10_000_000]}
     outcome = run({
-        "duration_s": 10_000_000, "tick_s": 5, "pumps": {"red": pump(0.18, 1000)}, "shared_line": line(), "dose_checks": checks,
+        "duration_s": 10_000_000, "tick_s": 5,
+        "pumps": {"red": pump(0.18, syringe=syringe(1000))}, "shared_line": line(), "dose_checks": checks,
     })
     short, half, whole = outcome["dose_checks"]
     assert (short["dose"], short["lowest_percent"]) == ("under", -100)
@@ -102,7 +82,7 @@ def longest_windows():
 def many_combinations():
     rates = {str(n): {"pumps": {"red": {"rate_ml_h": n}}} for n in range(100, 0, -1)}
     limits = {str(n): {"pumps": {"red": {"alarm_mmhg": n}}} for n in range(201, 301)}
-    shortlist = call("rank", {
+    shortlist = call_for_json("rank", {
         "duration_s": 400, "tick_s": 1, "pumps": {"red": pump(1)}, "shared_line": line(),
         "blockages": {"kink": {"line": "red", "at_s": 0, "alarm_within_s": 100}},
         "vary": {"rate": rates, "limit": limits},
@@ -125,16 +105,13 @@ def extreme_bench(rng):
 
     def any_pump():
         sliding, static = sorted(rng.choice([0, spread(0.01, 1e5)]) for _ in range(2))
-        return {
-            "rate_ml_h": spread(0.001, 1e4, 3),
-            "alarm_mmhg": spread(1, 1e5),
-            "drive": {"step_ul": spread(1e-6, 1e6), "compliance_ul_per_mmhg": spread(1e-4, 1e3)},
-            "syringe": {
-                "volume_ml": spread(0.001, 1000), "compliance_ul_per_mmhg": spread(1e-4, 1e3),
-                "static_friction_mmhg": static, "sliding_friction_mmhg": sliding,
-            },
-            "line": any_line(),
-        }
+        return pump(
+            spread(0.001, 1e4, 3),
+            alarm_mmhg=spread(1, 1e5),
+            drive=drive(spread(1e-6, 1e6), spread(1e-4, 1e3)),
+            syringe=syringe(spread(0.001, 1000), spread(1e-4, 1e3), static, sliding),
+            line=any_line(),
+        )
 
     duration = spread(1, 1e7, 3)
     pumps = {f"pump {n}": any_pump() for n in range(rng.choice([1, 2, 3, 8]))}
@@ -154,11 +131,9 @@ def extreme_bench(rng):
 def check_dose_by_trace(bench, rng):
     """Adds a check to the bench, and works out its result from a trace of the bench without it."""
     tick_ms = round(bench["tick_s"] * 1000)
-    trace = subprocess.run(
-        [os.environ["PROGRAM"], "trace", "-", "--every", str(bench["tick_s"])],
-        input=json.dumps(bench), capture_output=True, text=True, check=True,
-    )
-    rows = csv.DictReader(trace.stdout.splitlines())
+    code, trace = call("trace", bench, "--every", str(bench["tick_s"]))
+    assert code == 0, bench
+    rows = csv.DictReader(trace.splitlines())
     totals = [Fraction(row["delivered_ul_pump 0"]) for row in rows if Fraction(row["time_s"]) * 1000 % tick_ms == 0]
     length = rng.choice([1, rng.randrange(1, len(totals))])
     set_ul = Fraction(str(bench["pumps"]["pump 0"]["rate_ml_h"])) * length * tick_ms / 3600
