@@ -69,8 +69,8 @@ These are the ones that neither SPEC.md nor README.md gives.
 - `run --json` has no `dose_checks` for a combination without any, even if others have some.
 
 ### Combinations and ranking
-- Combinations are numbered from 1, and the last factor changes fastest. `run` and `trace` need
-  `--combination` if there's more than one. `rank` checks them all before it simulates any.
+- Combinations are numbered from 1, and the last factor changes fastest. `rank` checks them all before
+  it simulates any.
 - An overridden choice is reported ahead of its combination's other mistakes, and only the first is
   named. A choice is overridden even if what it removes wasn't there, or a still later `null` removes
   what was given again.

@@ -1,29 +1,110 @@
 # pumpbench
 
-Simulates syringe pumps that share elastic tubing. It predicts startup delays, delivery errors, each
-fluid's dose over time, blockage alarm times, backflow into neighboring pumps and the surge when a
-blockage clears. Then it selects the worst combinations for physical testing.
+pumpbench helps a verification group choose which syringe pump setups to test on a physical bench. At
+a low rate, a pump can spend many minutes stretching its tubing before anything reaches the outlet. A
+blockage can take an hour to raise an alarm, and then release all that was stored in one surge.
 
-Build it with `stet build`, which writes tmp/main.
+You describe the pumps, their tubing and some scripted blockages in a JSON file, with the settings that
+you want to vary. pumpbench simulates every combination, and lists the worst. It predicts startup
+delays, delivery errors, each fluid's dose over time, alarm times, backflow into neighboring pumps and
+the surge when a blockage clears.
 
-    tmp/main run examples/two-pumps.json                 # report on one bench
-    tmp/main rank examples/sweep.json --top 3            # list the worst combinations
-    tmp/main rank examples/sweep.json --by surge --json  # or by alarm, delivery, startup or dose
-    tmp/main run examples/sweep.json --combination 5     # look into one of them
-    tmp/main trace examples/two-pumps.json --every 600   # pressures and volumes over time, as CSV
+It's proved that motors take whole steps and none after an alarm, that no fluid is lost, and that a
+missed alarm ranks ahead of every late one. The pressures and flows are only tested, and nothing has
+been compared with a physical bench. Before you rely on a figure, read
+[How far to trust a result](#how-far-to-trust-a-result). The last section lists
+[what's proved and what's only tested](#whats-proved-and-whats-only-tested).
 
-The second prints:
+## An example
 
-    Of 24 combinations, 1 missed an alarm, 5 alarmed late, 0 alarmed falsely and 18 passed.
+This is [examples/one-pump.json](examples/one-pump.json). A pump named red runs for a little over two
+hours. After one hour the line to the outlet is clamped, and the pump has 30 minutes to alarm. The
+`vary` part tries two rates with two kinds of tubing, which makes four combinations.
 
-    number  verdict             red rate  tubing  blue valve  clamp on  alarm delay s  surge uL  error %  arrival delay s
-    5       FAIL: missed alarm  0.5 mL/h  soft    none        shared            never         -    -69.2           2780.4
-    7       FAIL: late alarm    0.5 mL/h  soft    fitted      shared           5122.8    1002.4    -37.8           3346.4
-    8       FAIL: late alarm    0.5 mL/h  soft    fitted      red              5011.2     697.7    -27.7           3346.4
+```json
+{
+  "duration_s": 7500,
+  "pumps": {
+    "red": {
+      "rate_ml_h": 1,
+      "alarm_mmhg": 400,
+      "drive": { "step_ul": 0.5, "slack_ul": 40, "compliance_ul_per_mmhg": 0.4 },
+      "syringe": {
+        "volume_ml": 50, "compliance_ul_per_mmhg": 0.9,
+        "static_friction_mmhg": 70, "sliding_friction_mmhg": 60
+      },
+      "line": { "volume_ul": 900, "compliance_ul_per_mmhg": 0.1, "resistance_mmhg_per_ml_h": 0.05 }
+    }
+  },
+  "shared_line": { "volume_ul": 300, "compliance_ul_per_mmhg": 0.05, "resistance_mmhg_per_ml_h": 1.5 },
+  "blockages": {
+    "clamp": { "line": "shared", "at_s": 3600, "alarm_within_s": 1800, "clear_after_alarm_s": 60 }
+  },
+  "vary": {
+    "rate": {
+      "0.5 mL/h": { "pumps": { "red": { "rate_ml_h": 0.5 } } },
+      "2 mL/h": { "pumps": { "red": { "rate_ml_h": 2 } } }
+    },
+    "tubing": {
+      "stiff": {},
+      "soft": { "pumps": { "red": { "line": { "compliance_ul_per_mmhg": 0.8 } } } }
+    }
+  }
+}
+```
+
+Run `stet build` at the top of the project, which writes the program to tmp/main. Then ask for the
+three worst combinations:
+
+```console
+$ tmp/main rank examples/one-pump.json --top 3
+Of 4 combinations, 1 missed an alarm, 1 alarmed late, 0 alarmed falsely and 2 passed.
+
+number  verdict             rate      tubing  alarm delay s  surge uL  error %  arrival delay s
+2       FAIL: missed alarm  0.5 mL/h  soft            never         -    -87.3           2660.8
+1       FAIL: late alarm    0.5 mL/h  stiff            3456     480.2    -41.2           2654.8
+4       pass                2 mL/h    soft             1269     712.3    -43.9              673
+```
+
+The slow rate with soft tubing is the one to test first, since it hadn't alarmed when the run ended.
+With stiff tubing it alarmed after 3456 s, where 1800 s were allowed. To look into a combination, run
+it by its number:
+
+```console
+$ tmp/main run examples/one-pump.json --combination 1
+Results of combination 1 (rate: 0.5 mL/h, tubing: stiff)
+
+First drop at the outlet: 495.3 s
+
+pump  flow delay s  arrival delay s  backflow uL  foreign uL  peak mmHg
+red            495           2654.8          0.0         0.0      331.3
+
+pump  at end  alarm s  steps  set uL  pumped uL  delivered uL  error %
+red   alarm      7056   1960  1041.7      912.4         612.4    -41.2
+
+blockage  line    alarm  from  at s  alarm delay s  limit s  cleared s
+clamp     shared  LATE   red   3600           3456     1800       7116
+
+Surge after clamp: 480.2 uL (released: red 480.2, priming 0.0).
+
+fluid    loaded uL  in pumps uL  in shared line uL  delivered uL
+red        50900.0      49987.6              300.0         612.4
+priming      300.0          0.0                0.0         300.0
+
+FAIL: late alarm
+```
+
+## The commands
+
+| Command | What it does |
+|-|-|
+| `rank FILE` | It simulates every combination, and lists the worst ten, or as many as `--top` says. Within a verdict, they're ordered `--by` `alarm`, `surge`, `delivery`, `startup` or `dose`. |
+| `run FILE` | It reports on one bench. If the file has several combinations, choose one with `--combination`. |
+| `trace FILE` | It prints one bench's pressures and volumes as CSV, with a row every 10 s, or as often as `--every` says. It takes `--combination` too. |
 
 `run` and `rank` exit with 1 if any bench fails. Every command exits with 2 for bad input, and 3 if
-its output was lost. A file named `-` is standard input. JSON output has exact volumes, and leaves
-out a result that never happened.
+its output was lost. A file named `-` is standard input. With `--json`, `run` and `rank` print JSON,
+which has exact volumes, and leaves out a result that never happened.
 
 ## The bench
 
