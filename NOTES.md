@@ -28,11 +28,11 @@ None.
 These are the ones that neither SPEC.md nor README.md gives.
 
 ### The model
-- It has no partial blockages, leaks or gravity. A run starts at rest, at the air's pressure.
+- It has no partial blockages, leaks or gravity, and no mixing along a line once fluid has entered it.
+  A run starts at rest, at the air's pressure.
 - Back pressure doesn't push a plunger back through the drive's slack.
 - An alarm stops that pump alone, and it doesn't back off. An empty syringe stops it too, but isn't an
   alarm.
-- Fluid that enters a line is stirred with at most 1% of its contents, and mixes no further along it.
 - Each fluid moves in whole picoliters, so a flow of under one in a tick waits until the pressure has
   risen. What rounding holds back at either end of a line is made up there in later ticks, so the
   pumps' order can still move a figure by some picoliters.

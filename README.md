@@ -172,8 +172,7 @@ that has left its line since then. It's never below zero.
 
 A surge is watched in windows of `surge_window_s`, back to back from the clearing. If a window adds
 more than `drop_ul` to it, another follows. Otherwise it's over as that window closes. So a surge that
-gains no more than a drop in a window is followed no further, and has no warning. A very narrow
-outlet may need a longer window or a smaller drop.
+gains no more than a drop in a window is followed no further, and has no warning.
 
 Missed alarms rank first, then late alarms, false alarms, dose errors and passes. Within each of
 those, more missed blockages come first, and then `--by` decides. By default that's how overdue the
@@ -239,15 +238,40 @@ The dose is within, UNDER, OVER or BOTH. Each error has the start of the earlies
 that error. A check settled at the start of the first window after the last one that's out, or of its
 first window if none is. If the last is out, it never settled.
 
-**A long tick smooths the dose.** At a `tick_s` of 0.02, the 2 min check peaks at 5.2%, not 4.0%. So
-rerun a check that's near its limit with a smaller tick.
-
 A limit's excess is how many percentage points the lowest or highest error lies beyond it, and is
 negative inside it. If any combination has a check, `rank` counts the dose errors, and each row shows
 its error with the greatest excess. `--by dose` orders by that excess, with unchecked combinations last.
 
 A long window takes about as long to run as a short one. Each check holds up to about 24 bytes for
 every tick of its window.
+
+## How far to trust a result
+
+The model has never been compared with a physical bench, so use it to choose what to test, and not in
+place of a test. Its own settings can also move a result in the ways below, with no warning. The figures
+come from examples/two-pumps.json, with the changes that are named.
+
+**One rerun at a smaller tick may not settle a close dose check.** A long tick smooths the dose, but the
+figure doesn't move steadily as `tick_s` shrinks. The 2 min check above peaks at 4.0, 5.2 and 4.8% at
+ticks of 0.1, 0.02 and 0.001 s, so a limit of 5% passes, fails and then passes again. Try a close call
+at several ticks. The tick also moves each slip of a plunger a little, which can decide whether an alarm
+comes just before a blockage clears.
+
+**The default tick can hide a brief peak of force on a stiff syringe, and so a false alarm.** Remove
+blue and the clamp. Give red an `alarm_mmhg` of 85, a `step_ul` of 2, and compliances of 0.02 for its
+drive, 0.03 for its syringe and 0.02 for its line. It passes at ticks of 0.1 and 0.01 s, but alarms
+falsely at 0.001 s. At the default tick, neither `run` nor `trace` shows that the pass was close.
+
+**The stirring in a line can move a short window's dose by 2 to 3 points, even at a small tick.** Fluid
+that enters a line is stirred with at most 1% of its contents, and no setting changes that. With no clamp
+and a tick of 0.002 s, blue's highest error in 2 min windows from 10,800 s is 14.6%. A separate model
+with far less stirring gave 17.0%. The difference can go either way, so treat a short window that's this
+near its limit as undecided.
+
+**A larger `drop_ul` ends a surge sooner.** A surge is over once a window adds no more than a drop, so a
+slow one can be mostly lost. With a resistance of 100 in the shared line, the surge is 873.9 uL, and a
+drop of 50 uL turns that into 98.4. A longer `surge_window_s` brings it back: at 1200 s, it's 882.2 uL.
+A very narrow outlet may need a longer window or a smaller drop than the defaults.
 
 ## What's proved, and what's only tested
 
@@ -306,8 +330,7 @@ Only tested:
 - The pressures, flows and friction, which fluid arrives when, what a pump reads, and that it alarms
   at its limit in every other case. They're compared with cases worked by hand, and with a separate
   plain model on generated benches (src/model.tests). That model takes the ticks of alarms and of a
-  sticking plunger's jumps from the program, and checks each against its own forces. Nothing has been
-  compared with a physical bench.
+  sticking plunger's jumps from the program, and checks each against its own forces.
 - That a slow flow keeps its mix, whatever the pumps' order. Generated flows of a few picoliters a tick
   are followed out of a syringe, through the junction and to the outlet (src/plumbing.tests), and two
   slow benches are run in both orders (test/slow_pumps.py).
@@ -325,6 +348,3 @@ Only tested:
   in the ranking, and printing.
 
 That a place is never drained of more than it holds is checked at run time.
-
-Rerun a close call with a smaller `tick_s`. It moves each slip of a plunger a little, which can decide
-whether an alarm comes just before a blockage clears.
