@@ -27,17 +27,16 @@ pub fn Gauges.new(setup: Bench) -> Gauges {
 pub fn Gauges.watch(edit self, setup: Bench, rig: Rig, episodes: [Episode]) {
   proved require every gauge in @doses { gauge.is_ready_for(rig.now) }
 
+  (now, outlet) = (rig.now, rig.plumbing.outlet)
   (drop, window_ms) = (setup.drop_ul.units, setup.surge_window_s.units)
-  if @first_drop_at is none and rig.plumbing.outlet.volume >= drop { @first_drop_at = rig.now }
+  if @first_drop_at is none and outlet.volume >= drop { @first_drop_at = now }
   for pump, edit gauge in @pumps { gauge.watch(rig, pump, drop) }
-  for edit gauge in @doses {
-    gauge.watch(rig.now, rig.plumbing.outlet.amount(gauge.fluid))
-  }
+  for edit gauge in @doses { gauge.watch(now, outlet.amount(gauge.fluid)) }
 
   for at, episode in episodes {
     if edit @surges[at] is some(gauge) {
       gauge.watch(rig, window_ms, drop)
-    } else if episode.clears_at() == rig.now {
+    } else if episode.clears_at() == now {
       @surges[at] = SurgeGauge.new(rig, window_ms)
     }
   }
