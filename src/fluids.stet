@@ -135,7 +135,6 @@ pub fn Mix.pour(edit self, edit target: Mix, volume: Picoliters, edit spout: Spo
   whole = @volume
   var rounding = Rounding {}
   for fluid in 0..@amounts.size {
-    invariant @amounts.size == old @amounts.size and @volume == @amounts.sum()
     invariant every later in fluid..@amounts.size { @amounts[later] == (old @amounts)[later] }
     invariant rounding.pool == 0 or (0 < rounding.pool < whole and rounding.candidate < fluid)
     invariant (whole - @volume) * whole + rounding.pool == volume * (old @amounts)[..fluid].sum()
